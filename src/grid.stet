@@ -1,0 +1,59 @@
+// The map's square cells. The yard's top left cell is (0, 0), x runs right and y runs down.
+
+// How far the map goes from the yard's corner. It leaves room for the neighbors' houses and trees.
+pub const reach = 1000
+
+pub type Coordinate = Int where -reach <= it <= reach
+
+pub data Cell { x: Coordinate, y: Coordinate }
+
+// Returns none beyond the end of the map.
+pub fn Cell.moved(self, right: Int, down: Int) -> Cell? {
+  Cell { x: try Coordinate.of(@x + right), y: try Coordinate.of(@y + down) }
+}
+
+// A rectangle of cells, which includes all four of its edges.
+pub data Area { left: Coordinate, top: Coordinate, right: Coordinate, bottom: Coordinate }
+  where left <= right and top <= bottom
+
+// Returns none if it would be empty, or pass the end of the map.
+pub fn Area.at(left: Int, top: Int, width: Int, depth: Int) -> Area? {
+  if width < 1 or depth < 1 { return none }
+  Area {
+    left: try Coordinate.of(left),
+    top: try Coordinate.of(top),
+    right: try Coordinate.of(left + width - 1),
+    bottom: try Coordinate.of(top + depth - 1),
+  }
+}
+
+pub fn Area.between(a: Cell, b: Cell) -> Area {
+  Area { left: min(a.x, b.x), top: min(a.y, b.y), right: max(a.x, b.x), bottom: max(a.y, b.y) }
+}
+
+pub fn Area.width(self) -> Int { @right - @left + 1 }
+pub fn Area.depth(self) -> Int { @bottom - @top + 1 }
+
+pub fn Area.middle(self) -> Cell {
+  Cell { x: @left + (@right - @left) / 2, y: @top + (@bottom - @top) / 2 }
+}
+
+pub fn Area.has(self, cell: Cell) -> Bool {
+  @left <= cell.x <= @right and @top <= cell.y <= @bottom
+}
+
+pub fn Area.holds(self, inner: Area) -> Bool {
+  @left <= inner.left and inner.right <= @right and @top <= inner.top and inner.bottom <= @bottom
+}
+
+// Whether fewer than `gap` cells lie between them. With no gap, it's whether they overlap.
+pub fn Area.meets(self, other: Area, gap: u8 = 0) -> Bool {
+  @left <= other.right + gap
+    and other.left <= @right + gap
+    and @top <= other.bottom + gap
+    and other.top <= @bottom + gap
+}
+
+pub fn Area.moved(self, right: Int, down: Int) -> Area? {
+  Area.at(@left + right, @top + down, @width(), @depth())
+}

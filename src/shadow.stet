@@ -1,0 +1,116 @@
+// The shadow that one solid casts at one time step.
+//
+// A solid's footprint is convex, so its shadow is that footprint swept away from the sun. A point
+// is inside such a shape if it's between the shape's ends along the normal of each side: across the
+// map, down it, along both diagonals, and square to the sunlight. That takes whole numbers alone.
+import ./grid { Area, Cell, Coordinate }
+import ./sun { Ray }
+
+// Heights and outlines are in hundredths of a cell.
+pub const units_per_cell = 100
+
+pub const max_height = 1000 * units_per_cell
+
+pub type Height = Int where 0 <= it <= max_height
+
+const max_position = (grid.reach + 1) * units_per_cell
+
+type Position = Int where -max_position <= it <= max_position
+
+// A rectangle whose corners are cut off at 45°, `bevel` back along each side.
+pub data Footprint {
+  left: Position,
+  top: Position,
+  right: Position,
+  bottom: Position,
+  bevel: Position = 0,
+}
+
+pub fn Footprint.square(area: Area) -> Footprint {
+  Footprint {
+    left: area.left * units_per_cell,
+    top: area.top * units_per_cell,
+    right: (area.right + 1) * units_per_cell,
+    bottom: (area.bottom + 1) * units_per_cell,
+  }
+}
+
+// An octagon, which is a regular one if the area is a square.
+pub fn Footprint.round(area: Area) -> Footprint {
+  Footprint {
+    ..Footprint.square(area),
+    bevel: min(area.width(), area.depth()) * units_per_cell * 293 / 1000,
+  }
+}
+
+// Fills its footprint from `base` up to `height` above the ground.
+pub data Solid { footprint: Footprint, base: Height = 0, height: Height } where base <= height
+
+// Whether this is the other solid, with its top where it was or higher.
+pub spec fn Solid.is_raised_from(self, other: Solid) -> Bool {
+  @footprint == other.footprint and @base == other.base and @height >= other.height
+}
+
+data Span { low: Int, high: Int }
+
+fn Span.has(self, value: Int) -> Bool { @low <= value <= @high }
+
+// The ground that `low..=high` shades along one axis, on which the ray's run is `run`. It's scaled
+// by `sun.rise`, so that nothing is divided.
+fn Solid.swept(self, low: Int, high: Int, run: Int) -> Span {
+  if run >= 0 {
+    Span { low: low * sun.rise - @height * run, high: high * sun.rise - @base * run }
+  } else {
+    Span { low: low * sun.rise - @base * run, high: high * sun.rise - @height * run }
+  }
+}
+
+// Where the footprint lies on the axis that's square to the sunlight.
+fn Footprint.sideways(self, ray: Ray) -> Span {
+  cut = @bevel * min(ray.right.abs(), ray.down.abs())
+  (a, b) = (@left * ray.down, @right * ray.down)
+  (c, d) = (@top * ray.right, @bottom * ray.right)
+  Span { low: min(a, b) - max(c, d) + cut, high: max(a, b) - min(c, d) - cut }
+}
+
+pub type Shadow { ray: Ray, across: Span, down: Span, sum: Span, difference: Span, sideways: Span }
+
+pub fn Solid.shadow(self, ray: Ray) -> Shadow {
+  Footprint { left, top, right, bottom, bevel } = @footprint
+  Shadow {
+    ray,
+    across: @swept(left, right, ray.right),
+    down: @swept(top, bottom, ray.down),
+    sum: @swept(left + top + bevel, right + bottom - bevel, ray.right + ray.down),
+    difference: @swept(left - bottom + bevel, right - top - bevel, ray.right - ray.down),
+    sideways: @footprint.sideways(ray),
+  }
+}
+
+fn center(coordinate: Coordinate) -> Int { coordinate * units_per_cell + units_per_cell / 2 }
+
+// A cell is in the shadow if its center is.
+pub fn Shadow.covers(self, cell: Cell) -> Bool {
+  (x, y) = (center(cell.x), center(cell.y))
+  @across.has(x * sun.rise)
+    and @down.has(y * sun.rise)
+    and @sideways.has(x * @ray.down - y * @ray.right)
+    and @sum.has((x + y) * sun.rise)
+    and @difference.has((x - y) * sun.rise)
+}
+
+pub proof fn taller_covers_as_much(before: Solid, after: Solid, ray: Ray, cell: Cell) {
+  require after.is_raised_from(before)
+  claim if before.shadow(ray).covers(cell) { after.shadow(ray).covers(cell) }
+
+  taller_sweeps_as_far(before, after, ray.right)
+  taller_sweeps_as_far(before, after, ray.down)
+  taller_sweeps_as_far(before, after, ray.right + ray.down)
+  taller_sweeps_as_far(before, after, ray.right - ray.down)
+}
+
+proof fn taller_sweeps_as_far(before: Solid, after: Solid, run: Int) {
+  require after.is_raised_from(before)
+  claim if run >= 0 { after.height * run >= before.height * run }
+  claim if run < 0 { after.height * run <= before.height * run }
+}
