@@ -99,6 +99,18 @@ pub fn Shadow.covers(self, cell: Cell) -> Bool {
     and @difference.has((x - y) * sun.rise)
 }
 
+// A quick test, which is false only if the shadow misses the whole area.
+pub fn Shadow.may_reach(self, area: Area) -> Bool {
+  claim every cell: Cell {
+    if area.has(cell) and @covers(cell) { result }
+  }
+
+  @across.low <= center(area.right) * sun.rise
+    and center(area.left) * sun.rise <= @across.high
+    and @down.low <= center(area.bottom) * sun.rise
+    and center(area.top) * sun.rise <= @down.high
+}
+
 pub proof fn taller_covers_as_much(before: Solid, after: Solid, ray: Ray, cell: Cell) {
   require after.is_raised_from(before)
   claim if before.shadow(ray).covers(cell) { after.shadow(ray).covers(cell) }

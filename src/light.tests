@@ -1,0 +1,48 @@
+import ./samples { area, bed, december_21, fence, house, june_21, open_yard, tree }
+
+fn total(garden: Plan, day: Day, x: grid.Coordinate, y: grid.Coordinate) -> Int {
+  Daylight.of(garden, day).total(Cell { x, y })
+}
+
+test "an open yard gets all of the daylight" {
+  expect total(open_yard(), june_21, 5, 5) == 149
+  expect total(open_yard(), december_21, 5, 5) == 91
+}
+
+test "in December, a house shades its north side all day, and its south side not at all" {
+  garden = Plan { ..open_yard(), obstacles: [house(area(0, 8, 24, 4), 20)] }
+  expect total(garden, december_21, 12, 7) == 0
+  expect total(garden, december_21, 12, 12) == 91
+  expect total(garden, june_21, 12, 9) == 0
+}
+
+test "a long wall to the east takes away the morning" {
+  garden = Plan { ..open_yard(), obstacles: [fence(area(10, -500, 1, 1000), 100)] }
+  expect total(garden, june_21, 9, 5) == 75
+}
+
+test "a shadow that lies inside another costs nothing more" {
+  tall = house(area(8, 8, 6, 6), 20)
+  alone = Plan { ..open_yard(), obstacles: [tall] }
+  crowded = Plan { ..open_yard(), obstacles: [tall, tall, house(area(9, 9, 3, 3), 10)] }
+  expect 0 < total(alone, june_21, 6, 8) < 149
+  expect total(crowded, june_21, 6, 8) == total(alone, june_21, 6, 8)
+}
+
+test "a tree's crown casts shade only in its leafy months, and its trunk all year" {
+  leafy = Plan { ..open_yard(), obstacles: [tree(area(5, 5, 11, 11), 30)] }
+  trunk = Plan { ..open_yard(), obstacles: [house(area(10, 10, 1, 1), 30)] }
+  last_leafy_day = Day { month: :sep, part: :end }
+  first_bare_day = Day { month: :oct, part: :start }
+  expect total(leafy, last_leafy_day, 10, 2) < total(trunk, last_leafy_day, 10, 2) - 30
+  expect total(leafy, first_bare_day, 10, 2) == total(trunk, first_bare_day, 10, 2)
+  expect total(leafy, first_bare_day, 10, 2) < total(open_yard(), first_bare_day, 10, 2)
+}
+
+test "a trellis shades the side of it that's away from the sun, while the beans are up" {
+  garden = Plan { ..open_yard(), beds: [bed("Beans", area(4, 8, 12, 3), trellis: :bottom)] }
+  september = Day { month: :sep, part: :end }
+  expect total(garden, september, 10, 10) < 10
+  expect total(garden, september, 10, 11) == total(open_yard(), september, 10, 11)
+  expect total(garden, december_21, 10, 10) == 91
+}

@@ -1,0 +1,87 @@
+// What the gardener has drawn, and the solids that it stands for in each month.
+import ./calendar { Month, Months }
+import ./grid { Area }
+import ./shadow { Footprint, Height, Solid, units_per_cell }
+import ./sun { Site }
+
+pub type Name = Text where not it.is_empty(), "can't be blank"
+
+// `clearance` is the height of the lowest branches.
+pub data Crown { clearance: Height, leaves: Months }
+
+pub type Kind = house | fence | tree(Crown)
+
+// A tree's area is the spread of its crown.
+pub data Obstacle { name: Name, kind: Kind, area: Area, height: Height }
+  where kind.lowest_height() <= height, "a tree can't be lower than its lowest branches"
+
+pub fn Kind.lowest_height(self) -> Height {
+  if self is :tree(crown) { crown.clearance } else { 0 }
+}
+
+// The ground that it takes up. For a tree, that's just the trunk.
+pub fn Obstacle.ground(self) -> Area {
+  if @kind is :tree(_) { Area.between(@area.middle(), @area.middle()) } else { @area }
+}
+
+// What stands on the ground all year.
+fn Obstacle.body(self) -> Solid {
+  Solid { footprint: Footprint.square(@ground()), height: @height }
+}
+
+fn Obstacle.foliage(self, month: Month) -> Solid? {
+  :tree(crown) = @kind else return none
+  if not crown.leaves.has(month) { return none }
+  Solid { footprint: Footprint.round(@area), base: crown.clearance, height: @height }
+}
+
+pub type Side = top | right | bottom | left
+
+// It stands along one side of a bed, and casts shade in the months when the beans cover it.
+pub data Trellis { side: Side, height: Height, leaves: Months }
+
+const trellis_thickness = units_per_cell / 5
+
+// The sun that a bed needs each day, in time steps.
+pub type Target = Int where 1 <= it <= sun.steps_per_day
+
+pub data Bed { name: Name, area: Area, season: Months, target: Target, trellis: Trellis? = none }
+
+pub fn Bed.foliage(self, month: Month) -> Solid? {
+  trellis = try @trellis
+  if not trellis.leaves.has(month) { return none }
+
+  whole = Footprint.square(@area)
+  footprint = match trellis.side {
+    :top => Footprint { ..whole, bottom: whole.top + trellis_thickness }
+    :right => Footprint { ..whole, left: whole.right - trellis_thickness }
+    :bottom => Footprint { ..whole, top: whole.bottom - trellis_thickness }
+    :left => Footprint { ..whole, right: whole.left + trellis_thickness }
+  }
+
+  Solid { footprint, height: trellis.height }
+}
+
+// In cells. A yard this large has as much room again beyond it for the neighbors.
+pub const max_yard_side = grid.reach / 2
+
+pub type YardSide = Int where 1 <= it <= max_yard_side
+
+pub data Plan {
+  site: Site,
+  width: YardSide,
+  depth: YardSide,
+  obstacles: List<Obstacle> = [],
+  beds: List<Bed> = [],
+}
+
+pub fn Plan.yard(self) -> Area {
+  Area { left: 0, top: 0, right: @width - 1, bottom: @depth - 1 }
+}
+
+// Everything that casts shade in this month.
+pub fn Plan.solids(self, month: Month) -> List<Solid> {
+  @obstacles.map(obstacle => obstacle.body())
+    + @obstacles.filter_map(obstacle => obstacle.foliage(month))
+    + @beds.filter_map(bed => bed.foliage(month))
+}

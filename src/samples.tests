@@ -1,0 +1,92 @@
+// Yards for the other tests.
+import random
+import ./calendar { Day, Month, Months }
+import ./grid { Area }
+import ./plan { Bed, Crown, Kind, Obstacle, Plan, Side, Trellis }
+import ./sun { Site }
+
+pub const summer = Months { first: :apr, last: :sep }
+pub const june_21 = Day { month: :jun, part: :middle }
+pub const december_21 = Day { month: :dec, part: :middle }
+
+pub fn area(left: Int, top: Int, width: Int, depth: Int) -> Area {
+  Area.at(left, top, width, depth) else panic("it's off the map")
+}
+
+// A bare yard at 40° north, with north at the top.
+pub fn open_yard() -> Plan {
+  Plan { site: Site { latitude: 4000, north: 0 }, width: 24, depth: 18 }
+}
+
+pub fn house(place: Area, feet: Int) -> Obstacle {
+  Obstacle { name: "House", kind: :house, area: place, height: feet * 100 }
+}
+
+pub fn fence(place: Area, feet: Int) -> Obstacle {
+  Obstacle { name: "Fence", kind: :fence, area: place, height: feet * 100 }
+}
+
+pub fn tree(place: Area, feet: Int, leaves: Months = summer) -> Obstacle {
+  Obstacle {
+    name: "Oak",
+    kind: :tree(Crown { clearance: 600, leaves }),
+    area: place,
+    height: feet * 100,
+  }
+}
+
+// It needs six hours a day from April to September.
+pub fn bed(name: Str, place: Area, trellis: Side? = none) -> Bed {
+  Bed {
+    name,
+    area: place,
+    season: summer,
+    target: 60,
+    trellis: trellis.map(side => Trellis { side, height: 700, leaves: summer }),
+  }
+}
+
+fn random_months(edit rng: random.Rng) -> Months {
+  first = rng.below(12)
+  Months { first: Month.all[first], last: Month.all[(first + rng.below(4)) % 12] }
+}
+
+fn random_obstacle(edit rng: random.Rng) -> Obstacle {
+  crown = Crown { clearance: rng.below(600), leaves: random_months(edit rng) }
+  kind: Kind = match rng.below(3) {
+    0 => :house
+    1 => :fence
+    else => :tree(crown)
+  }
+
+  Obstacle {
+    name: "Obstacle",
+    kind,
+    area: area(rng.below(16) - 5, rng.below(14) - 5, rng.below(6) + 1, rng.below(6) + 1),
+    height: kind.lowest_height() + rng.below(1000),
+  }
+}
+
+fn random_bed(edit rng: random.Rng) -> Bed {
+  season = random_months(edit rng)
+  trellis = Trellis { side: Side.all[rng.below(4)], height: rng.below(900), leaves: season }
+  Bed {
+    name: "Bed",
+    area: area(rng.below(8), rng.below(6), rng.below(3) + 1, rng.below(3) + 1),
+    season,
+    target: rng.below(90) + 1,
+    trellis: if rng.below(2) == 0 { trellis } else { none },
+  }
+}
+
+// A small yard anywhere on earth, crowded enough for its shadows to overlap.
+pub fn random_yard(seed: u64) -> Plan {
+  var rng = random.new(seed)
+  Plan {
+    site: Site { latitude: rng.below(18_001) - 9000, north: rng.below(360) },
+    width: 10,
+    depth: 8,
+    obstacles: List.filled_by(rng.below(4) + 1, _ => random_obstacle(edit rng)),
+    beds: List.filled_by(rng.below(2) + 1, _ => random_bed(edit rng)),
+  }
+}
