@@ -13,7 +13,8 @@ pub spec fn is_shaded(solids: [Solid], ray: Ray, cell: Cell) -> Bool {
 // it.
 pub spec fn sun_steps(garden: Plan, day: Day, cell: Cell) -> Int {
   rays = garden.site.rays(day)
-  rays.size - rays.count(ray => is_shaded(garden.solids(day.month), ray, cell))
+  solids = garden.solids(day.month)
+  rays.size - rays.count(ray => is_shaded(solids, ray, cell))
 }
 
 // The shadows at one time step.
@@ -54,4 +55,34 @@ pub fn Daylight.within(self, area: Area) -> Daylight {
   }
 
   Daylight { steps: @steps.map(shade => shade.within(area)) }
+}
+
+// Making obstacles or trellises taller never adds sun to any cell on any day.
+pub proof fn taller_never_adds_sun(before: Plan, after: Plan, day: Day, cell: Cell) {
+  require after.is_raised_from(before)
+  claim sun_steps(after, day, cell) <= sun_steps(before, day, cell)
+
+  plan.every_solid_is_raised(before, after, day.month)
+  shaded_steps_stay(before.solids(day.month), after.solids(day.month), before.site.rays(day), cell)
+}
+
+proof fn shaded_steps_stay(before: [Solid], after: [Solid], rays: [Ray], cell: Cell) {
+  require shadow.are_raised(before, after)
+  claim rays.count(ray => is_shaded(before, ray, cell))
+    <= rays.count(ray => is_shaded(after, ray, cell))
+
+  if rays.last() is some(last) {
+    shade_stays(before, after, last, cell)
+    shaded_steps_stay(before, after, rays[..rays.size - 1], cell)
+  }
+}
+
+proof fn shade_stays(before: [Solid], after: [Solid], ray: Ray, cell: Cell) {
+  require shadow.are_raised(before, after)
+  claim if is_shaded(before, ray, cell) { is_shaded(after, ray, cell) }
+
+  if before.first_where(solid => solid.shadow(ray).covers(cell)) is some(lower)
+      and after.first_where(solid => solid.is_raised_from(lower)) is some(higher) {
+    shadow.taller_covers_as_much(lower, higher, ray, cell)
+  }
 }

@@ -46,3 +46,15 @@ test "a trellis shades the side of it that's away from the sun, while the beans 
   expect total(garden, september, 10, 11) == total(open_yard(), september, 10, 11)
   expect total(garden, december_21, 10, 10) == 91
 }
+
+test "making one thing taller adds no sun anywhere" (seed: u64, day: Day, which: u8, extra: u8) {
+  before = samples.random_yard(seed)
+  var after = copy before
+  after.obstacles[which % after.obstacles.size].height += 10 * Int(extra)
+  (lower, higher) = (Daylight.of(before, day), Daylight.of(after, day))
+  for y in 0..8 {
+    for x in 0..10 {
+      expect higher.total(Cell { x, y }) <= lower.total(Cell { x, y })
+    }
+  }
+}

@@ -85,3 +85,66 @@ pub fn Plan.solids(self, month: Month) -> List<Solid> {
     + @obstacles.filter_map(obstacle => obstacle.foliage(month))
     + @beds.filter_map(bed => bed.foliage(month))
 }
+
+spec fn Obstacle.is_raised_from(self, other: Obstacle) -> Bool {
+  @kind == other.kind and @area == other.area and @height >= other.height
+}
+
+spec fn Bed.is_raised_from(self, other: Bed) -> Bool {
+  lower = other.trellis else return true
+  higher = @trellis else return false
+  @area == other.area
+    and higher.side == lower.side
+    and higher.leaves == lower.leaves
+    and higher.height >= lower.height
+}
+
+// Whether this is the other plan, with any of its obstacles and trellises made taller.
+pub spec fn Plan.is_raised_from(self, other: Plan) -> Bool {
+  @site == other.site
+    and @obstacles.size == other.obstacles.size
+    and @beds.size == other.beds.size
+    and (every i, obstacle in @obstacles { obstacle.is_raised_from(other.obstacles[i]) })
+    and (every i, bed in @beds { bed.is_raised_from(other.beds[i]) })
+}
+
+pub proof fn every_solid_is_raised(before: Plan, after: Plan, month: Month) {
+  require after.is_raised_from(before)
+  claim shadow.are_raised(before.solids(month), after.solids(month))
+
+  prove shadow.are_raised(
+    before.obstacles.map(obstacle => obstacle.body()),
+    after.obstacles.map(obstacle => obstacle.body()),
+  ) by {
+    prove every i, obstacle in before.obstacles {
+      after.obstacles.map(each => each.body())[i].is_raised_from(obstacle.body())
+    }
+  }
+
+  crowns_are_raised(before.obstacles, after.obstacles, month)
+  trellises_are_raised(before.beds, after.beds, month)
+}
+
+proof fn crowns_are_raised(before: [Obstacle], after: [Obstacle], month: Month) {
+  require after.size == before.size, every i, each in after { each.is_raised_from(before[i]) }
+  claim shadow.are_raised(
+    before.filter_map(obstacle => obstacle.foliage(month)),
+    after.filter_map(obstacle => obstacle.foliage(month)),
+  )
+
+  if before.size > 0 {
+    crowns_are_raised(before[..before.size - 1], after[..after.size - 1], month)
+  }
+}
+
+proof fn trellises_are_raised(before: [Bed], after: [Bed], month: Month) {
+  require after.size == before.size, every i, each in after { each.is_raised_from(before[i]) }
+  claim shadow.are_raised(
+    before.filter_map(bed => bed.foliage(month)),
+    after.filter_map(bed => bed.foliage(month)),
+  )
+
+  if before.size > 0 {
+    trellises_are_raised(before[..before.size - 1], after[..after.size - 1], month)
+  }
+}

@@ -51,6 +51,13 @@ pub spec fn Solid.is_raised_from(self, other: Solid) -> Bool {
   @footprint == other.footprint and @base == other.base and @height >= other.height
 }
 
+// Whether each of the solids is still there afterward, as tall or taller.
+pub spec fn are_raised(before: [Solid], after: [Solid]) -> Bool {
+  every lower in before {
+    any higher in after { higher.is_raised_from(lower) }
+  }
+}
+
 data Span { low: Int, high: Int }
 
 fn Span.has(self, value: Int) -> Bool { @low <= value <= @high }
