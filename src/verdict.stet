@@ -1,0 +1,132 @@
+// Decides whether a bed is sunny.
+import parallel
+import ./calendar { Day }
+import ./grid { Area, Cell }
+import ./light { Daylight, sun_steps }
+import ./plan { Bed, Plan }
+
+// The sun that one cell gets on one day.
+pub data Reading { steps: Int, day: Day, cell: Cell }
+
+fn dimmest_on(garden: Plan, area: Area, day: Day) -> Reading {
+  claim result.day == day and area.has(result.cell)
+  claim result.steps == sun_steps(garden, day, result.cell)
+  claim every cell: Cell {
+    if area.has(cell) { result.steps <= sun_steps(garden, day, cell) }
+  }
+
+  daylight = Daylight.of(garden, day).within(area)
+  corner = Cell { x: area.left, y: area.top }
+  var lowest = Reading { steps: daylight.total(corner), day, cell: corner }
+  for y in area.top..area.bottom + 1 {
+    invariant lowest.day == day
+      and area.has(lowest.cell)
+      and lowest.steps == daylight.total(lowest.cell)
+    invariant every cell: Cell {
+      if area.has(cell) and cell.y < y { lowest.steps <= daylight.total(cell) }
+    }
+
+    for x in area.left..area.right + 1 {
+      invariant lowest.day == day
+        and area.has(lowest.cell)
+        and lowest.steps == daylight.total(lowest.cell)
+      invariant every cell: Cell {
+        if area.has(cell) and (cell.y < y or (cell.y == y and cell.x < x)) {
+          lowest.steps <= daylight.total(cell)
+        }
+      }
+
+      steps = daylight.total(Cell { x, y })
+      if steps < lowest.steps { lowest = Reading { steps, day, cell: Cell { x, y } } }
+    }
+  }
+
+  lowest
+}
+
+// The bed's dimmest cell, on the worst day of its season.
+fn dimmest(garden: Plan, bed: Bed) -> Reading {
+  claim bed.season.has(result.day.month) and bed.area.has(result.cell)
+  claim result.steps == sun_steps(garden, result.day, result.cell)
+  claim every day: Day {
+    every cell: Cell {
+      if bed.season.has(day.month) and bed.area.has(cell) {
+        result.steps <= sun_steps(garden, day, cell)
+      }
+    }
+  }
+
+  readings = parallel.map(bed.season.days(), day => dimmest_on(garden, bed.area, day))
+  readings.min_by(reading => reading.steps) else panic("a season has days")
+}
+
+// Why a bed can't be built where it is.
+pub type Clash = outside_the_yard | overlaps(Text)
+
+fn clash(garden: Plan, which: Size) -> Clash? {
+  area = garden.beds[which].area
+  if not garden.yard().holds(area) { return :outside_the_yard }
+  if garden.obstacles.first_where(obstacle => obstacle.ground().meets(area)) is some(obstacle) {
+    return :overlaps(obstacle.name)
+  }
+
+  for index, other in garden.beds {
+    if index != which and other.area.meets(area) { return :overlaps(other.name) }
+  }
+
+  none
+}
+
+pub type Status = sunny | too_shady | misplaced(Clash)
+
+pub data Verdict { status: Status, dimmest: Reading }
+
+pub spec fn meets_its_target(garden: Plan, bed: Bed) -> Bool {
+  every day: Day {
+    every cell: Cell {
+      if bed.season.has(day.month) and bed.area.has(cell) {
+        sun_steps(garden, day, cell) >= bed.target
+      }
+    }
+  }
+}
+
+// Judges the bed at position `which` in the plan.
+pub fn judge(garden: Plan, which: Size) -> Verdict {
+  require which < garden.beds.size
+  spec judged = garden.beds[which]
+
+  claim if result.status is :sunny { meets_its_target(garden, judged) }
+  claim if result.status is :too_shady { not meets_its_target(garden, judged) }
+  claim (result.status is :misplaced(_)) == not is_buildable(garden, which)
+
+  bed = garden.beds[which]
+  reading = dimmest(garden, bed)
+  status: Status = if clash(garden, which) is some(reason) {
+    :misplaced(reason)
+  } else if reading.steps >= bed.target {
+    :sunny
+  } else {
+    :too_shady
+  }
+
+  Verdict { status, dimmest: reading }
+}
+
+pub spec fn is_buildable(garden: Plan, which: Int) -> Bool {
+  require 0 <= which < garden.beds.size
+
+  area = garden.beds[which].area
+  garden.yard().holds(area)
+    and (every obstacle in garden.obstacles { not obstacle.ground().meets(area) })
+    and (every index, other in garden.beds { index == which or not other.area.meets(area) })
+}
+
+pub fn Status.title(self) -> Text {
+  match self {
+    :sunny => "sunny"
+    :too_shady => "too shady"
+    :misplaced(:outside_the_yard) => "outside the yard"
+    :misplaced(:overlaps(name)) => "overlaps {name}"
+  }
+}
