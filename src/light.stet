@@ -1,4 +1,5 @@
 // Adds up the sun that each cell gets.
+import parallel
 import ./calendar { Day }
 import ./grid { Area, Cell }
 import ./plan { Plan }
@@ -55,6 +56,30 @@ pub fn Daylight.within(self, area: Area) -> Daylight {
   }
 
   Daylight { steps: @steps.map(shade => shade.within(area)) }
+}
+
+// Each cell's total on the worst of some days.
+pub type SunMap { pub readonly area: Area, rows: List<List<Int>> }
+
+pub fn SunMap.of(garden: Plan, days: [Day], area: Area) -> SunMap {
+  require not days.is_empty()
+
+  daylights = parallel.map(days, day => Daylight.of(garden, day).within(area))
+  rows = parallel.filled_by(area.depth(), row => {
+    y = area.top + row
+    nearby = daylights.map(daylight => daylight.within(Area { ..area, top: y, bottom: y }))
+    List.filled_by(area.width(), column => {
+      totals = nearby.map(daylight => daylight.total(Cell { x: area.left + column, y }))
+      totals.min() else panic("there's at least one day")
+    })
+  })
+
+  SunMap { area, rows }
+}
+
+// Returns none outside the map's area.
+pub fn SunMap.at(self, cell: Cell) -> Int? {
+  if @area.has(cell) { @rows[cell.y - @area.top][cell.x - @area.left] } else { none }
 }
 
 // Making obstacles or trellises taller never adds sun to any cell on any day.

@@ -58,3 +58,29 @@ test "making one thing taller adds no sun anywhere" (seed: u64, day: Day, which:
     }
   }
 }
+
+// Marks each step that any solid shades, and counts the steps that are left.
+fn plain_total(garden: Plan, day: Day, cell: Cell) -> Int {
+  var lit = Set.of(garden.site.rays(day).map(ray => ray.step))
+  for solid in garden.solids(day.month) {
+    for ray in garden.site.rays(day) {
+      if solid.shadow(ray).covers(cell) { _ = lit.swap_remove(ray.step) }
+    }
+  }
+
+  lit.size
+}
+
+test "a map shows each cell's worst day" (seed: u64, first: Day, second: Day) {
+  garden = samples.random_yard(seed)
+  map = SunMap.of(garden, [first, second], area(2, 1, 4, 3))
+  for y in 1..4 {
+    for x in 2..6 {
+      cell = Cell { x, y }
+      expect map.at(cell)
+        == min(plain_total(garden, first, cell), plain_total(garden, second, cell))
+    }
+  }
+
+  expect map.at(Cell { x: 6, y: 1 }) is none
+}
