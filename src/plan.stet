@@ -2,7 +2,8 @@
 import ./calendar { Month, Months }
 import ./grid { Area }
 import ./shadow { Footprint, Height, Solid, units_per_cell }
-import ./sun { Site }
+import ./sun { Bearing, Site }
+import ./units { Units }
 
 pub type Name = Text where not it.is_empty(), "can't be blank"
 
@@ -35,7 +36,12 @@ fn Obstacle.foliage(self, month: Month) -> Solid? {
   Solid { footprint: Footprint.round(@area), base: crown.clearance, height: @height }
 }
 
-pub type Side = top | right | bottom | left
+pub table Side | bearing: Bearing {
+  top          | 0
+  right        | 90
+  bottom       | 180
+  left         | 270
+}
 
 // It stands along one side of a bed, and casts shade in the months when the beans cover it.
 pub data Trellis { side: Side, height: Height, leaves: Months }
@@ -69,6 +75,7 @@ pub type YardSide = Int where 1 <= it <= max_yard_side
 
 pub data Plan {
   site: Site,
+  units: Units = :feet,
   width: YardSide,
   depth: YardSide,
   obstacles: List<Obstacle> = [],
@@ -77,6 +84,10 @@ pub data Plan {
 
 pub fn Plan.yard(self) -> Area {
   Area { left: 0, top: 0, right: @width - 1, bottom: @depth - 1 }
+}
+
+pub fn Plan.size_title(self, area: Area) -> Text {
+  "{@units.length(area.width())} by {@units.length(area.depth())}"
 }
 
 // Everything that casts shade in this month.

@@ -18,6 +18,19 @@ pub type Bearing = Int where 0 <= it < 360
 
 pub data Site { latitude: Latitude, north: Bearing }
 
+pub fn Site.latitude_title(self) -> Text {
+  "{F64(@latitude.abs()) / 100.0}° {if @latitude < 0 { "S" } else { "N" }}"
+}
+
+const compass_points = [
+  "north", "northeast", "east", "southeast", "south", "southwest", "west", "northwest",
+]
+
+// The nearest point of the compass to a direction on the map.
+pub fn Site.compass_point(self, direction: Bearing) -> Text {
+  compass_points[(direction - @north + 360 + 22) / 45 % 8]
+}
+
 // A run is the distance that a ray covers on the map while it rises by `rise`.
 pub const rise = 10_000
 
