@@ -71,3 +71,8 @@ pub fn Day.after(self, count: Int) -> Day {
   position = sampled_days.find(self) else panic("every Day is sampled")
   sampled_days[(position + count).floor_mod(sampled_days.size)]
 }
+
+// The warm half of the year, on one side of the equator.
+pub fn growing_season(is_southern: Bool) -> Months {
+  if is_southern { Months { first: :oct, last: :mar } } else { Months { first: :apr, last: :sep } }
+}

@@ -57,3 +57,24 @@ pub fn Area.meets(self, other: Area, gap: u8 = 0) -> Bool {
 pub fn Area.moved(self, right: Int, down: Int) -> Area? {
   Area.at(@left + right, @top + down, @width(), @depth())
 }
+
+// The smallest area that holds them both.
+pub fn Area.joined(self, other: Area) -> Area {
+  Area {
+    left: min(@left, other.left),
+    top: min(@top, other.top),
+    right: max(@right, other.right),
+    bottom: max(@bottom, other.bottom),
+  }
+}
+
+// The cells that are in both, if there are any.
+pub fn Area.shared(self, other: Area) -> Area? {
+  if not @meets(other) { return none }
+  Area {
+    left: max(@left, other.left),
+    top: max(@top, other.top),
+    right: min(@right, other.right),
+    bottom: min(@bottom, other.bottom),
+  }
+}

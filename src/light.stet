@@ -1,5 +1,4 @@
 // Adds up the sun that each cell gets.
-import parallel
 import ./calendar { Day }
 import ./grid { Area, Cell }
 import ./plan { Plan }
@@ -64,8 +63,8 @@ pub type SunMap { pub readonly area: Area, rows: List<List<Int>> }
 pub fn SunMap.of(garden: Plan, days: [Day], area: Area) -> SunMap {
   require not days.is_empty()
 
-  daylights = parallel.map(days, day => Daylight.of(garden, day).within(area))
-  rows = parallel.filled_by(area.depth(), row => {
+  daylights = days.map(day => Daylight.of(garden, day).within(area))
+  rows = List.filled_by(area.depth(), row => {
     y = area.top + row
     nearby = daylights.map(daylight => daylight.within(Area { ..area, top: y, bottom: y }))
     List.filled_by(area.width(), column => {

@@ -1,8 +1,8 @@
 // What the gardener has drawn, and the solids that it stands for in each month.
 import ./calendar { Month, Months }
-import ./grid { Area }
+import ./grid { Area, Cell }
 import ./shadow { Footprint, Height, Solid, units_per_cell }
-import ./sun { Bearing, Site }
+import ./sun { Bearing, Ray, Site }
 import ./units { Units }
 
 pub type Name = Text where not it.is_empty(), "can't be blank"
@@ -25,6 +25,14 @@ pub fn Obstacle.ground(self) -> Area {
   if @kind is :tree(_) { Area.between(@area.middle(), @area.middle()) } else { @area }
 }
 
+// Whether it's a tree whose crown is over this cell.
+pub fn Obstacle.spreads_over(self, cell: Cell) -> Bool {
+  overhead = Ray { step: 0, right: 0, down: 0 }
+  @kind is :tree(_)
+    and @area.has(cell)
+    and Solid { footprint: Footprint.round(@area), height: 0 }.shadow(overhead).covers(cell)
+}
+
 // What stands on the ground all year.
 fn Obstacle.body(self) -> Solid {
   Solid { footprint: Footprint.square(@ground()), height: @height }
@@ -41,6 +49,16 @@ pub table Side | bearing: Bearing {
   right        | 90
   bottom       | 180
   left         | 270
+}
+
+// The area's cells along this side.
+pub fn Side.of(self, area: Area) -> Area {
+  match self {
+    :top => Area { ..area, bottom: area.top }
+    :right => Area { ..area, left: area.right }
+    :bottom => Area { ..area, top: area.bottom }
+    :left => Area { ..area, right: area.left }
+  }
 }
 
 // It stands along one side of a bed, and casts shade in the months when the beans cover it.
@@ -81,6 +99,13 @@ pub data Plan {
   obstacles: List<Obstacle> = [],
   beds: List<Bed> = [],
 }
+
+// A bare yard that fits on a small terminal.
+pub fn Plan.new() -> Plan {
+  Plan { site: Site { latitude: 4000, north: 0 }, width: 24, depth: 18 }
+}
+
+pub fn Plan.growing_season(self) -> Months { calendar.growing_season(@site.latitude < 0) }
 
 pub fn Plan.yard(self) -> Area {
   Area { left: 0, top: 0, right: @width - 1, bottom: @depth - 1 }

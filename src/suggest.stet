@@ -1,6 +1,5 @@
 // Finds the brightest places for a bed. A search ranks every place in the yard, and then
 // verdict.stet judges the best of them, so what a suggestion promises doesn't rest on the search.
-import parallel
 import ./grid { Area, Cell }
 import ./light { Daylight }
 import ./plan { Plan }
@@ -18,7 +17,7 @@ pub data Suggestion { area: Area, verdict: Verdict }
 type LitSteps = [u64; 4]
 
 fn lit_steps(daylight: Daylight, area: Area) -> List<List<LitSteps>> {
-  parallel.filled_by(area.depth(), row => {
+  List.filled_by(area.depth(), row => {
     y = area.top + row
     nearby = daylight.within(Area { ..area, top: y, bottom: y })
     List.filled_by(area.width(), column => {
@@ -80,9 +79,9 @@ fn ranked_places(garden: Plan, which: Size) -> List<Place> {
   for day in bed.season.days() {
     yard = lit_steps(Daylight.of(others, day), garden.yard())
     own = lit_steps(Daylight.of(alone, day), bed.area)
-    places.parallel_each((_, edit place) => {
+    for edit place in places {
       place.steps = min(place.steps, dimmest_at(yard, own, place.area.left, place.area.top))
-    })
+    }
   }
 
   places.sorted_by(place => {

@@ -1,5 +1,4 @@
 // Decides whether a bed is sunny.
-import parallel
 import ./calendar { Day }
 import ./grid { Area, Cell }
 import ./light { Daylight, sun_steps }
@@ -56,7 +55,7 @@ fn dimmest(garden: Plan, bed: Bed) -> Reading {
     }
   }
 
-  readings = parallel.map(bed.season.days(), day => dimmest_on(garden, bed.area, day))
+  readings = bed.season.days().map(day => dimmest_on(garden, bed.area, day))
   readings.min_by(reading => reading.steps) else panic("a season has days")
 }
 
