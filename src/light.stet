@@ -1,6 +1,6 @@
 // Adds up the sun that each cell gets.
 import ./calendar { Day }
-import ./grid { Area, Cell }
+import ./grid { Area, Cell, Coordinate }
 import ./plan { Plan }
 import ./shadow { Shadow, Solid }
 import ./sun { Ray }
@@ -28,6 +28,31 @@ pub fn Shade.cast(solids: [Solid], ray: Ray) -> Shade {
 
 pub fn Shade.covers(self, cell: Cell) -> Bool { @shadows.any(each => each.covers(cell)) }
 
+// Sets `lit` to 1 for each cell of a row that no shadow covers, from `left` on, and to 0 for the
+// rest.
+pub fn Shade.light_row(self, left: Coordinate, y: Coordinate, edit lit: [u8]) {
+  require left + lit.size <= grid.reach + 1
+  claim every i, flag in lit {
+    flag == if @covers(Cell { x: left + i, y }) { 0 } else { 1 }
+  }
+
+  lit.fill(1)
+  for done, each in @shadows {
+    invariant every i, flag in lit {
+      flag
+        == if @shadows[..done].any(earlier => earlier.covers(Cell { x: left + i, y })) {
+          0
+        } else {
+          1
+        }
+    }
+
+    columns = each.columns(y)
+    (from, to) = (max(columns.low - left, 0), min(columns.high + 1 - left, lit.size))
+    if from < to { lit[from..to].fill(0) }
+  }
+}
+
 fn Shade.within(self, area: Area) -> Shade {
   claim every cell: Cell {
     if area.has(cell) { result.covers(cell) == @covers(cell) }
@@ -48,6 +73,31 @@ pub fn Daylight.of(garden: Plan, day: Day) -> Daylight {
 
 pub fn Daylight.total(self, cell: Cell) -> Int { @steps.count(shade => not shade.covers(cell)) }
 
+// The totals for one of the area's rows. It's much quicker than asking about each cell.
+pub fn Daylight.row_totals(self, area: Area, y: Coordinate) -> List<Int> {
+  claim result.size == area.width()
+  claim every i, steps in result { steps == @total(Cell { x: area.left + i, y }) }
+
+  var totals = List.filled(area.width(), 0), lit = List.filled(area.width(), u8(0))
+  for done, shade in @steps {
+    invariant every i, steps in totals {
+      steps == @steps[..done].count(earlier => not earlier.covers(Cell { x: area.left + i, y }))
+    }
+
+    shade.light_row(area.left, y, edit lit)
+    add_each(edit totals, lit)
+  }
+
+  totals
+}
+
+fn add_each(edit totals: [Int], amounts: [u8]) {
+  require totals.size == amounts.size
+  claim every i, total in totals { total == (old totals)[i] + amounts[i] }
+
+  for i, amount in amounts { totals[i] += amount }
+}
+
 // Leaves out shadows that fall elsewhere, which makes it quicker to ask about this area's cells.
 pub fn Daylight.within(self, area: Area) -> Daylight {
   claim every cell: Cell {
@@ -63,15 +113,15 @@ pub type SunMap { pub readonly area: Area, rows: List<List<Int>> }
 pub fn SunMap.of(garden: Plan, days: [Day], area: Area) -> SunMap {
   require not days.is_empty()
 
-  daylights = days.map(day => Daylight.of(garden, day).within(area))
-  rows = List.filled_by(area.depth(), row => {
-    y = area.top + row
-    nearby = daylights.map(daylight => daylight.within(Area { ..area, top: y, bottom: y }))
-    List.filled_by(area.width(), column => {
-      totals = nearby.map(daylight => daylight.total(Cell { x: area.left + column, y }))
-      totals.min() else panic("there's at least one day")
-    })
-  })
+  var rows = List.filled(area.depth(), List.filled(area.width(), sun.steps_per_day))
+  for day in days {
+    daylight = Daylight.of(garden, day).within(area)
+    for row, edit lowest in rows {
+      for x, steps in daylight.row_totals(area, area.top + row) {
+        lowest[x] = min(lowest[x], steps)
+      }
+    }
+  }
 
   SunMap { area, rows }
 }

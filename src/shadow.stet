@@ -58,9 +58,33 @@ pub spec fn are_raised(before: [Solid], after: [Solid]) -> Bool {
   }
 }
 
-data Span { low: Int, high: Int }
+// It includes both ends, and is empty if `high` is below `low`.
+pub data Span { low: Int, high: Int }
 
-fn Span.has(self, value: Int) -> Bool { @low <= value <= @high }
+pub fn Span.has(self, value: Int) -> Bool { @low <= value <= @high }
+
+fn Span.plus(self, offset: Int) -> Span { Span { low: @low + offset, high: @high + offset } }
+
+fn Span.shared(self, other: Span) -> Span {
+  Span { low: max(@low, other.low), high: min(@high, other.high) }
+}
+
+const no_columns = Span { low: 0, high: -1 }
+
+// The coordinates that are in this span once they're multiplied by `factor`.
+fn Span.divided(self, factor: Int) -> Span {
+  claim every x: Coordinate { result.has(x) == (@low <= x * factor <= @high) }
+
+  if factor > 0 {
+    Span { low: -(-@low).floor_div(factor), high: @high.floor_div(factor) }
+  } else if factor < 0 {
+    Span { low: -@high.floor_div(-factor), high: (-@low).floor_div(-factor) }
+  } else if @has(0) {
+    Span { low: -grid.reach, high: grid.reach }
+  } else {
+    no_columns
+  }
+}
 
 // The ground that `low..=high` shades along one axis, on which the ray's run is `run`. It's scaled
 // by `sun.rise`, so that nothing is divided.
@@ -104,6 +128,19 @@ pub fn Shadow.covers(self, cell: Cell) -> Bool {
     and @sideways.has(x * @ray.down - y * @ray.right)
     and @sum.has((x + y) * sun.rise)
     and @difference.has((x - y) * sun.rise)
+}
+
+// The cells that it covers in one row, from `covers` solved for x.
+pub fn Shadow.columns(self, row: Coordinate) -> Span {
+  claim every x: Coordinate { result.has(x) == @covers(Cell { x, y: row }) }
+
+  y = center(row)
+  if not @down.has(y * sun.rise) { return no_columns }
+
+  upright = @across.shared(@sum.plus(-y * sun.rise)).shared(@difference.plus(y * sun.rise))
+  slanted =
+    @sideways.plus(y * @ray.right - center(0) * @ray.down).divided(units_per_cell * @ray.down)
+  upright.plus(-center(0) * sun.rise).divided(units_per_cell * sun.rise).shared(slanted)
 }
 
 // A quick test, which is false only if the shadow misses the whole area.

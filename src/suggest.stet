@@ -1,6 +1,6 @@
 // Finds the brightest places for a bed. A search ranks every place in the yard, and then
 // verdict.stet judges the best of them, so what a suggestion promises doesn't rest on the search.
-import ./grid { Area, Cell }
+import ./grid { Area }
 import ./light { Daylight }
 import ./plan { Plan }
 import ./sun
@@ -17,19 +17,16 @@ pub data Suggestion { area: Area, verdict: Verdict }
 type LitSteps = [u64; 4]
 
 fn lit_steps(daylight: Daylight, area: Area) -> List<List<LitSteps>> {
+  nearby = daylight.within(area)
+  var lit = List.filled(area.width(), u8(0))
   List.filled_by(area.depth(), row => {
-    y = area.top + row
-    nearby = daylight.within(Area { ..area, top: y, bottom: y })
-    List.filled_by(area.width(), column => {
-      var lit: LitSteps = [0; 4]
-      for step, shade in nearby.steps {
-        if not shade.covers(Cell { x: area.left + column, y }) {
-          lit[step / 64] |= u64(1) << (step % 64)
-        }
-      }
+    var cells: List<LitSteps> = List.filled(area.width(), [0; 4])
+    for step, shade in nearby.steps {
+      shade.light_row(area.left, area.top + row, edit lit)
+      for x, flag in lit { cells[x][step / 64] |= u64(flag) << (step % 64) }
+    }
 
-      lit
-    })
+    cells
   })
 }
 

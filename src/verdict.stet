@@ -1,11 +1,27 @@
 // Decides whether a bed is sunny.
 import ./calendar { Day }
-import ./grid { Area, Cell }
+import ./grid { Area, Cell, Coordinate }
 import ./light { Daylight, sun_steps }
 import ./plan { Bed, Plan }
 
 // The sun that one cell gets on one day.
 pub data Reading { steps: Int, day: Day, cell: Cell }
+
+fn dimmest_in_row(daylight: Daylight, day: Day, area: Area, y: Coordinate) -> Reading {
+  claim result.day == day and result.cell.y == y and area.left <= result.cell.x <= area.right
+  claim result.steps == daylight.total(result.cell)
+  claim every x: Coordinate {
+    if area.left <= x <= area.right { result.steps <= daylight.total(Cell { x, y }) }
+  }
+
+  totals = daylight.row_totals(area, y)
+  column = totals.find_min_by(steps => steps) else panic("an area has columns")
+  prove every x: Coordinate {
+    if area.left <= x <= area.right { totals[x - area.left] == daylight.total(Cell { x, y }) }
+  }
+
+  Reading { steps: totals[column], day, cell: Cell { x: area.left + column, y } }
+}
 
 fn dimmest_on(garden: Plan, area: Area, day: Day) -> Reading {
   claim result.day == day and area.has(result.cell)
@@ -15,32 +31,15 @@ fn dimmest_on(garden: Plan, area: Area, day: Day) -> Reading {
   }
 
   daylight = Daylight.of(garden, day).within(area)
-  corner = Cell { x: area.left, y: area.top }
-  var lowest = Reading { steps: daylight.total(corner), day, cell: corner }
-  for y in area.top..area.bottom + 1 {
-    invariant lowest.day == day
-      and area.has(lowest.cell)
-      and lowest.steps == daylight.total(lowest.cell)
-    invariant every cell: Cell {
-      if area.has(cell) and cell.y < y { lowest.steps <= daylight.total(cell) }
-    }
-
-    for x in area.left..area.right + 1 {
-      invariant lowest.day == day
-        and area.has(lowest.cell)
-        and lowest.steps == daylight.total(lowest.cell)
-      invariant every cell: Cell {
-        if area.has(cell) and (cell.y < y or (cell.y == y and cell.x < x)) {
-          lowest.steps <= daylight.total(cell)
-        }
-      }
-
-      steps = daylight.total(Cell { x, y })
-      if steps < lowest.steps { lowest = Reading { steps, day, cell: Cell { x, y } } }
+  readings =
+    List.filled_by(area.depth(), row => dimmest_in_row(daylight, day, area, area.top + row))
+  prove every cell: Cell {
+    if area.has(cell) {
+      readings[cell.y - area.top].steps <= daylight.total(Cell { x: cell.x, y: cell.y })
     }
   }
 
-  lowest
+  readings.min_by(reading => reading.steps) else panic("an area has rows")
 }
 
 // The bed's dimmest cell, on the worst day of its season.
