@@ -1,6 +1,7 @@
 // The state of the interface, and what the gardener can do to it. It knows nothing of the screen.
 import ./calendar { Day, Months }
 import ./grid { Cell }
+import ./pick { Pick }
 import ./plan { Plan }
 
 // What the map's colors show.
@@ -15,6 +16,8 @@ pub data App {
 }
 
 pub fn App.new(take garden: Plan) -> App { App { cursor: garden.yard().middle(), garden } }
+
+pub fn App.picked(self) -> Pick? { pick.at(@garden, @cursor) }
 
 pub fn App.season(self) -> Months { @garden.growing_season() }
 

@@ -5,6 +5,8 @@ import ./app { App }
 import ./keys
 import ./map_view
 import ./palette
+import ./panel
+import ./status
 import ./sun
 
 // This runs several times for each key, so the sun is only worked out inside a canvas, which is
@@ -23,7 +25,12 @@ pub fn show(edit state: App) {
     ui.styled_text(legend(), wraps: false, width: :fit)
   })
 
-  ui.canvas((edit frame) => map_view.draw(edit frame, state))
+  ui.row(gap: 1, () => {
+    ui.canvas((edit frame) => map_view.draw(edit frame, state))
+    ui.canvas(width: :fixed(panel.width), (edit frame) => panel.draw(edit frame, state))
+  })
+
+  ui.canvas(height: :fixed(1), (edit frame) => status.draw(edit frame, state))
   for line in keys.hints(state) { ui.label(line, style: Style { dim: true }) }
 }
 

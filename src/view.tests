@@ -3,6 +3,8 @@ import ./plan { Plan }
 import ./samples { area, bed, fence, house, open_yard, tree }
 
 const right = "\x1b[C"
+const left = "\x1b[D"
+const up = "\x1b[A"
 const far_right = "\x1b[1;2C"
 
 fn render(edit session: ui.Session, edit state: App) -> tui.Frame {
@@ -40,6 +42,27 @@ test "the map shows the hours of the season's worst day, and then of each day" {
 test "houses, fences, trees and trellises are drawn" {
   screen = screen_after(full_yard(), "")
   for mark in ["░░".repeat(8), "││", "()", "♣", "#"] { expect screen.contains(mark) }
+}
+
+test "the panel gives the sun under the cursor, and each bed's verdict" {
+  expect screen_after(open_yard(), "").contains("Here: 11.7 h on Sep 30")
+  expect screen_after(open_yard(), "v").contains("Here: 14.9 h on Jun 21")
+
+  beds = [
+    bed("Kale", area(0, 0, 4, 4)),
+    bed("Peas", area(8, 12, 8, 2), trellis: :bottom),
+    bed("Mint", area(23, 0, 2, 2)),
+  ]
+  screen = screen_after(Plan { ..open_yard(), beds }, "")
+  for row in ["h sunny", "h shady", "won't fit"] { expect screen.contains(row) }
+}
+
+test "what's under the cursor is described" {
+  expect screen_after(full_yard(), "").contains("11 ft from the left edge, 8 ft from the top")
+  expect screen_after(full_yard(), up.repeat(5) + right.repeat(6))
+    .contains("Oak, 7 ft by 7 ft, 18 ft tall, in leaf Apr-Sep")
+  expect screen_after(full_yard(), up.repeat(5) + left.repeat(6))
+    .contains("Beans: sunny. Dimmest cell")
 }
 
 test "the map scrolls to keep the cursor in sight, to the end of the world" {

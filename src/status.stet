@@ -1,0 +1,41 @@
+// The row under the map, which describes what is under the cursor.
+import extra/tui { Frame, Run, Style }
+import ./app { App }
+import ./panel
+import ./plan { Obstacle, Plan }
+import ./sun
+import ./verdict { judge }
+
+fn obstacle_runs(garden: Plan, obstacle: Obstacle) -> List<Run> {
+  var text = "{obstacle.name}, {garden.size_title(obstacle.area)}, {garden.units.height(obstacle.height)} tall"
+  if obstacle.kind is :tree(crown) { text.add(", in leaf {crown.leaves.title()}") }
+  [Run { text }]
+}
+
+fn bed_runs(garden: Plan, which: Size) -> List<Run> {
+  bed = garden.beds[which]
+  judged = judge(garden, which)
+  worst = "{sun.hours(judged.dimmest.steps)} on {judged.dimmest.day.title()}"
+  [
+    Run { text: "{bed.name}: " },
+    Run { text: judged.status.title(), style: panel.status_style(judged.status) },
+    Run { text: ". Dimmest cell {worst}, needs {sun.hours(bed.target)} {bed.season.title()}." },
+  ]
+}
+
+// The distances are to the near side of the cursor's cell.
+fn position(state: App) -> Text {
+  (x, y) = (state.cursor.x, state.cursor.y)
+  if not state.garden.yard().has(state.cursor) { return "Outside the yard" }
+  "{state.garden.units.length(x)} from the left edge, {state.garden.units.length(y)} from the top"
+}
+
+fn description(state: App) -> List<Run> {
+  match state.picked() {
+    some(:obstacle(i)) => obstacle_runs(state.garden, state.garden.obstacles[i])
+    some(:bed(i)) => bed_runs(state.garden, i)
+    none => [Run { text: position(state) }]
+  }
+}
+
+pub fn draw(edit frame: Frame, state: App) { frame.put_row(0, 0, description(state)) }
