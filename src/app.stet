@@ -3,15 +3,18 @@ import ./calendar { Day, Months }
 import ./grid { Cell }
 import ./pick { Pick }
 import ./plan { Plan }
+import ./sun { Ray, Step }
 
 // What the map's colors show.
-pub type Lens = season | day
+pub type Lens = season | day | shadows
 
 pub data App {
   garden: Plan,
   cursor: Cell,
   lens: Lens = :season,
   day: Day = Day { month: :jun, part: :middle },
+  step: Step = 9 * sun.steps_per_hour,
+  is_playing: Bool = false,
   has_quit: Bool = false,
 }
 
@@ -30,8 +33,30 @@ pub fn App.move(edit self, right: Int, down: Int) {
   if @cursor.moved(right, down) is some(cell) { @cursor = cell }
 }
 
-pub fn App.next_lens(edit self) { @lens = Lens.all[(Int(@lens) + 1) % Lens.all.size] }
+pub fn App.next_lens(edit self) {
+  @lens = Lens.all[(Int(@lens) + 1) % Lens.all.size]
+  @is_playing = false
+}
 
 pub fn App.change_day(edit self, count: Int) {
   if @lens is :season { @lens = :day } else { @day = @day.after(count) }
+}
+
+// The sun at the time that's shown, unless it's down.
+pub fn App.ray(self) -> Ray? { @garden.site.ray(@day, @step) }
+
+// Moves the sun by some steps. It skips the night, and stays on the same day.
+pub fn App.change_time(edit self, count: Int) {
+  @lens = :shadows
+  rays = @garden.site.rays(@day)
+  if rays.is_empty() { return }
+  @step = match rays.find_where(ray => ray.step == @step) {
+    some(now) => rays[(now + count).floor_mod(rays.size)].step
+    none => rays[if count > 0 { 0 } else { rays.size - 1 }].step
+  }
+}
+
+pub fn App.toggle_play(edit self) {
+  @lens = :shadows
+  @is_playing = not @is_playing
 }

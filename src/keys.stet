@@ -1,6 +1,7 @@
 // What each key does.
 import extra/tui { Key }
 import ./app { App }
+import ./sun
 
 // How many cells an arrow moves with Shift held.
 const stride = 5
@@ -23,10 +24,17 @@ pub fn press(edit state: App, key: Key, has_shift: Bool) {
     :char('v') => state.next_lens()
     :char('[') => state.change_day(-1)
     :char(']') => state.change_day(1)
+    :char(',') => state.change_time(-1)
+    :char('.') => state.change_time(1)
+    :char('<') => state.change_time(-sun.steps_per_hour)
+    :char('>') => state.change_time(sun.steps_per_hour)
+    :char('p') => state.toggle_play()
     :char('q') => state.has_quit = true
     else => {}
   }
 }
 
 // The keys that are most useful now, in two rows.
-pub fn hints(_state: App) -> [Str; 2] { ["arrows move", "v view  [ ] day  q quit"] }
+pub fn hints(_state: App) -> [Str; 2] {
+  ["arrows move", "v view  [ ] day  , . time  p play  q quit"]
+}

@@ -2,7 +2,7 @@
 import extra/tui { Frame, Style }
 import ./app { App }
 import ./grid { Area, Cell }
-import ./light { SunMap }
+import ./light { Shade, SunMap }
 import ./palette { Rgb }
 import ./plan { Bed, Obstacle }
 import ./sun
@@ -46,49 +46,86 @@ fn obstacle_tile(obstacle: Obstacle) -> Tile {
   }
 }
 
+// What the map says of one cell.
+type Glow = total(Int) | sunlit | shaded | beyond_the_yard
+
+fn Glow.mark(self) -> Text {
+  match self {
+    :total(steps) => hours_mark(steps)
+    :shaded => ":"
+    :sunlit | :beyond_the_yard => " "
+  }
+}
+
+fn Glow.fill(self) -> Rgb {
+  match self {
+    :total(steps) => palette.heat(steps)
+    :sunlit => palette.sunlit
+    :shaded => palette.shade
+    :beyond_the_yard => palette.beyond
+  }
+}
+
 // A bed's cells are green where they meet its target, and red where they fall short.
-fn bed_tile(bed: Bed, cell: Cell, steps: Int?) -> Tile {
+fn bed_tile(bed: Bed, cell: Cell, glow: Glow) -> Tile {
   has_trellis = bed.trellis is some(trellis) and trellis.side.of(bed.area).has(cell)
-  is_bright = steps is some(total) and total >= bed.target
-  Tile {
-    text: (if has_trellis { "#" } else { " " }) + (steps.map(total => hours_mark(total)) else " "),
-    style: (if is_bright { palette.bright_bed } else { palette.dim_bed }).solid(),
+  fill = match glow {
+    :total(steps) if steps >= bed.target => palette.bright_bed
+    :total(_) | :beyond_the_yard => palette.dim_bed
+    :sunlit => palette.bright_bed
+    :shaded => palette.bright_bed.toward(palette.black, 55)
   }
+
+  Tile { text: (if has_trellis { "#" } else { " " }) + glow.mark(), style: fill.solid() }
 }
 
-fn ground_tile(state: App, cell: Cell, steps: Int?) -> Tile {
-  fill = if steps is some(total) { palette.heat(total) } else { palette.beyond }
-  mark = steps.map(total => hours_mark(total)) else " "
+fn ground_tile(state: App, cell: Cell, glow: Glow) -> Tile {
   if state.garden.obstacles.any(obstacle => obstacle.spreads_over(cell)) {
-    return Tile {
-      text: "♣{mark}",
-      style: Style { color: palette.leaves.color(), background: fill.color() },
-    }
+    style = Style { color: palette.leaves.color(), background: glow.fill().color() }
+    return Tile { text: "♣{glow.mark()}", style }
   }
 
-  Tile { text: " {mark}", style: fill.lettering(45) }
+  Tile { text: " {glow.mark()}", style: glow.fill().lettering(45) }
 }
 
-fn tile(state: App, cell: Cell, steps: Int?) -> Tile {
+fn tile(state: App, cell: Cell, glow: Glow) -> Tile {
   if cell == state.cursor { return Tile { text: "[]", style: palette.cursor.solid() } }
   if state.garden.beds.last_where(bed => bed.area.has(cell)) is some(bed) {
-    return bed_tile(bed, cell, steps)
+    return bed_tile(bed, cell, glow)
   }
 
   if state.garden.obstacles.last_where(obstacle => obstacle.ground().has(cell)) is some(obstacle) {
     return obstacle_tile(obstacle)
   }
 
-  ground_tile(state, cell, steps)
+  ground_tile(state, cell, glow)
+}
+
+// The light in the part of the yard that's on the screen.
+type Lighting = totals(SunMap) | moment(Area, Shade) | night(Area) | out_of_sight
+
+fn lighting(state: App, visible: Area) -> Lighting {
+  area = visible.shared(state.garden.yard()) else return :out_of_sight
+  if state.lens is not :shadows { return :totals(SunMap.of(state.garden, state.days(), area)) }
+  ray = state.ray() else return :night(area)
+  :moment(area, Shade.cast(state.garden.solids(state.day.month), ray))
+}
+
+fn Lighting.at(self, cell: Cell) -> Glow {
+  match self {
+    :totals(map) if map.at(cell) is some(steps) => :total(steps)
+    :moment(area, shade) if area.has(cell) => if shade.covers(cell) { :shaded } else { :sunlit }
+    :night(area) if area.has(cell) => :shaded
+    else => :beyond_the_yard
+  }
 }
 
 pub fn draw(edit frame: Frame, state: App) {
   visible = window(state, frame.columns / 2, frame.rows) else return
-  hours =
-    visible.shared(state.garden.yard()).map(area => SunMap.of(state.garden, state.days(), area))
+  lit = lighting(state, visible)
   for y in visible.top..=visible.bottom {
     for x in visible.left..=visible.right {
-      drawn = tile(state, Cell { x, y }, hours?.at(Cell { x, y }))
+      drawn = tile(state, Cell { x, y }, lit.at(Cell { x, y }))
       frame.put(2 * (x - visible.left), y - visible.top, drawn.text, drawn.style)
     }
   }

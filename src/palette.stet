@@ -44,6 +44,8 @@ pub const wood = Rgb(132, 92, 54)
 pub const leaves = Rgb(24, 128, 56)
 pub const bright_bed = Rgb(32, 132, 64)
 pub const dim_bed = Rgb(184, 44, 56)
+pub const sunlit = Rgb(246, 208, 104)
+pub const shade = Rgb(52, 64, 118)
 pub const cursor = Rgb(208, 32, 176)
 
 // The colors for 0, 3, 6, 9 and 12 hours.

@@ -35,6 +35,11 @@ fn compass(edit frame: Frame, state: App) {
   }
 
   frame.put(4, 2, "+", faint)
+  if state.lens is :shadows and state.ray() is some(ray) {
+    toward_sun = F64(ray.right).atan2(F64(-ray.down)).to_degrees()
+    put_on_rim(edit frame, toward_sun, "☼", Style { color: :yellow, bold: true })
+  }
+
   frame.put(11, 1, garden.site.latitude_title(), plain)
   frame.put(11, 2, "North at {garden.site.north}°", plain)
   frame.put(

@@ -9,6 +9,9 @@ import ./panel
 import ./status
 import ./sun
 
+// How long each time step is shown while the shadows move.
+const step_time = 80ms
+
 // This runs several times for each key, so the sun is only worked out inside a canvas, which is
 // painted once.
 pub fn show(edit state: App) {
@@ -20,9 +23,11 @@ pub fn show(edit state: App) {
     true
   })
 
+  if state.is_playing and ui.every("play", step_time) { state.change_time(1) }
+
   ui.row(height: :fixed(1), () => {
     ui.label(title(state), style: Style { bold: true }, width: :fill)
-    ui.styled_text(legend(), wraps: false, width: :fit)
+    if state.lens is not :shadows { ui.styled_text(legend(), wraps: false, width: :fit) }
   })
 
   ui.row(gap: 1, () => {
@@ -38,6 +43,10 @@ fn title(state: App) -> Text {
   match state.lens {
     :season => "Hours of sun on each spot's worst day, {state.season().title()}"
     :day => "Hours of sun on {state.day.title()}"
+    :shadows => {
+      height = state.ray().map(ray => "{ray.elevation().to_fixed(0)}° high") else "down"
+      "Shadows on {state.day.title()} at {sun.clock_time(state.step)} solar time. The sun is {height}."
+    }
   }
 }
 

@@ -65,6 +65,35 @@ test "what's under the cursor is described" {
     .contains("Beans: sunny. Dimmest cell")
 }
 
+test "a shadow swings from the west to the east as the day plays" {
+  var state = App.new(Plan { ..open_yard(), obstacles: [house(area(11, 3, 2, 2), 6)] })
+  var session = ui.Session.new((80, 24))
+  session.send_keys("p")
+  morning = render(edit session, edit state).text()
+  expect morning.contains("Jun 21 at 9:00 solar time. The sun is 49° high.")
+  expect morning.contains(" : :░░░░   ") and morning.contains("☼")
+
+  for _ in 0..60 {
+    session.advance(step_time)
+    _ = render(edit session, edit state)
+  }
+
+  session.send_keys("p")
+  _ = render(edit session, edit state)
+  session.advance(1s)
+  afternoon = render(edit session, edit state).text()
+  expect afternoon.contains("at 15:00") and afternoon.contains("   ░░░░ : :")
+}
+
+test "time skips the night, unless the night is all there is" {
+  expect screen_after(open_yard(), "<<<<,,,,").contains("at 4:36")
+  expect screen_after(open_yard(), "<<<<,,,,,").contains("at 19:24")
+
+  antarctic = Plan { ..open_yard(), site: sun.Site { latitude: -8000, north: 0 } }
+  screen = screen_after(antarctic, "..")
+  expect screen.contains("The sun is down.") and screen.contains(" :".repeat(24))
+}
+
 test "the map scrolls to keep the cursor in sight, to the end of the world" {
   expect screen_after(Plan { ..open_yard(), width: 200 }, right.repeat(60)).contains("[]")
   expect screen_after(open_yard(), far_right.repeat(210) + right.repeat(9)).contains("[]")
