@@ -1,0 +1,47 @@
+// The fences that run all the way along the yard's sides, just outside its edges.
+import ./grid { Area }
+import ./plan { Obstacle, Plan, Side, YardSide }
+import ./shadow { Height }
+
+table fence_name(side: Side) -> Str {
+  :top    => "Top fence"
+  :right  => "Right fence"
+  :bottom => "Bottom fence"
+  :left   => "Left fence"
+}
+
+fn strip(garden: Plan, side: Side) -> Area {
+  side.of(Area { left: -1, top: -1, right: garden.width, bottom: garden.depth })
+}
+
+fn side_of(garden: Plan, obstacle: Obstacle) -> Side? {
+  if obstacle.kind is not :fence { return none }
+  Side.all.first_where(side => strip(garden, side) == obstacle.area)
+}
+
+pub fn heights(garden: Plan) -> List<Height> {
+  garden.obstacles.filter_map(each => side_of(garden, each).map(_ => each.height))
+}
+
+// Replaces them with four new ones, or with none if the height is 0.
+pub fn rebuild(edit garden: Plan, height: Height) {
+  garden.obstacles = garden.obstacles.filter(each => side_of(garden, each) is none)
+  if height == 0 { return }
+  for side in Side.all {
+    garden.obstacles.push(Obstacle {
+      name: fence_name(side),
+      kind: :fence,
+      area: strip(garden, side),
+      height,
+    })
+  }
+}
+
+// Resizes the yard, and keeps these fences on its edges.
+pub fn resize(edit garden: Plan, width: YardSide, depth: YardSide) {
+  sides = garden.obstacles.map(each => side_of(garden, each))
+  (garden.width, garden.depth) = (width, depth)
+  for i, found in sides {
+    if found is some(side) { garden.obstacles[i].area = strip(garden, side) }
+  }
+}
