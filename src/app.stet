@@ -1,5 +1,7 @@
 // The state of the interface, and what the gardener can do to it. It knows nothing of the screen.
 import ./calendar { Day, Months }
+import ./fields { Subject }
+import ./form { Form }
 import ./grid { Cell }
 import ./pick { Pick }
 import ./plan { Plan }
@@ -10,6 +12,11 @@ pub type Lens = season | day | shadows
 
 pub data App {
   garden: Plan,
+  // The plan as it was before each change.
+  past: List<Frozen<Plan>> = [],
+  form: Form? = none,
+  // A message, which stays until the next key.
+  notice: Text = "",
   cursor: Cell,
   lens: Lens = :season,
   day: Day = Day { month: :jun, part: :middle },
@@ -21,6 +28,27 @@ pub data App {
 pub fn App.new(take garden: Plan) -> App { App { cursor: garden.yard().middle(), garden } }
 
 pub fn App.picked(self) -> Pick? { pick.at(@garden, @cursor) }
+
+fn App.change(edit self, take after: Plan) {
+  if after != @garden { @past.push(Frozen.of(replace(edit @garden, after))) }
+}
+
+pub fn App.undo(edit self) {
+  before = @past.pop() else return @notice.add("There's nothing to undo.")
+  @garden = before
+}
+
+pub fn App.open_form(edit self, subject: Subject) { @form = Form { subject, draft: @garden } }
+
+pub fn App.finish_form(edit self) {
+  if @form.take() is some(done) { @change(done.draft) }
+}
+
+pub fn App.turn_north(edit self, degrees: Int) {
+  var after = copy @garden
+  after.site.north = (after.site.north + degrees).floor_mod(360)
+  @change(after)
+}
 
 pub fn App.season(self) -> Months { @garden.growing_season() }
 

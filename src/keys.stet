@@ -14,13 +14,42 @@ table direction(key: Key) -> (Int, Int)? {
   else   => none
 }
 
+const north_step = 5
+
 pub fn press(edit state: App, key: Key, has_shift: Bool) {
+  state.notice.clear()
+  if state.form is none {
+    on_map(edit state, key, has_shift)
+  } else {
+    in_form(edit state, key, has_shift)
+  }
+}
+
+fn in_form(edit state: App, key: Key, has_shift: Bool) {
+  edit form = state.form else panic("a form is open")
+  match key {
+    :char(char) => form.type_char(char)
+    :backspace => form.erase()
+    :up => form.move(-1)
+    :down => form.move(1)
+    :tab => form.move(if has_shift { -1 } else { 1 })
+    :enter => if form.enter() { state.finish_form() }
+    :escape => state.form = none
+    else => {}
+  }
+}
+
+fn on_map(edit state: App, key: Key, has_shift: Bool) {
   if direction(key) is some((right, down)) {
     cells = if has_shift { stride } else { 1 }
     return state.move(right * cells, down * cells)
   }
 
   match key {
+    :char('y') => state.open_form(:yard)
+    :char('n') => state.turn_north(north_step)
+    :char('N') => state.turn_north(-north_step)
+    :char('u') => state.undo()
     :char('v') => state.next_lens()
     :char('[') => state.change_day(-1)
     :char(']') => state.change_day(1)
@@ -35,6 +64,13 @@ pub fn press(edit state: App, key: Key, has_shift: Bool) {
 }
 
 // The keys that are most useful now, in two rows.
-pub fn hints(_state: App) -> [Str; 2] {
-  ["arrows move", "v view  [ ] day  , . time  p play  q quit"]
+pub fn hints(state: App) -> [Str; 2] {
+  if state.form is not none {
+    return [
+      "Type to replace a value. Enter goes on, and saves after the last.",
+      "↑ ↓ other values  Esc cancel",
+    ]
+  }
+
+  ["arrows move  y yard  n north  u undo", "v view  [ ] day  , . time  p play  q quit"]
 }

@@ -31,6 +31,10 @@ fn position(state: App) -> Text {
 }
 
 fn description(state: App) -> List<Run> {
+  if not state.notice.is_empty() {
+    return [Run { text: state.notice, style: Style { color: :yellow, bold: true } }]
+  }
+
   match state.picked() {
     some(:obstacle(i)) => obstacle_runs(state.garden, state.garden.obstacles[i])
     some(:bed(i)) => bed_runs(state.garden, i)

@@ -2,6 +2,7 @@
 import extra/term_ui as ui
 import extra/tui { Run, Style }
 import ./app { App }
+import ./dialogs
 import ./keys
 import ./map_view
 import ./palette
@@ -37,6 +38,7 @@ pub fn show(edit state: App) {
 
   ui.canvas(height: :fixed(1), (edit frame) => status.draw(edit frame, state))
   for line in keys.hints(state) { ui.label(line, style: Style { dim: true }) }
+  if state.form is some(open) { dialogs.form(open) }
 }
 
 fn title(state: App) -> Text {

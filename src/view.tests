@@ -94,6 +94,25 @@ test "time skips the night, unless the night is all there is" {
   expect screen.contains("The sun is down.") and screen.contains(" :".repeat(24))
 }
 
+test "the yard's form sets the latitude, north, units, size and fence" {
+  screen = screen_after(open_yard(), "y34 S\rright\rm\r6\r4.5\r1.8\r")
+  for text in ["34° S", "North at 90°", "6 m × 4.5 m", "Oct-Mar", "══"] {
+    expect screen.contains(text)
+  }
+}
+
+test "a value that's refused keeps the form on its row, and says why" {
+  expect screen_after(open_yard(), "y95\r").contains("Type degrees up to 90")
+  expect screen_after(open_yard(), "y95\r555\x7f\r\r\r\r\r\r").contains("55° N")
+}
+
+test "Esc drops a form's changes, and u takes back one that was saved" {
+  expect screen_after(open_yard(), "y55\r\x1b").contains("40° N")
+  expect screen_after(open_yard(), "nnNNN").contains("North at 355°")
+  expect screen_after(open_yard(), "nnu").contains("North at 5°")
+  expect screen_after(open_yard(), "nuu").contains("There's nothing to undo.")
+}
+
 test "the map scrolls to keep the cursor in sight, to the end of the world" {
   expect screen_after(Plan { ..open_yard(), width: 200 }, right.repeat(60)).contains("[]")
   expect screen_after(open_yard(), far_right.repeat(210) + right.repeat(9)).contains("[]")
