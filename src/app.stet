@@ -40,6 +40,17 @@ pub fn App.undo(edit self) {
 
 pub fn App.open_form(edit self, subject: Subject) { @form = Form { subject, draft: @garden } }
 
+// The thing that a key acts on. If there's none, the gardener is told how to choose one.
+fn App.chosen(edit self) -> Pick? {
+  picked = @picked()
+  if picked is none { @notice = "Move the cursor onto something first." }
+  picked
+}
+
+pub fn App.edit_picked(edit self) {
+  if @chosen() is some(picked) { @open_form(:thing(picked)) }
+}
+
 pub fn App.finish_form(edit self) {
   if @form.take() is some(done) { @change(done.draft) }
 }

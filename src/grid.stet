@@ -27,6 +27,11 @@ pub fn Area.at(left: Int, top: Int, width: Int, depth: Int) -> Area? {
   }
 }
 
+// A square with this cell as its `middle`.
+pub fn Area.around(middle: Cell, side: Int) -> Area? {
+  Area.at(middle.x - (side - 1) / 2, middle.y - (side - 1) / 2, side, side)
+}
+
 pub fn Area.between(a: Cell, b: Cell) -> Area {
   Area { left: min(a.x, b.x), top: min(a.y, b.y), right: max(a.x, b.x), bottom: max(a.y, b.y) }
 }

@@ -47,6 +47,7 @@ fn on_map(edit state: App, key: Key, has_shift: Bool) {
 
   match key {
     :char('y') => state.open_form(:yard)
+    :char('e') => state.edit_picked()
     :char('n') => state.turn_north(north_step)
     :char('N') => state.turn_north(-north_step)
     :char('u') => state.undo()
@@ -72,5 +73,5 @@ pub fn hints(state: App) -> [Str; 2] {
     ]
   }
 
-  ["arrows move  y yard  n north  u undo", "v view  [ ] day  , . time  p play  q quit"]
+  ["arrows move  e edit  y yard  n north  u undo", "v view  [ ] day  , . time  p play  q quit"]
 }

@@ -76,9 +76,11 @@ pub fn months(text: Str) -> Months {
   }
 }
 
+pub fn means_none(text: Str) -> Bool { text.trim().lower_ascii() is "none" | "no" }
+
 pub fn side_or_none(text: Str) -> Side? {
+  if means_none(text) { return none }
   word = text.trim().lower_ascii()
-  if word == "none" or word == "no" { return none }
   side = Side.from_name(word)
     else fail Refusal { message: "Type top, right, bottom, left or none." }
   side

@@ -113,6 +113,12 @@ test "Esc drops a form's changes, and u takes back one that was saved" {
   expect screen_after(open_yard(), "nuu").contains("There's nothing to undo.")
 }
 
+test "e opens the form of what's under the cursor" {
+  expect screen_after(full_yard(), "e").contains("Move the cursor onto something first.")
+  typed = up.repeat(5) + left.repeat(6) + "ePeas\r\r\r\r\rbottom\r\r\r"
+  expect screen_after(full_yard(), typed).contains("Peas: too shady.")
+}
+
 test "the map scrolls to keep the cursor in sight, to the end of the world" {
   expect screen_after(Plan { ..open_yard(), width: 200 }, right.repeat(60)).contains("[]")
   expect screen_after(open_yard(), far_right.repeat(210) + right.repeat(9)).contains("[]")
