@@ -2,13 +2,17 @@
 import ./calendar { Day, Months }
 import ./fields { Subject }
 import ./form { Form }
-import ./grid { Cell }
+import ./grid { Area, Cell }
 import ./pick { Pick }
 import ./plan { Plan }
 import ./sun { Ray, Step }
+import ./tool { Tool }
 
 // What the map's colors show.
 pub type Lens = season | day | shadows
+
+// What the arrows do.
+pub type Mode = pointing | drawing(tool: Tool, start: Cell)
 
 pub data App {
   garden: Plan,
@@ -18,6 +22,7 @@ pub data App {
   // A message, which stays until the next key.
   notice: Text = "",
   cursor: Cell,
+  mode: Mode = :pointing,
   lens: Lens = :season,
   day: Day = Day { month: :jun, part: :middle },
   step: Step = 9 * sun.steps_per_hour,
@@ -27,7 +32,12 @@ pub data App {
 
 pub fn App.new(take garden: Plan) -> App { App { cursor: garden.yard().middle(), garden } }
 
-pub fn App.picked(self) -> Pick? { pick.at(@garden, @cursor) }
+pub fn App.picked(self) -> Pick? {
+  match @mode {
+    :pointing => pick.at(@garden, @cursor)
+    :drawing(_, _) => none
+  }
+}
 
 fn App.change(edit self, take after: Plan) {
   if after != @garden { @past.push(Frozen.of(replace(edit @garden, after))) }
@@ -49,6 +59,42 @@ fn App.chosen(edit self) -> Pick? {
 
 pub fn App.edit_picked(edit self) {
   if @chosen() is some(picked) { @open_form(:thing(picked)) }
+}
+
+pub fn App.remove_picked(edit self) {
+  picked = @chosen() else return
+  var after = copy @garden
+  picked.remove(edit after)
+  @notice = "Removed {picked.name_in(@garden)}. Press u to bring it back."
+  @change(after)
+}
+
+pub fn App.raise_picked(edit self, by: i16) {
+  picked = @chosen() else return
+  var after = copy @garden
+  if picked.raise(edit after, by) {
+    @change(after)
+  } else {
+    @notice = "Press e to change its height or its trellis."
+  }
+}
+
+pub fn App.start_drawing(edit self, chosen: Tool) { @mode = :drawing(chosen, @cursor) }
+
+// The area that's being drawn.
+pub fn App.sketch(self) -> Area? {
+  if @mode is :drawing(chosen, start) { chosen.outline(start, @cursor) } else { none }
+}
+
+// The new thing joins the plan only when its form is finished.
+pub fn App.finish_drawing(edit self) {
+  :drawing(chosen, _) = @mode else return
+  area = @sketch() else return @notice.add("That would pass the end of the map.")
+  var draft = copy @garden
+  added = chosen.add(edit draft, area)
+  @form = Form { subject: :thing(added), draft }
+  @mode = :pointing
+  @cursor = area.middle()
 }
 
 pub fn App.finish_form(edit self) {

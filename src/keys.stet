@@ -15,6 +15,7 @@ table direction(key: Key) -> (Int, Int)? {
 }
 
 const north_step = 5
+const height_step = 50  // half a cell
 
 pub fn press(edit state: App, key: Key, has_shift: Bool) {
   state.notice.clear()
@@ -45,7 +46,20 @@ fn on_map(edit state: App, key: Key, has_shift: Bool) {
     return state.move(right * cells, down * cells)
   }
 
+  if state.mode is :drawing(_, _) {
+    if key is :enter | :char(' ') { state.finish_drawing() }
+    if key is :escape { state.mode = :pointing }
+    return
+  }
+
   match key {
+    :char('h') => state.start_drawing(:house)
+    :char('f') => state.start_drawing(:fence)
+    :char('t') => state.start_drawing(:tree)
+    :char('b') => state.start_drawing(:bed)
+    :char('x') | :delete => state.remove_picked()
+    :char('+') | :char('=') => state.raise_picked(height_step)
+    :char('-') => state.raise_picked(-height_step)
     :char('y') => state.open_form(:yard)
     :char('e') => state.edit_picked()
     :char('n') => state.turn_north(north_step)
@@ -73,5 +87,18 @@ pub fn hints(state: App) -> [Str; 2] {
     ]
   }
 
-  ["arrows move  e edit  y yard  n north  u undo", "v view  [ ] day  , . time  p play  q quit"]
+  match state.mode {
+    :pointing => [
+      "Draw: h house  f fence  t tree  b bed   e edit  x remove  u undo",
+      "y yard  v view  [ ] day  , . time  p play  q quit",
+    ]
+    :drawing(:tree, _) => [
+      "Move from the trunk to the edge of the crown, and press Enter.",
+      "Shift+arrows go 5 cells  Esc cancel",
+    ]
+    :drawing(_, _) => [
+      "Move to its far corner or end, and press Enter.",
+      "Shift+arrows go 5 cells  Esc cancel",
+    ]
+  }
 }

@@ -90,6 +90,10 @@ fn ground_tile(state: App, cell: Cell, glow: Glow) -> Tile {
 
 fn tile(state: App, cell: Cell, glow: Glow) -> Tile {
   if cell == state.cursor { return Tile { text: "[]", style: palette.cursor.solid() } }
+  if state.sketch() is some(area) and area.has(cell) {
+    return Tile { text: "··", style: palette.sketch.solid() }
+  }
+
   if state.garden.beds.last_where(bed => bed.area.has(cell)) is some(bed) {
     return bed_tile(bed, cell, glow)
   }

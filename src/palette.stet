@@ -46,6 +46,7 @@ pub const bright_bed = Rgb(32, 132, 64)
 pub const dim_bed = Rgb(184, 44, 56)
 pub const sunlit = Rgb(246, 208, 104)
 pub const shade = Rgb(52, 64, 118)
+pub const sketch = Rgb(150, 84, 160)
 pub const cursor = Rgb(208, 32, 176)
 
 // The colors for 0, 3, 6, 9 and 12 hours.

@@ -1,6 +1,7 @@
 // One of the things in a plan.
 import ./grid { Area, Cell }
 import ./plan { Plan }
+import ./shadow { Height }
 
 pub type Pick = obstacle(Size) | bed(Size)
 
@@ -23,4 +24,30 @@ pub fn Pick.name_in(self, garden: Plan) -> Text {
     :obstacle(i) => garden.obstacles[i].name
     :bed(i) => garden.beds[i].name
   }
+}
+
+pub fn Pick.remove(self, edit garden: Plan) {
+  match self {
+    :obstacle(i) => _ = garden.obstacles.remove(i)
+    :bed(i) => _ = garden.beds.remove(i)
+  }
+}
+
+// Changes the height of an obstacle, or of a bed's trellis. Returns false if it can't.
+pub fn Pick.raise(self, edit garden: Plan, by: i16) -> Bool {
+  claim if by >= 0 { garden.is_raised_from(old garden) }
+
+  match self {
+    :obstacle(i) => {
+      height = Height.of(garden.obstacles[i].height + by) else return false
+      if height < garden.obstacles[i].kind.lowest_height() { return false }
+      garden.obstacles[i].height = height
+    }
+    :bed(i) => {
+      edit trellis = garden.beds[i].trellis else return false
+      trellis.height = Height.of(trellis.height + by) else return false
+    }
+  }
+
+  true
 }

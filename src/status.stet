@@ -35,6 +35,10 @@ fn description(state: App) -> List<Run> {
     return [Run { text: state.notice, style: Style { color: :yellow, bold: true } }]
   }
 
+  if state.mode is :drawing(chosen, _) and state.sketch() is some(area) {
+    return [Run { text: "New {chosen.name}, {state.garden.size_title(area)}" }]
+  }
+
   match state.picked() {
     some(:obstacle(i)) => obstacle_runs(state.garden, state.garden.obstacles[i])
     some(:bed(i)) => bed_runs(state.garden, i)

@@ -1,0 +1,58 @@
+import ./plan { Plan }
+import ./samples { area, open_yard, tree }
+
+// The arrows stand for their keys.
+fn after_keys(garden: Plan, typed: Str) -> App {
+  var state = App.new(garden)
+  for char in typed.chars {
+    key: Key = match char {
+      '←' => :left
+      '→' => :right
+      '↑' => :up
+      '↓' => :down
+      '\r' => :enter
+      '\t' => :tab
+      '\x1b' => :escape
+      else => :char(char)
+    }
+
+    press(edit state, key, false)
+  }
+
+  state
+}
+
+// The cursor starts at (11, 8).
+fn drawn(typed: Str) -> Plan { after_keys(open_yard(), typed).garden }
+
+test "a house is drawn from corner to corner, and then given its height" {
+  expect drawn("h←←←↓↓\r\r\r\r14\r").obstacles == [samples.house(area(8, 8, 4, 3), 14)]
+}
+
+test "a fence is a straight line, and a tree spreads from its trunk" {
+  expect drawn("f→→→↓\r\r\r\r\r").obstacles == [samples.fence(area(11, 8, 4, 1), 6)]
+  expect drawn("f→↓↓↓\r\r\r\r\r").obstacles[0].area == area(11, 8, 1, 4)
+  expect drawn("t→→\rOak\r\r30\r\r\r").obstacles == [tree(area(9, 6, 5, 5), 30)]
+}
+
+test "new beds get names of their own, and the season of their hemisphere" {
+  garden = drawn("y-34\r\r\r\r\r\r" + "b→\r\r\r\r\r\r\r↓".repeat(2))
+  expect garden.beds.map(bed => "{bed.name} {bed.season.title()}")
+    == ["Bed Oct-Mar", "Bed 2 Oct-Mar"]
+}
+
+test "Esc leaves nothing behind, whether it's pressed while drawing or in the form" {
+  expect drawn(each("h→→\x1b", "h→→\r\r\x1b")) == open_yard()
+}
+
+test "x removes a thing, and u brings it back" {
+  garden = Plan { ..open_yard(), obstacles: [tree(area(9, 6, 5, 5), 30)] }
+  expect after_keys(garden, "→x").garden == open_yard()
+  expect after_keys(garden, "→xu").garden == garden
+}
+
+test "+ and - change a height, but don't take a tree below its branches" {
+  garden = Plan { ..open_yard(), obstacles: [tree(area(9, 6, 5, 5), 7)] }
+  expect after_keys(garden, "++-").garden.obstacles[0].height == 750
+  expect after_keys(garden, "-----").garden.obstacles[0].height == 600
+}
