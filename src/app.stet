@@ -12,12 +12,16 @@ import ./tool { Tool }
 pub type Lens = season | day | shadows
 
 // What the arrows do.
-pub type Mode = pointing | drawing(tool: Tool, start: Cell)
+pub type Mode = pointing | drawing(tool: Tool, start: Cell) | holding(Pick)
 
 pub data App {
   garden: Plan,
   // The plan as it was before each change.
   past: List<Frozen<Plan>> = [],
+  // Whether the last change was a move of what's held, so that the next is undone along with it.
+  is_sliding: Bool = false,
+  // The bed whose season the map shows, which is the last one that was held or edited.
+  season_bed: Size = 0,
   form: Form? = none,
   // A message, which stays until the next key.
   notice: Text = "",
@@ -36,19 +40,26 @@ pub fn App.picked(self) -> Pick? {
   match @mode {
     :pointing => pick.at(@garden, @cursor)
     :drawing(_, _) => none
+    :holding(held) => held
   }
 }
 
 fn App.change(edit self, take after: Plan) {
+  @is_sliding = false
   if after != @garden { @past.push(Frozen.of(replace(edit @garden, after))) }
 }
 
 pub fn App.undo(edit self) {
   before = @past.pop() else return @notice.add("There's nothing to undo.")
+  @let_go()
   @garden = before
 }
 
-pub fn App.open_form(edit self, subject: Subject) { @form = Form { subject, draft: @garden } }
+pub fn App.open_form(edit self, subject: Subject) {
+  // The yard's form can add and remove fences, which changes what a Pick refers to.
+  if subject is :yard { @let_go() }
+  @form = Form { subject, draft: @garden }
+}
 
 // The thing that a key acts on. If there's none, the gardener is told how to choose one.
 fn App.chosen(edit self) -> Pick? {
@@ -66,6 +77,7 @@ pub fn App.remove_picked(edit self) {
   var after = copy @garden
   picked.remove(edit after)
   @notice = "Removed {picked.name_in(@garden)}. Press u to bring it back."
+  @let_go()
   @change(after)
 }
 
@@ -79,7 +91,10 @@ pub fn App.raise_picked(edit self, by: i16) {
   }
 }
 
-pub fn App.start_drawing(edit self, chosen: Tool) { @mode = :drawing(chosen, @cursor) }
+pub fn App.start_drawing(edit self, chosen: Tool) {
+  @let_go()
+  @mode = :drawing(chosen, @cursor)
+}
 
 // The area that's being drawn.
 pub fn App.sketch(self) -> Area? {
@@ -98,7 +113,10 @@ pub fn App.finish_drawing(edit self) {
 }
 
 pub fn App.finish_form(edit self) {
-  if @form.take() is some(done) { @change(done.draft) }
+  done = @form.take() else return
+  if done.subject is :thing(:bed(which)) { @season_bed = which }
+  @change(done.draft)
+  if @mode is :holding(held) { @hold(held) }
 }
 
 pub fn App.turn_north(edit self, degrees: Int) {
@@ -107,7 +125,9 @@ pub fn App.turn_north(edit self, degrees: Int) {
   @change(after)
 }
 
-pub fn App.season(self) -> Months { @garden.growing_season() }
+pub fn App.season(self) -> Months {
+  @garden.beds.get(@season_bed)?.season else @garden.growing_season()
+}
 
 // The days that the map shows the worst of.
 pub fn App.days(self) -> List<Day> {
@@ -115,7 +135,57 @@ pub fn App.days(self) -> List<Day> {
 }
 
 pub fn App.move(edit self, right: Int, down: Int) {
-  if @cursor.moved(right, down) is some(cell) { @cursor = cell }
+  if @mode is :holding(held) {
+    if held.area(@garden).moved(right, down) is some(area) { @slide(held, area) }
+  } else if @cursor.moved(right, down) is some(cell) {
+    @cursor = cell
+  }
+}
+
+fn App.slide(edit self, held: Pick, area: Area) {
+  if area == held.area(@garden) { return }
+  if not @is_sliding { @past.push(Frozen.of(@garden)) }
+  @is_sliding = true
+  held.place(edit @garden, area)
+  @cursor = area.middle()
+}
+
+fn App.hold(edit self, held: Pick) {
+  @let_go()
+  @mode = :holding(held)
+  @cursor = held.area(@garden).middle()
+  if held is :bed(which) { @season_bed = which }
+}
+
+pub fn App.let_go(edit self) {
+  @mode = :pointing
+  @is_sliding = false
+}
+
+pub fn App.toggle_hold(edit self) {
+  if @mode is :holding(_) { return @let_go() }
+  if @chosen() is some(picked) { @hold(picked) }
+}
+
+// Picks up the next thing in the plan, or the one before for a `count` of -1.
+pub fn App.hold_next(edit self, count: Int) {
+  things = pick.all(@garden)
+  if things.is_empty() { return @notice.add("Nothing is drawn yet.") }
+  next = if @mode is :holding(held) and things.find(held) is some(now) {
+    now + count
+  } else {
+    min(count, 0)
+  }
+
+  @hold(things[next.floor_mod(things.size)])
+}
+
+pub fn App.turn_picked(edit self) {
+  picked = @chosen() else return
+  var after = copy @garden
+  picked.turn(edit after)
+  @change(after)
+  @hold(picked)
 }
 
 pub fn App.next_lens(edit self) {

@@ -48,11 +48,15 @@ fn on_map(edit state: App, key: Key, has_shift: Bool) {
 
   if state.mode is :drawing(_, _) {
     if key is :enter | :char(' ') { state.finish_drawing() }
-    if key is :escape { state.mode = :pointing }
+    if key is :escape { state.let_go() }
     return
   }
 
   match key {
+    :enter | :char(' ') => state.toggle_hold()
+    :escape => state.let_go()
+    :tab => state.hold_next(if has_shift { -1 } else { 1 })
+    :char('r') => state.turn_picked()
     :char('h') => state.start_drawing(:house)
     :char('f') => state.start_drawing(:fence)
     :char('t') => state.start_drawing(:tree)
@@ -89,8 +93,12 @@ pub fn hints(state: App) -> [Str; 2] {
 
   match state.mode {
     :pointing => [
-      "Draw: h house  f fence  t tree  b bed   e edit  x remove  u undo",
+      "Draw: h house  f fence  t tree  b bed   Enter or Tab pick up  e edit  u undo",
       "y yard  v view  [ ] day  , . time  p play  q quit",
+    ]
+    :holding(_) => [
+      "Arrows slide it  Enter put down  Tab next  r turn  + - height",
+      "e edit  x remove  u undo  v view  [ ] day  , . time  p play  q quit",
     ]
     :drawing(:tree, _) => [
       "Move from the trunk to the edge of the crown, and press Enter.",

@@ -1,5 +1,5 @@
 import ./plan { Plan }
-import ./samples { area, open_yard, tree }
+import ./samples { area, bed, open_yard, tree }
 
 // The arrows stand for their keys.
 fn after_keys(garden: Plan, typed: Str) -> App {
@@ -55,4 +55,29 @@ test "+ and - change a height, but don't take a tree below its branches" {
   garden = Plan { ..open_yard(), obstacles: [tree(area(9, 6, 5, 5), 7)] }
   expect after_keys(garden, "++-").garden.obstacles[0].height == 750
   expect after_keys(garden, "-----").garden.obstacles[0].height == 600
+}
+
+fn with_beans() -> Plan {
+  Plan {
+    ..open_yard(),
+    beds: [bed("Beans", area(9, 7, 6, 3), trellis: :top), bed("Kale", area(0, 0, 2, 2))],
+  }
+}
+
+test "a bed slides while it's held, and one undo takes back the whole slide" {
+  expect after_keys(with_beans(), "\r→→↓\r→→").garden.beds[0].area == area(11, 8, 6, 3)
+  expect after_keys(with_beans(), "\r→→↓\r\r←←←u").garden.beds[0].area == area(11, 8, 6, 3)
+  expect after_keys(with_beans(), "\r→→↓u").garden == with_beans()
+}
+
+test "Tab picks up each thing in turn" {
+  expect after_keys(with_beans(), "\t\t↓").garden.beds[1].area == area(0, 1, 2, 2)
+  expect after_keys(with_beans(), "\t\t\t").mode == :holding(:bed(0))
+  expect after_keys(open_yard(), "\t").notice == "Nothing is drawn yet."
+}
+
+test "a bed turns with its trellis, and four turns bring it back" {
+  expect after_keys(with_beans(), "r").garden.beds[0]
+    == bed("Beans", area(10, 6, 3, 6), trellis: :right)
+  expect after_keys(with_beans(), "rrrr").garden == with_beans()
 }

@@ -4,6 +4,7 @@ import ./app { App }
 import ./grid { Area, Cell }
 import ./light { Shade, SunMap }
 import ./palette { Rgb }
+import ./pick
 import ./plan { Bed, Obstacle }
 import ./sun
 
@@ -35,15 +36,15 @@ pub fn hours_mark(steps: Int) -> Text {
   if hours < 10 { "{hours}" } else { "+" }
 }
 
-fn obstacle_tile(obstacle: Obstacle) -> Tile {
-  match obstacle.kind {
-    :house => Tile { text: "░░", style: palette.house.lettering(25) }
-    :fence => Tile {
-      text: if obstacle.area.depth() > obstacle.area.width() { "││" } else { "══" },
-      style: palette.wood.lettering(40),
-    }
-    :tree(_) => Tile { text: "()", style: palette.wood.lettering(90) }
+fn obstacle_tile(obstacle: Obstacle, is_held: Bool) -> Tile {
+  (text, fill): (Str, Rgb) = match obstacle.kind {
+    :house => ("░░", palette.house)
+    :fence if obstacle.area.depth() > obstacle.area.width() => ("││", palette.wood)
+    :fence => ("══", palette.wood)
+    :tree(_) => ("()", palette.wood)
   }
+
+  Tile { text, style: if is_held { palette.cursor.solid() } else { fill.lettering(45) } }
 }
 
 // What the map says of one cell.
@@ -67,7 +68,7 @@ fn Glow.fill(self) -> Rgb {
 }
 
 // A bed's cells are green where they meet its target, and red where they fall short.
-fn bed_tile(bed: Bed, cell: Cell, glow: Glow) -> Tile {
+fn bed_tile(bed: Bed, cell: Cell, glow: Glow, is_held: Bool) -> Tile {
   has_trellis = bed.trellis is some(trellis) and trellis.side.of(bed.area).has(cell)
   fill = match glow {
     :total(steps) if steps >= bed.target => palette.bright_bed
@@ -76,7 +77,10 @@ fn bed_tile(bed: Bed, cell: Cell, glow: Glow) -> Tile {
     :shaded => palette.bright_bed.toward(palette.black, 55)
   }
 
-  Tile { text: (if has_trellis { "#" } else { " " }) + glow.mark(), style: fill.solid() }
+  Tile {
+    text: (if has_trellis { "#" } else if is_held { "·" } else { " " }) + glow.mark(),
+    style: (if is_held { fill.toward(palette.white, 20) } else { fill }).solid(),
+  }
 }
 
 fn ground_tile(state: App, cell: Cell, glow: Glow) -> Tile {
@@ -88,40 +92,67 @@ fn ground_tile(state: App, cell: Cell, glow: Glow) -> Tile {
   Tile { text: " {glow.mark()}", style: glow.fill().lettering(45) }
 }
 
-fn tile(state: App, cell: Cell, glow: Glow) -> Tile {
-  if cell == state.cursor { return Tile { text: "[]", style: palette.cursor.solid() } }
+fn tile(state: App, cell: Cell, lit: Lighting) -> Tile {
+  held = if state.mode is :holding(thing) { some(thing) } else { none }
+  if cell == state.cursor and held is none {
+    return Tile { text: "[]", style: palette.cursor.solid() }
+  }
+
   if state.sketch() is some(area) and area.has(cell) {
     return Tile { text: "··", style: palette.sketch.solid() }
   }
 
-  if state.garden.beds.last_where(bed => bed.area.has(cell)) is some(bed) {
-    return bed_tile(bed, cell, glow)
+  // What's held is lifted over the rest.
+  shown = if held is some(thing) and thing.stands_on(state.garden, cell) {
+    held
+  } else {
+    pick.standing_at(state.garden, cell)
   }
 
-  if state.garden.obstacles.last_where(obstacle => obstacle.ground().has(cell)) is some(obstacle) {
-    return obstacle_tile(obstacle)
+  match shown {
+    some(:bed(i)) => bed_tile(state.garden.beds[i], cell, lit.in_bed(i, cell), shown == held)
+    some(:obstacle(i)) => obstacle_tile(state.garden.obstacles[i], shown == held)
+    none => ground_tile(state, cell, lit.at(cell))
   }
-
-  ground_tile(state, cell, glow)
 }
 
 // The light in the part of the yard that's on the screen.
-type Lighting = totals(SunMap) | moment(Area, Shade) | night(Area) | out_of_sight
+type Lighting =
+  | totals(ground: SunMap, beds: List<SunMap?>)
+  | moment(Area, Shade)
+  | night(Area)
+  | out_of_sight
+
+// A bed's cells are shown in its own season, if that isn't the map's, so they agree with its
+// verdict.
+fn own_season(state: App, bed: Bed, visible: Area) -> SunMap? {
+  if state.lens is not :season or bed.season == state.season() { return none }
+  SunMap.of(state.garden, bed.season.days(), try bed.area.shared(visible))
+}
 
 fn lighting(state: App, visible: Area) -> Lighting {
   area = visible.shared(state.garden.yard()) else return :out_of_sight
-  if state.lens is not :shadows { return :totals(SunMap.of(state.garden, state.days(), area)) }
+  if state.lens is not :shadows {
+    beds = state.garden.beds.map(bed => own_season(state, bed, area))
+    return :totals(SunMap.of(state.garden, state.days(), area), beds)
+  }
+
   ray = state.ray() else return :night(area)
   :moment(area, Shade.cast(state.garden.solids(state.day.month), ray))
 }
 
 fn Lighting.at(self, cell: Cell) -> Glow {
   match self {
-    :totals(map) if map.at(cell) is some(steps) => :total(steps)
+    :totals(map, _) if map.at(cell) is some(steps) => :total(steps)
     :moment(area, shade) if area.has(cell) => if shade.covers(cell) { :shaded } else { :sunlit }
     :night(area) if area.has(cell) => :shaded
     else => :beyond_the_yard
   }
+}
+
+fn Lighting.in_bed(self, which: Size, cell: Cell) -> Glow {
+  if self is :totals(_, beds) and beds[which]?.at(cell) is some(steps) { return :total(steps) }
+  @at(cell)
 }
 
 pub fn draw(edit frame: Frame, state: App) {
@@ -129,7 +160,7 @@ pub fn draw(edit frame: Frame, state: App) {
   lit = lighting(state, visible)
   for y in visible.top..=visible.bottom {
     for x in visible.left..=visible.right {
-      drawn = tile(state, Cell { x, y }, lit.at(Cell { x, y }))
+      drawn = tile(state, Cell { x, y }, lit)
       frame.put(2 * (x - visible.left), y - visible.top, drawn.text, drawn.style)
     }
   }

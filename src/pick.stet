@@ -1,21 +1,57 @@
 // One of the things in a plan.
 import ./grid { Area, Cell }
-import ./plan { Plan }
+import ./plan { Plan, Side }
 import ./shadow { Height }
 
 pub type Pick = obstacle(Size) | bed(Size)
 
-// What the map shows at this cell. Beds are drawn over obstacles, and both over trees' crowns.
-pub fn at(garden: Plan, cell: Cell) -> Pick? {
+// What's on the ground at this cell. A bed is on top of an obstacle.
+pub fn standing_at(garden: Plan, cell: Cell) -> Pick? {
   if garden.beds.find_last_where(bed => bed.area.has(cell)) is some(i) { return :bed(i) }
-  standing = garden.obstacles.find_last_where(obstacle => obstacle.ground().has(cell))
-  :obstacle(try (standing else garden.obstacles.find_last_where(each => each.spreads_over(cell))))
+  :obstacle(try garden.obstacles.find_last_where(obstacle => obstacle.ground().has(cell)))
+}
+
+// The same, or else the tree whose crown is overhead.
+pub fn at(garden: Plan, cell: Cell) -> Pick? {
+  if standing_at(garden, cell) is some(found) { return found }
+  :obstacle(try garden.obstacles.find_last_where(obstacle => obstacle.spreads_over(cell)))
+}
+
+// The beds, and then the obstacles.
+pub fn all(garden: Plan) -> List<Pick> {
+  List.filled_by(garden.beds.size, i => Pick.bed(i))
+    + List.filled_by(garden.obstacles.size, i => Pick.obstacle(i))
 }
 
 pub fn Pick.area(self, garden: Plan) -> Area {
   match self {
     :obstacle(i) => garden.obstacles[i].area
     :bed(i) => garden.beds[i].area
+  }
+}
+
+pub fn Pick.stands_on(self, garden: Plan, cell: Cell) -> Bool {
+  match self {
+    :obstacle(i) => garden.obstacles[i].ground().has(cell)
+    :bed(i) => garden.beds[i].area.has(cell)
+  }
+}
+
+pub fn Pick.place(self, edit garden: Plan, area: Area) {
+  match self {
+    :obstacle(i) => garden.obstacles[i].area = area
+    :bed(i) => garden.beds[i].area = area
+  }
+}
+
+// Gives it a quarter turn clockwise about its middle, unless that would pass the end of the map.
+pub fn Pick.turn(self, edit garden: Plan) {
+  area = @area(garden)
+  (middle, width, depth) = (area.middle(), area.depth(), area.width())
+  turned = Area.at(middle.x - (width - 1) / 2, middle.y - (depth - 1) / 2, width, depth) else return
+  @place(edit garden, turned)
+  if self is :bed(i) and edit garden.beds[i].trellis is some(trellis) {
+    trellis.side = Side.all[(Int(trellis.side) + 1) % Side.all.size]
   }
 }
 

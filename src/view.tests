@@ -1,4 +1,5 @@
 // A Session runs the view with no terminal.
+import ./calendar
 import ./plan { Plan }
 import ./samples { area, bed, fence, house, open_yard, tree }
 
@@ -117,6 +118,18 @@ test "e opens the form of what's under the cursor" {
   expect screen_after(full_yard(), "e").contains("Move the cursor onto something first.")
   typed = up.repeat(5) + left.repeat(6) + "ePeas\r\r\r\r\rbottom\r\r\r"
   expect screen_after(full_yard(), typed).contains("Peas: too shady.")
+}
+
+test "a bed's cells show its own season, and the ground shows that of the last bed held" {
+  winter = plan.Bed {
+    ..bed("Leeks", area(0, 0, 3, 1)),
+    season: calendar.Months { first: :nov, last: :feb },
+  }
+
+  garden = Plan { ..open_yard(), beds: [bed("Kale", area(0, 5, 3, 1)), winter] }
+  expect screen_after(garden, "").contains(" 9 9 9 + +")
+  expect screen_after(garden, "\t\t\r").contains("worst day, Nov-Feb")
+  expect screen_after(garden, "\t\t\r").contains(" + + + 9 9")
 }
 
 test "the map scrolls to keep the cursor in sight, to the end of the world" {
