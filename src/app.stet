@@ -5,6 +5,7 @@ import ./form { Form }
 import ./grid { Area, Cell }
 import ./pick { Pick }
 import ./plan { Plan }
+import ./suggest { Suggestion }
 import ./sun { Ray, Step }
 import ./tool { Tool }
 
@@ -22,6 +23,8 @@ pub data App {
   is_sliding: Bool = false,
   // The bed whose season the map shows, which is the last one that was held or edited.
   season_bed: Size = 0,
+  // Places for the bed that's held. Any change but taking one of them clears them.
+  suggestions: List<Suggestion> = [],
   form: Form? = none,
   // A message, which stays until the next key.
   notice: Text = "",
@@ -46,6 +49,7 @@ pub fn App.picked(self) -> Pick? {
 
 fn App.change(edit self, take after: Plan) {
   @is_sliding = false
+  @suggestions.clear()
   if after != @garden { @past.push(Frozen.of(replace(edit @garden, after))) }
 }
 
@@ -136,6 +140,7 @@ pub fn App.days(self) -> List<Day> {
 
 pub fn App.move(edit self, right: Int, down: Int) {
   if @mode is :holding(held) {
+    @suggestions.clear()
     if held.area(@garden).moved(right, down) is some(area) { @slide(held, area) }
   } else if @cursor.moved(right, down) is some(cell) {
     @cursor = cell
@@ -160,6 +165,7 @@ fn App.hold(edit self, held: Pick) {
 pub fn App.let_go(edit self) {
   @mode = :pointing
   @is_sliding = false
+  @suggestions.clear()
 }
 
 pub fn App.toggle_hold(edit self) {
@@ -178,6 +184,20 @@ pub fn App.hold_next(edit self, count: Int) {
   }
 
   @hold(things[next.floor_mod(things.size)])
+}
+
+pub fn App.suggest_places(edit self) {
+  some(:bed(which)) =
+    @picked() else return @notice.add("Pick up a bed first, with Tab, or draw one with b.")
+  @hold(:bed(which))
+  @suggestions = suggest.suggest(@garden, which)
+  if @suggestions.is_empty() {
+    @notice = "No place has room for it and a path, without shading a sunny bed."
+  }
+}
+
+pub fn App.take_suggestion(edit self, index: Size) {
+  if @mode is :holding(held) and @suggestions.get(index)?.area is some(area) { @slide(held, area) }
 }
 
 pub fn App.turn_picked(edit self) {

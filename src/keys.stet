@@ -56,6 +56,8 @@ fn on_map(edit state: App, key: Key, has_shift: Bool) {
     :enter | :char(' ') => state.toggle_hold()
     :escape => state.let_go()
     :tab => state.hold_next(if has_shift { -1 } else { 1 })
+    :char('s') => state.suggest_places()
+    :char(digit) if digit is '1'..='9' => state.take_suggestion(Int(digit) - Int('1'))
     :char('r') => state.turn_picked()
     :char('h') => state.start_drawing(:house)
     :char('f') => state.start_drawing(:fence)
@@ -92,12 +94,16 @@ pub fn hints(state: App) -> [Str; 2] {
   }
 
   match state.mode {
+    :holding(_) if not state.suggestions.is_empty() => [
+      "Press a place's number to move the bed there. Enter puts it down.",
+      "Arrows slide it  u undo  v view  q quit",
+    ]
     :pointing => [
       "Draw: h house  f fence  t tree  b bed   Enter or Tab pick up  e edit  u undo",
       "y yard  v view  [ ] day  , . time  p play  q quit",
     ]
     :holding(_) => [
-      "Arrows slide it  Enter put down  Tab next  r turn  + - height",
+      "Arrows slide it  Enter put down  Tab next  s suggest  r turn  + - height",
       "e edit  x remove  u undo  v view  [ ] day  , . time  p play  q quit",
     ]
     :drawing(:tree, _) => [

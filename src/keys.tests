@@ -81,3 +81,31 @@ test "a bed turns with its trellis, and four turns bring it back" {
     == bed("Beans", area(10, 6, 3, 6), trellis: :right)
   expect after_keys(with_beans(), "rrrr").garden == with_beans()
 }
+
+fn behind_the_house() -> Plan {
+  Plan {
+    ..open_yard(),
+    obstacles: [samples.house(area(-10, 18, 44, 10), 12)],
+    beds: [bed("Kale", area(8, 13, 6, 4))],
+  }
+}
+
+test "a suggestion's number moves the bed there" {
+  expect after_keys(behind_the_house(), "\ts").garden == behind_the_house()
+  expect after_keys(behind_the_house(), "\ts12").garden.beds[0].area == area(2, 2, 6, 4)
+  expect after_keys(behind_the_house(), "\ts12u").garden == behind_the_house()
+  expect after_keys(behind_the_house(), "\ts4").garden == behind_the_house()
+}
+
+test "suggestions don't outlast the plan that they were made for" {
+  expect after_keys(
+    behind_the_house(),
+    "\ts" + each("n", "r", "→", "x", "\t", "e\r9\r\r\r\r\r"),
+  ).suggestions.is_empty()
+}
+
+test "s says why it has nothing to suggest" {
+  expect after_keys(behind_the_house(), "s").notice.starts_with("Pick up a bed")
+  expect after_keys(Plan { ..behind_the_house(), width: 5 }, "\ts").notice
+    .starts_with("No place has room")
+}

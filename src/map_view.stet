@@ -5,7 +5,7 @@ import ./grid { Area, Cell }
 import ./light { Shade, SunMap }
 import ./palette { Rgb }
 import ./pick
-import ./plan { Bed, Obstacle }
+import ./plan { Bed, Obstacle, Side }
 import ./sun
 
 // Where a row or column of `size` cells starts. It's centered on the scene from `low` to `high` if
@@ -84,6 +84,21 @@ fn bed_tile(bed: Bed, cell: Cell, glow: Glow, is_held: Bool) -> Tile {
 }
 
 fn ground_tile(state: App, cell: Cell, glow: Glow) -> Tile {
+  if state.suggestions.find_where(place => place.area.has(cell)) is some(index) {
+    area = state.suggestions[index].area
+    is_rim = Side.all.any(side => side.of(area).has(cell))
+    if cell == area.middle() {
+      return Tile { text: "{index + 1}.", style: palette.suggestion.solid() }
+    }
+
+    if is_rim {
+      return Tile {
+        text: "··",
+        style: palette.suggestion.toward(glow.fill(), 20 * index).lettering(60),
+      }
+    }
+  }
+
   if state.garden.obstacles.any(obstacle => obstacle.spreads_over(cell)) {
     style = Style { color: palette.leaves.color(), background: glow.fill().color() }
     return Tile { text: "♣{glow.mark()}", style }

@@ -47,6 +47,7 @@ pub const dim_bed = Rgb(184, 44, 56)
 pub const sunlit = Rgb(246, 208, 104)
 pub const shade = Rgb(52, 64, 118)
 pub const sketch = Rgb(150, 84, 160)
+pub const suggestion = Rgb(20, 128, 184)
 pub const cursor = Rgb(208, 32, 176)
 
 // The colors for 0, 3, 6, 9 and 12 hours.

@@ -1,6 +1,7 @@
 // The row under the map, which describes what is under the cursor.
 import extra/tui { Frame, Run, Style }
 import ./app { App }
+import ./palette
 import ./panel
 import ./plan { Obstacle, Plan }
 import ./sun
@@ -30,11 +31,26 @@ fn position(state: App) -> Text {
   "{state.garden.units.length(x)} from the left edge, {state.garden.units.length(y)} from the top"
 }
 
+fn suggestion_runs(state: App) -> List<Run> {
+  var runs = List<Run>()
+  for index, suggestion in state.suggestions {
+    judged = suggestion.verdict
+    runs.push(Run { text: " {index + 1} ", style: palette.suggestion.solid() })
+    runs.push(Run {
+      text: " {sun.hours(judged.dimmest.steps)} {judged.status.title()}   ",
+      style: panel.status_style(judged.status),
+    })
+  }
+
+  runs
+}
+
 fn description(state: App) -> List<Run> {
   if not state.notice.is_empty() {
     return [Run { text: state.notice, style: Style { color: :yellow, bold: true } }]
   }
 
+  if not state.suggestions.is_empty() { return suggestion_runs(state) }
   if state.mode is :drawing(chosen, _) and state.sketch() is some(area) {
     return [Run { text: "New {chosen.name}, {state.garden.size_title(area)}" }]
   }

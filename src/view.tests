@@ -132,6 +132,11 @@ test "a bed's cells show its own season, and the ground shows that of the last b
   expect screen_after(garden, "\t\t\r").contains(" + + + 9 9")
 }
 
+test "suggestions are numbered on the map, with their hours below it" {
+  screen = screen_after(full_yard(), "\ts")
+  expect screen.contains("2.") and screen.contains("··") and screen.contains("h sunny    2  ")
+}
+
 test "the map scrolls to keep the cursor in sight, to the end of the world" {
   expect screen_after(Plan { ..open_yard(), width: 200 }, right.repeat(60)).contains("[]")
   expect screen_after(open_yard(), far_right.repeat(210) + right.repeat(9)).contains("[]")
