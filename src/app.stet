@@ -5,6 +5,7 @@ import ./form { Form }
 import ./grid { Area, Cell }
 import ./pick { Pick }
 import ./plan { Plan }
+import ./sheet
 import ./suggest { Suggestion }
 import ./sun { Ray, Step }
 import ./tool { Tool }
@@ -14,6 +15,9 @@ pub type Lens = season | day | shadows
 
 // What the arrows do.
 pub type Mode = pointing | drawing(tool: Tool, start: Cell) | holding(Pick)
+
+// Text that's open over the map.
+pub type Page = help | measurements(List<Text>)
 
 pub data App {
   garden: Plan,
@@ -25,6 +29,7 @@ pub data App {
   season_bed: Size = 0,
   // Places for the bed that's held. Any change but taking one of them clears them.
   suggestions: List<Suggestion> = [],
+  page: Page? = none,
   form: Form? = none,
   // A message, which stays until the next key.
   notice: Text = "",
@@ -128,6 +133,8 @@ pub fn App.turn_north(edit self, degrees: Int) {
   after.site.north = (after.site.north + degrees).floor_mod(360)
   @change(after)
 }
+
+pub fn App.show_measurements(edit self) { @page = :measurements(sheet.lines(@garden)) }
 
 pub fn App.season(self) -> Months {
   @garden.beds.get(@season_bed)?.season else @garden.growing_season()

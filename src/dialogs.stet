@@ -1,7 +1,9 @@
 // The boxes that open over the map.
 import extra/term_ui as ui
 import extra/tui { Run, Style }
+import ./app { Page }
 import ./form { Form }
+import ./keys
 
 const faint = Style { dim: true }
 
@@ -28,5 +30,16 @@ pub fn form(open: Form) {
     } else {
       ui.label(open.problem, style: Style { color: :red, bold: true })
     }
+  })
+}
+
+pub fn page(open: Page) {
+  (title, text): (Str, Text) = match open {
+    :help => ("Where the Sun Falls", keys.help)
+    :measurements(lines) => ("Measurements", lines.join("\n"))
+  }
+
+  ui.dialog("page", title, width: :percent(96), height: :percent(85), () => {
+    ui.scroll("text", () => ui.text(text))
   })
 }

@@ -17,12 +17,19 @@ table direction(key: Key) -> (Int, Int)? {
 const north_step = 5
 const height_step = 50  // half a cell
 
+// The keys that scroll a page, which the page's widget handles.
+pub fn is_for_page(state: App, key: Key) -> Bool {
+  state.page is not none and key is :up | :down | :page_up | :page_down | :home | :end
+}
+
 pub fn press(edit state: App, key: Key, has_shift: Bool) {
   state.notice.clear()
-  if state.form is none {
-    on_map(edit state, key, has_shift)
-  } else {
+  if state.page is not none {
+    state.page = none
+  } else if state.form is not none {
     in_form(edit state, key, has_shift)
+  } else {
+    on_map(edit state, key, has_shift)
   }
 }
 
@@ -79,6 +86,8 @@ fn on_map(edit state: App, key: Key, has_shift: Bool) {
     :char('<') => state.change_time(-sun.steps_per_hour)
     :char('>') => state.change_time(sun.steps_per_hour)
     :char('p') => state.toggle_play()
+    :char('m') => state.show_measurements()
+    :char('?') => state.page = :help
     :char('q') => state.has_quit = true
     else => {}
   }
@@ -86,6 +95,7 @@ fn on_map(edit state: App, key: Key, has_shift: Bool) {
 
 // The keys that are most useful now, in two rows.
 pub fn hints(state: App) -> [Str; 2] {
+  if state.page is not none { return ["↑ ↓ scroll. Any other key closes this.", ""] }
   if state.form is not none {
     return [
       "Type to replace a value. Enter goes on, and saves after the last.",
@@ -100,11 +110,11 @@ pub fn hints(state: App) -> [Str; 2] {
     ]
     :pointing => [
       "Draw: h house  f fence  t tree  b bed   Enter or Tab pick up  e edit  u undo",
-      "y yard  v view  [ ] day  , . time  p play  q quit",
+      "y yard  v view  [ ] day  p play  m measurements  ? help  q quit",
     ]
     :holding(_) => [
       "Arrows slide it  Enter put down  Tab next  s suggest  r turn  + - height",
-      "e edit  x remove  u undo  v view  [ ] day  , . time  p play  q quit",
+      "e edit  x remove  u undo  v view  m measurements  ? help  q quit",
     ]
     :drawing(:tree, _) => [
       "Move from the trunk to the edge of the crown, and press Enter.",
@@ -116,3 +126,25 @@ pub fn hints(state: App) -> [Str; 2] {
     ]
   }
 }
+
+pub const help = """
+  Draw what casts shade, on both sides of your fence. Then draw a bed, and slide it around. Each cell shows its whole hours of sun, or + for 10 and up. A bed is sunny only if its dimmest cell meets its target on every sampled day of its season. Its cells are red where they fall short.
+
+  arrows    Move the cursor, or what you hold. With Shift, by 5 cells.
+  h f t b   Draw a house, a fence, a tree (♣) or a bed.
+  Enter     Pick up what's under the cursor, or put it down.
+  Tab       Pick up the next thing.
+  e         Edit it: size, height, months, target and trellis (#).
+  r x       Turn it, or remove it.
+  + -       Make it taller or shorter. For a bed, that's its trellis.
+  s         Suggest bright places for a bed. 1, 2 or 3 moves it there.
+  u         Undo.
+  y         Set the yard's latitude, north, units, size and fence.
+  n N       Turn north by 5°, one way or the other.
+  v         View the season's worst day, one day's total, or shadows.
+  [ ]       Go to the sampled day before or after.
+  , . < >   Move the shadows by 6 minutes, or by an hour.
+  p         Play or pause the shadows.
+  m         Show each bed's measurements from the fence.
+  q         Quit.
+  """

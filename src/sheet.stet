@@ -52,11 +52,7 @@ fn side_title(garden: Plan, side: Side) -> Text {
 
 fn tape_line(garden: Plan, bed: Area, tape: Tape) -> Text {
   length = garden.units.length(if tape.side is :left | :right { bed.depth() } else { bed.width() })
-  landmark = if tape.fence is some(fence) {
-    "the near face of {fence.name}"
-  } else {
-    "the yard's edge"
-  }
+  landmark = if tape.fence is some(fence) { "{fence.name}" } else { "the yard's edge" }
 
   "Its {length} {side_title(garden, tape.side)} is {garden.units.length(tape.cells)} from {landmark}."
 }
@@ -87,7 +83,13 @@ pub fn lines(garden: Plan) -> List<Text> {
     "A yard of {size} at {garden.site.latitude_title()}. The top of the map faces {garden.site.compass_point(0)}.",
   ]
 
-  if garden.beds.is_empty() { sheet.push("There are no beds yet.") }
+  sheet.push(
+    if garden.beds.is_empty() {
+      "There are no beds yet."
+    } else {
+      "Measure to the near face of a fence."
+    }
+  )
   for which, bed in garden.beds {
     judged = judge(garden, which)
     sheet.push("")

@@ -18,7 +18,7 @@ const step_time = 80ms
 pub fn show(edit state: App) {
   ui.intercept_keys(event => {
     :key(key, mods) = event else return false
-    if mods.has_ctrl { return false }
+    if mods.has_ctrl or keys.is_for_page(state, key) { return false }
     keys.press(edit state, key, mods.has_shift)
     if state.has_quit { ui.quit() }
     true
@@ -39,6 +39,7 @@ pub fn show(edit state: App) {
   ui.canvas(height: :fixed(1), (edit frame) => status.draw(edit frame, state))
   for line in keys.hints(state) { ui.label(line, style: Style { dim: true }) }
   if state.form is some(open) { dialogs.form(open) }
+  if state.page is some(open) { dialogs.page(open) }
 }
 
 fn title(state: App) -> Text {

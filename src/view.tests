@@ -137,6 +137,16 @@ test "suggestions are numbered on the map, with their hours below it" {
   expect screen.contains("2.") and screen.contains("··") and screen.contains("h sunny    2  ")
 }
 
+test "m shows the measurements until the next key, which does nothing else" {
+  expect screen_after(full_yard(), "m").contains("is 16 ft from Fence.")
+  expect screen_after(full_yard(), "mv") == screen_after(full_yard(), "")
+}
+
+test "the help scrolls" {
+  expect not screen_after(open_yard(), "?").contains("Quit")
+  expect screen_after(open_yard(), "?" + "\x1b[B".repeat(10)).contains("Quit")
+}
+
 test "the map scrolls to keep the cursor in sight, to the end of the world" {
   expect screen_after(Plan { ..open_yard(), width: 200 }, right.repeat(60)).contains("[]")
   expect screen_after(open_yard(), far_right.repeat(210) + right.repeat(9)).contains("[]")
