@@ -35,6 +35,8 @@ pub data App {
   notice: Text = "",
   cursor: Cell,
   mode: Mode = :pointing,
+  // Why the plan isn't saved, for as long as it isn't.
+  save_problem: Text = "",
   lens: Lens = :season,
   day: Day = Day { month: :jun, part: :middle },
   step: Step = 9 * sun.steps_per_hour,

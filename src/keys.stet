@@ -146,5 +146,5 @@ pub const help = """
   , . < >   Move the shadows by 6 minutes, or by an hour.
   p         Play or pause the shadows.
   m         Show each bed's measurements from the fence.
-  q         Quit.
+  q         Quit, and print the measurements. Changes are saved as you go.
   """

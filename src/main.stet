@@ -1,6 +1,6 @@
-// sunfall
+// sunfall FILE [--print]
 //
-// Maps the sun in a yard.
+// Maps the sun in a yard. The plan is saved in FILE as it changes.
 import cli
 import io
 import screen_io { ScreenIo }
@@ -8,39 +8,81 @@ import terminal
 import extra/term_ui as ui
 import ./app { App }
 import ./plan { Plan }
+import ./plan_file { PlanFile }
+import ./sheet
 import ./view
 
-// Maps how many hours of sun each spot in a yard gets.
-data Options is cli.Cli {}
+// Maps how many hours of sun each spot in a yard gets, and keeps your plan in FILE.
+data Options {
+  file: cli.File,
+  print: Bool,  // just print the beds' measurements
+}
+
+Options is cli.Cli { file as "FILE" }
 
 // How long the program has to finish after a signal such as SIGTERM.
 const time_to_stop = 5s
 
+const save_interval = 300ms
+
+type Failure { message: LogLine }
+
+type State { app: App, file: PlanFile }
+
+// The drawing goes on after a failure, and the save is tried again.
+fn autosave(path: Path, edit state: State) {
+  if state.file.saved != state.app.garden and ui.every("save", save_interval) {
+    state.app.save_problem = ""
+    state.file.save(path, state.app.garden) catch e { state.app.save_problem = "{e}" }
+  }
+}
+
 // Takes over the terminal, runs the view until it ends, and then puts the terminal back.
-fn run_on_screen(edit app: App) -> ui.Ending {
+fn run_on_screen(path: Path, edit state: State) -> ui.Ending {
+  // With no Alt, Esc and a quick second key are two keys.
+  options = ui.Options { uses_mouse: false, uses_alt: false }
   (ending, received) = terminal.full_screen(time_to_stop, screen => with ScreenIo = screen.io() {
-    ui.run(
-      edit app,
-      ui.Options { uses_mouse: false, uses_alt: false },
-      (edit draft, edit provider) => with ui.View = edit provider { view.show(edit draft) },
-    )
-  })
+    ui.run(edit state, options, (edit draft, edit provider) => with ui.View = edit provider {
+      view.show(edit draft.app)
+      autosave(path, edit draft)
+    })
+  }) catch e {
+    fail Failure { message: "can't use the terminal: {e}" }
+  }
 
   // If a signal stopped the program, it exits by that signal once main has returned.
   if received is some(signal) { Signals.exit_with_signal(signal) }
   ending
 }
 
-fn main() -> u8 {
-  _ = cli.read<Options>("sunfall") catch e { return cli.report(e) }
-  var app = App.new(Plan.new())
-  ending = run_on_screen(edit app) catch e {
-    return io.report(1, "sunfall: can't use the terminal: {e}")
+fn print_sheet(garden: Plan) { Console.print(sheet.lines(garden).join("\n")) }
+
+fn edit_plan(path: Path, take file: PlanFile) -> u8 {
+  var state = State { app: App.new(file.saved else Plan.new()), file }
+  if state.file.saved is none { state.app.open_form(:yard) }
+  ending = run_on_screen(path, edit state)
+
+  state.file.save(path, state.app.garden) catch e {
+    Console.print(plan_file.encode(state.app.garden))
+    fail Failure { message: "can't save the plan, so it's printed above: {e}" }
   }
 
-  // Save the user's work however it ended, but act on what they chose only after a quit.
-  match ending {
-    :quit => 0
-    :interrupted => 130  // as a shell reports Ctrl-C
+  if ending is :interrupted { return 130 }  // as a shell reports Ctrl-C
+  print_sheet(state.app.garden)
+  0
+}
+
+fn run(path: Path, only_prints: Bool) -> u8 {
+  file = PlanFile.open(path) catch e { fail Failure { message: "can't read the plan: {e}" } }
+  if not only_prints { return edit_plan(path, file) }
+  print_sheet(file.saved
+    else fail Failure { message: "can't read the plan: {io.error(path, :missing)}" })
+  0
+}
+
+fn main() -> u8 {
+  options = cli.read<Options>("sunfall") catch e { return cli.report(e) }
+  run(options.file.path(), options.print) catch failure {
+    io.report(1, "sunfall: {failure.message}")
   }
 }

@@ -1,38 +1,128 @@
-// These tests run the real main on a fake terminal. Time is simulated, so waiting takes no time.
-import sockets { FakeSignals }
-import system { FakeEnv, FakeLog, FakeStdin, FakeStdout }
-import unix { FakeTerminal }
+// These tests run the real main on a simulated machine, where waiting takes no time.
+import extra/tui
+import server/scenarios {
+  HostProcess, becomes_true, read_file, run_command, set_disk_fault, start_command, write_file,
+}
+import ./samples { area, bed, open_yard }
 
-with Env = FakeEnv.new(),
-  Log = FakeLog.new(),
-  Signals = FakeSignals.new(),
-  Stdin = FakeStdin { input: [], stays_open: true },
-  Stdout, Console = FakeStdout.new(),
-  Terminal = FakeTerminal.new()
+with scenarios
 
-test "q quits, and the terminal is put back" {
-  // If the q were lost, the program would rightly keep running.
-  run_as_written()
-  Stdin.after(1s, "v")
-  Stdin.after(2s, "q")
-  expect main() == 0 and Terminal.mode is :normal
-  expect Stdout.out.contains("Hours of sun")
+fn screen(program: HostProcess) -> Text {
+  var pane = tui.Pane.new(80, 24, 0)
+  _ = pane.push(program.terminal_output().bytes)
+  pane.frame(0).text()
 }
 
-test "Ctrl-C isn't a success" {
-  run_as_written()
-  Stdin.after(1s, "\x03")
-  expect main() == 130
+// Types the keys, and waits for the screen to show the text.
+fn press(program: HostProcess, keys: Str, expected: Str) {
+  program.type_text(keys)
+  expect becomes_true(1s, () => screen(program).contains(expected))
 }
 
-test "the terminal is put back after SIGTERM" {
-  run_as_written()  // If the signal were lost, the program would rightly keep running.
-  Signals.after(1s, :term)
-  _ = main()
-  expect Terminal.mode is :normal and Signals.exit_signal == :term
+fn is_saved(text: Str) -> Bool {
+  becomes_true(1s, () => read_file("yard.json") is some(file) and file.contains(text))
 }
 
-test "it says so if there's no terminal" {
-  Terminal.attached = false
-  expect main() == 1 and Log.lines.any(line => line.contains("can't use the terminal"))
+fn with_kale(scene: fn()) {
+  garden = Plan { ..open_yard(), beds: [bed("Kale", area(3, 2, 8, 4))] }
+  scenarios.run(main, autostart: false, () => {
+    write_file("yard.json", plan_file.encode(garden))
+    scene()
+  })
+}
+
+fn open() -> HostProcess {
+  program = start_command("yard.json", has_terminal: true)
+  press(program, "", "Hours of sun")
+  program
+}
+
+test "a new plan begins with the yard's form, and quitting saves it and prints its measurements" {
+  scenarios.run(main, autostart: false, () => {
+    program = open()
+    press(program, "", "Your yard")
+    program.type_text("51.5\r\r\r\r\r4\rb\rKale\r4\r2\r\r\r\rq")
+    expect program.wait_for_exit(1s) == 0
+
+    tape = "Its 4 ft north side (top on the map) is 8 ft from Top fence."
+    expect screen(program).contains(tape) and run_command("yard.json --print").stdout.contains(tape)
+  })
+}
+
+test "a change outlasts a kill a moment later" {
+  with_kale(() => {
+    program = open()
+    press(program, "n", "North at 5°")
+    expect is_saved(`"north": 5`)
+    program.signal(:kill)
+    press(open(), "", "North at 5°")
+  })
+}
+
+test "Ctrl-C saves the plan, but isn't a success" {
+  with_kale(() => {
+    program = open()
+    program.type_text("n\x03")
+    expect program.wait_for_exit(1s) == 130 and is_saved(`"north": 5`)
+  })
+}
+
+test "a signal saves the plan, and the terminal is put back" {
+  with_kale(() => {
+    program = open()
+    press(program, "n", "North at 5°")
+    program.signal(each(:term, :hup))
+    expect is_saved(`"north": 5`)
+    expect becomes_true(1s, () => not screen(program).contains("Hours of sun"))
+  })
+}
+
+test "a full disk is reported until there's room again" {
+  with_kale(() => {
+    program = open()
+    set_disk_fault(:full)
+    press(program, "n", "Not saved")
+    set_disk_fault(:ok)
+    expect is_saved(`"north": 5`)
+    expect becomes_true(1s, () => not screen(program).contains("Not saved"))
+  })
+}
+
+test "a second copy doesn't overwrite the first one's work, and prints its own" {
+  with_kale(() => {
+    (first, second) = (open(), open())
+    first.type_text("n")
+    expect is_saved(`"north": 5`)
+    press(second, "N", "Not saved")
+    second.type_text("q")
+    expect second.wait_for_exit(1s) == 1
+    expect second.terminal_output().contains(`"north": 355`) and is_saved(`"north": 5`)
+  })
+}
+
+test "a file that isn't a valid plan is left alone" {
+  with_kale(() => {
+    good = read_file("yard.json") else panic("it was just written")
+    bad: Text = each(
+      "shopping list",
+      good.replace("4000", "9001"),
+      good.replace("Kale", `\u001b[2J`),
+      good.replace(`"left": 3`, `"left": 30`),
+    )
+    write_file("yard.json", bad)
+    program = start_command("yard.json", has_terminal: true)
+    expect program.wait_for_exit(1s) == 1
+      and program.terminal_output().contains("can't read the plan")
+    expect read_file("yard.json") == bad
+  })
+}
+
+test "it says so if there's no terminal, or nothing to print" {
+  scenarios.run(main, autostart: false, () => {
+    no_terminal = run_command("yard.json")
+    expect no_terminal.exit_code == 1 and no_terminal.stderr.contains("can't use the terminal")
+    no_file = run_command("yard.json --print")
+    expect no_file.exit_code == 1 and no_file.stderr.contains("no such file")
+    expect read_file("yard.json") is none
+  })
 }

@@ -1,11 +1,16 @@
 // What the gardener has drawn, and the solids that it stands for in each month.
+import json { Json }
 import ./calendar { Month, Months }
 import ./grid { Area, Cell }
 import ./shadow { Footprint, Height, Solid, units_per_cell }
 import ./sun { Bearing, Ray, Site }
 import ./units { Units }
 
-pub type Name = Text where not it.is_empty(), "can't be blank"
+pub type Name = Text where is_name(it), "can't be blank or have control characters"
+
+fn is_name(text: Str) -> Bool {
+  not text.is_empty() and not text.chars.any(char => char.is_unsafe_to_print())
+}
 
 // `clearance` is the height of the lowest branches.
 pub data Crown { clearance: Height, leaves: Months }
@@ -99,6 +104,8 @@ pub data Plan {
   obstacles: List<Obstacle> = [],
   beds: List<Bed> = [],
 }
+
+pub Plan is Json { is_saved = true }
 
 // A bare yard that fits on a small terminal.
 pub fn Plan.new() -> Plan {

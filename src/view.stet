@@ -37,6 +37,10 @@ pub fn show(edit state: App) {
   })
 
   ui.canvas(height: :fixed(1), (edit frame) => status.draw(edit frame, state))
+  if not state.save_problem.is_empty() {
+    ui.label("Not saved: {state.save_problem}", style: Style { color: :red, bold: true })
+  }
+
   for line in keys.hints(state) { ui.label(line, style: Style { dim: true }) }
   if state.form is some(open) { dialogs.form(open) }
   if state.page is some(open) { dialogs.page(open) }
