@@ -41,6 +41,7 @@ pub data App {
   day: Day = Day { month: :jun, part: :middle },
   step: Step = 9 * sun.steps_per_hour,
   is_playing: Bool = false,
+  is_zoomed_out: Bool = false,
   has_quit: Bool = false,
 }
 

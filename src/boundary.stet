@@ -28,6 +28,7 @@ pub fn rebuild(edit garden: Plan, height: Height) {
   garden.obstacles = garden.obstacles.filter(each => side_of(garden, each) is none)
   if height == 0 { return }
   for side in Side.all {
+    // allow(slow-guard): it checks one short name.
     garden.obstacles.push(Obstacle {
       name: fence_name(side),
       kind: :fence,

@@ -86,6 +86,7 @@ fn on_map(edit state: App, key: Key, has_shift: Bool) {
     :char('<') => state.change_time(-sun.steps_per_hour)
     :char('>') => state.change_time(sun.steps_per_hour)
     :char('p') => state.toggle_play()
+    :char('z') => state.is_zoomed_out = not state.is_zoomed_out
     :char('m') => state.show_measurements()
     :char('?') => state.page = :help
     :char('q') => state.has_quit = true
@@ -110,7 +111,7 @@ pub fn hints(state: App) -> [Str; 2] {
     ]
     :pointing => [
       "Draw: h house  f fence  t tree  b bed   Enter or Tab pick up  e edit  u undo",
-      "y yard  v view  [ ] day  p play  m measurements  ? help  q quit",
+      "y yard  v view  z zoom  [ ] day  p play  m measurements  ? help  q quit",
     ]
     :holding(_) => [
       "Arrows slide it  Enter put down  Tab next  s suggest  r turn  + - height",
@@ -145,6 +146,7 @@ pub const help = """
   [ ]       Go to the sampled day before or after.
   , . < >   Move the shadows by 6 minutes, or by an hour.
   p         Play or pause the shadows.
+  z         Zoom out to see more of a large yard, or back in.
   m         Show each bed's measurements from the fence.
   q         Quit, and print the measurements. Changes are saved as you go.
   """

@@ -1,5 +1,6 @@
-// Draws the yard from above. A cell is two columns wide, which makes it about square.
-import extra/tui { Frame, Style }
+// Draws the yard from above. A cell is two columns wide, which makes it about square. Zoomed out,
+// it's a dot of one column by half a row.
+import extra/tui { Frame, Style, truncate }
 import ./app { App }
 import ./grid { Area, Cell }
 import ./light { Shade, SunMap }
@@ -28,7 +29,11 @@ fn window(state: App, columns: Int, rows: Int) -> Area? {
 }
 
 // What's drawn for one cell.
-data Tile { text: Text, style: Style }
+data Tile { text: Text, style: Style, dot: Rgb }
+
+fn Tile.solid(text: Str, fill: Rgb) -> Tile { Tile { text, style: fill.solid(), dot: fill } }
+
+fn Tile.faint(text: Str, fill: Rgb) -> Tile { Tile { text, style: fill.lettering(45), dot: fill } }
 
 // Whole hours, rounded down.
 pub fn hours_mark(steps: Int) -> Text {
@@ -44,7 +49,7 @@ fn obstacle_tile(obstacle: Obstacle, is_held: Bool) -> Tile {
     :tree(_) => ("()", palette.wood)
   }
 
-  Tile { text, style: if is_held { palette.cursor.solid() } else { fill.lettering(45) } }
+  if is_held { Tile.solid(text, palette.cursor) } else { Tile.faint(text, fill) }
 }
 
 // What the map says of one cell.
@@ -77,45 +82,34 @@ fn bed_tile(bed: Bed, cell: Cell, glow: Glow, is_held: Bool) -> Tile {
     :shaded => palette.bright_bed.toward(palette.black, 55)
   }
 
-  Tile {
-    text: (if has_trellis { "#" } else if is_held { "·" } else { " " }) + glow.mark(),
-    style: (if is_held { fill.toward(palette.white, 20) } else { fill }).solid(),
-  }
+  text = (if has_trellis { "#" } else if is_held { "·" } else { " " }) + glow.mark()
+  plain = Tile.solid(text, if is_held { fill.toward(palette.white, 20) } else { fill })
+  if has_trellis { Tile { ..plain, dot: plain.dot.toward(palette.black, 35) } } else { plain }
+}
+
+// A suggested place is drawn as an outline.
+fn suggestion_tile(state: App, cell: Cell) -> Tile? {
+  index = try state.suggestions.find_where(place => place.area.has(cell))
+  area = state.suggestions[index].area
+  if not Side.all.any(side => side.of(area).has(cell)) { return none }
+  Tile.faint("··", palette.suggestion.toward(palette.white, 25 * index))
 }
 
 fn ground_tile(state: App, cell: Cell, glow: Glow) -> Tile {
-  if state.suggestions.find_where(place => place.area.has(cell)) is some(index) {
-    area = state.suggestions[index].area
-    is_rim = Side.all.any(side => side.of(area).has(cell))
-    if cell == area.middle() {
-      return Tile { text: "{index + 1}.", style: palette.suggestion.solid() }
-    }
+  fill = glow.fill()
+  tree = state.garden.obstacles.last_where(obstacle => obstacle.spreads_over(cell))
+    else return Tile.faint(" {glow.mark()}", fill)
 
-    if is_rim {
-      return Tile {
-        text: "··",
-        style: palette.suggestion.toward(glow.fill(), 20 * index).lettering(60),
-      }
-    }
-  }
-
-  if state.garden.obstacles.any(obstacle => obstacle.spreads_over(cell)) {
-    style = Style { color: palette.leaves.color(), background: glow.fill().color() }
-    return Tile { text: "♣{glow.mark()}", style }
-  }
-
-  Tile { text: " {glow.mark()}", style: glow.fill().lettering(45) }
+  is_bare = state.lens is not :season and tree.foliage(state.day.month) is none
+  (mark, color): (Str, Rgb) = if is_bare { ("'", palette.wood) } else { ("♣", palette.leaves) }
+  Tile.faint(mark + glow.mark(), fill.toward(color, 30))
 }
 
 fn tile(state: App, cell: Cell, lit: Lighting) -> Tile {
   held = if state.mode is :holding(thing) { some(thing) } else { none }
-  if cell == state.cursor and held is none {
-    return Tile { text: "[]", style: palette.cursor.solid() }
-  }
+  if cell == state.cursor and held is none { return Tile.solid("[]", palette.cursor) }
 
-  if state.sketch() is some(area) and area.has(cell) {
-    return Tile { text: "··", style: palette.sketch.solid() }
-  }
+  if state.sketch() is some(area) and area.has(cell) { return Tile.solid("··", palette.sketch) }
 
   // What's held is lifted over the rest.
   shown = if held is some(thing) and thing.stands_on(state.garden, cell) {
@@ -127,7 +121,7 @@ fn tile(state: App, cell: Cell, lit: Lighting) -> Tile {
   match shown {
     some(:bed(i)) => bed_tile(state.garden.beds[i], cell, lit.in_bed(i, cell), shown == held)
     some(:obstacle(i)) => obstacle_tile(state.garden.obstacles[i], shown == held)
-    none => ground_tile(state, cell, lit.at(cell))
+    none => suggestion_tile(state, cell) else ground_tile(state, cell, lit.at(cell))
   }
 }
 
@@ -170,7 +164,17 @@ fn Lighting.in_bed(self, which: Size, cell: Cell) -> Glow {
   @at(cell)
 }
 
-pub fn draw(edit frame: Frame, state: App) {
+// Writes each bed's name on it, unless that would hide the cursor or the bed's only row.
+fn label_beds(edit frame: Frame, state: App, visible: Area) {
+  for bed in state.garden.beds {
+    if bed.area.has(state.cursor) or bed.area.width() < 2 or bed.area.depth() < 2 { continue }
+    name = truncate(bed.name, 2 * bed.area.width())
+    column = 2 * (bed.area.left - visible.left) + bed.area.width() - tui.display_width(name) / 2
+    frame.put(column, bed.area.middle().y - visible.top, name, palette.wood.solid())
+  }
+}
+
+fn draw_close(edit frame: Frame, state: App) {
   visible = window(state, frame.columns / 2, frame.rows) else return
   lit = lighting(state, visible)
   for y in visible.top..=visible.bottom {
@@ -179,4 +183,37 @@ pub fn draw(edit frame: Frame, state: App) {
       frame.put(2 * (x - visible.left), y - visible.top, drawn.text, drawn.style)
     }
   }
+
+  label_beds(edit frame, state, visible)
+  for index, place in state.suggestions {
+    middle = place.area.middle()
+    frame.put(
+      2 * (middle.x - visible.left),
+      middle.y - visible.top,
+      "{index + 1}.",
+      palette.suggestion.solid(),
+    )
+  }
+}
+
+fn draw_far(edit frame: Frame, state: App) {
+  visible = window(state, frame.columns, 2 * frame.rows) else return
+  lit = lighting(state, visible)
+  for y in visible.top..visible.bottom by 2 {
+    for x in visible.left..=visible.right {
+      (upper, lower) = (tile(state, Cell { x, y }, lit), tile(state, Cell { x, y: y + 1 }, lit))
+      style = Style { color: upper.dot.color(), background: lower.dot.color() }
+      frame.put(x - visible.left, (y - visible.top) / 2, "▀", style)
+    }
+  }
+
+  for index, place in state.suggestions {
+    middle = place.area.middle()
+    row = (middle.y - visible.top).floor_div(2)
+    frame.put(middle.x - visible.left, row, "{index + 1}", palette.suggestion.solid())
+  }
+}
+
+pub fn draw(edit frame: Frame, state: App) {
+  if state.is_zoomed_out { draw_far(edit frame, state) } else { draw_close(edit frame, state) }
 }

@@ -53,10 +53,10 @@ pub const cursor = Rgb(208, 32, 176)
 // The colors for 0, 3, 6, 9 and 12 hours.
 const ramp = [
   Rgb(22, 26, 66),
-  Rgb(62, 78, 136),
-  Rgb(158, 146, 132),
-  Rgb(240, 190, 84),
-  Rgb(255, 238, 150),
+  Rgb(66, 82, 148),
+  Rgb(212, 150, 84),
+  Rgb(248, 204, 84),
+  Rgb(255, 242, 170),
 ]
 
 const steps_per_color = 3 * sun.steps_per_hour

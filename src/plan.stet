@@ -6,6 +6,7 @@ import ./shadow { Footprint, Height, Solid, units_per_cell }
 import ./sun { Bearing, Ray, Site }
 import ./units { Units }
 
+// A name is printed, so it mustn't be able to control the terminal.
 pub type Name = Text where is_name(it), "can't be blank or have control characters"
 
 fn is_name(text: Str) -> Bool {
@@ -43,7 +44,7 @@ fn Obstacle.body(self) -> Solid {
   Solid { footprint: Footprint.square(@ground()), height: @height }
 }
 
-fn Obstacle.foliage(self, month: Month) -> Solid? {
+pub fn Obstacle.foliage(self, month: Month) -> Solid? {
   :tree(crown) = @kind else return none
   if not crown.leaves.has(month) { return none }
   Solid { footprint: Footprint.round(@area), base: crown.clearance, height: @height }

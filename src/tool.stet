@@ -36,6 +36,7 @@ fn Tool.unused_name(self, garden: Plan) -> Text {
 }
 
 fn add_obstacle(edit garden: Plan, name: Str, kind: Kind, area: Area, cells_high: Int) -> Pick {
+  // allow(slow-guard): it checks one short name.
   garden.obstacles.push(Obstacle { name, kind, area, height: cells_high * units_per_cell })
   :obstacle(garden.obstacles.size - 1)
 }
@@ -54,6 +55,7 @@ pub fn Tool.add(self, edit garden: Plan, area: Area) -> Pick {
       25,
     )
     :bed => {
+      // allow(slow-guard): it checks one short name.
       garden.beds.push(Bed { name, area, season, target: 6 * sun.steps_per_hour })
       :bed(garden.beds.size - 1)
     }

@@ -144,7 +144,30 @@ test "m shows the measurements until the next key, which does nothing else" {
 
 test "the help scrolls" {
   expect not screen_after(open_yard(), "?").contains("Quit")
-  expect screen_after(open_yard(), "?" + "\x1b[B".repeat(10)).contains("Quit")
+  expect screen_after(open_yard(), "?" + "\x1b[B".repeat(12)).contains("Quit")
+}
+
+test "a bed shows its name until it's picked, and a tree is bare out of season" {
+  expect screen_after(Plan { ..open_yard(), beds: [bed("Kale", area(0, 0, 4, 2))] }, "")
+    .contains(" +Kale +")
+  expect not screen_after(Plan { ..open_yard(), beds: [bed("Kale", area(0, 0, 4, 2))] }, "\t")
+    .contains("+Kale")
+  expect not screen_after(full_yard(), "v" + "]".repeat(18)).contains("♣")
+}
+
+// The colors of the top halves of the screen's cells.
+fn upper_colors(typed: Str) -> Set<Text> {
+  var state =
+    App.new(Plan { ..open_yard(), width: 50, depth: 38, obstacles: [house(area(46, 0, 4, 4), 9)] })
+  var session = ui.Session.new((80, 24))
+  session.send_keys(typed)
+  runs = render(edit session, edit state).runs().flatten()
+  Set.of(runs.filter(run => run.text.contains("▀")).map(run => "{run.style.color}"))
+}
+
+test "zooming out shows the far corner of a larger yard" {
+  expect upper_colors("").is_empty()
+  expect upper_colors("z").has("{palette.house.color()}")
 }
 
 test "the map scrolls to keep the cursor in sight, to the end of the world" {
@@ -152,7 +175,8 @@ test "the map scrolls to keep the cursor in sight, to the end of the world" {
   expect screen_after(open_yard(), far_right.repeat(210) + right.repeat(9)).contains("[]")
 }
 
-test "a screen of any size can be drawn" (columns: u8, rows: u8) {
-  var state = App.new(full_yard()), session = ui.Session.new((Int(columns), Int(rows)))
+test "a screen of any size can be drawn" (columns: u8, rows: u8, is_zoomed_out: Bool) {
+  var state = App { ..App.new(full_yard()), is_zoomed_out }
+  var session = ui.Session.new((Int(columns), Int(rows)))
   _ = render(edit session, edit state)
 }
