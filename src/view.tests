@@ -180,3 +180,30 @@ test "a screen of any size can be drawn" (columns: u8, rows: u8, is_zoomed_out: 
   var session = ui.Session.new((Int(columns), Int(rows)))
   _ = render(edit session, edit state)
 }
+
+const any_keys: List<Text> = "h f t b e x r s 1 2 u y n v z m ? p [ > + - 0 7 600 top jun".words()
+    .map(word => Text(word))
+  + ["\r", "\r", "\r\r\r\r\r\r", "\t", "\x1b\x1b", "\x7f", left, right, up, far_right, "\x1b[B"]
+
+// Returns the state after these keys, having drawn the screen after each.
+fn after_any_keys(garden: Plan, choices: [u8]) -> App {
+  var state = App.new(garden), session = ui.Session.new((40, 16))
+  for choice in choices {
+    session.send_keys(any_keys[choice % any_keys.size], uses_alt: false)
+    _ = render(edit session, edit state)
+  }
+
+  state
+}
+
+type Choices = List<u8> where it.size <= 25
+
+test "whatever is pressed, the screen is drawn and undo leads back to the start" (
+  seed: u64,
+  choices: Choices,
+) {
+  garden = samples.random_yard(seed)
+  var state = after_any_keys(garden, choices)
+  while not state.past.is_empty() { state.undo() }
+  expect state.garden == garden
+}
