@@ -37,16 +37,7 @@ pub fn Shade.light_row(self, left: Coordinate, y: Coordinate, edit lit: [u8]) {
   }
 
   lit.fill(1)
-  for done, each in @shadows {
-    invariant every i, flag in lit {
-      flag
-        == if @shadows[..done].any(earlier => earlier.covers(Cell { x: left + i, y })) {
-          0
-        } else {
-          1
-        }
-    }
-
+  for each in @shadows {
     columns = each.columns(y)
     (from, to) = (max(columns.low - left, 0), min(columns.high + 1 - left, lit.size))
     if from < to { lit[from..to].fill(0) }
@@ -79,11 +70,7 @@ pub fn Daylight.row_totals(self, area: Area, y: Coordinate) -> List<Int> {
   claim every i, steps in result { steps == @total(Cell { x: area.left + i, y }) }
 
   var totals = List.filled(area.width(), 0), lit = List.filled(area.width(), u8(0))
-  for done, shade in @steps {
-    invariant every i, steps in totals {
-      steps == @steps[..done].count(earlier => not earlier.covers(Cell { x: area.left + i, y }))
-    }
-
+  for shade in @steps {
     shade.light_row(area.left, y, edit lit)
     add_each(edit totals, lit)
   }

@@ -156,15 +156,6 @@ pub proof fn every_solid_is_raised(before: Plan, after: Plan, month: Month) {
   require after.is_raised_from(before)
   claim shadow.are_raised(before.solids(month), after.solids(month))
 
-  prove shadow.are_raised(
-    before.obstacles.map(obstacle => obstacle.body()),
-    after.obstacles.map(obstacle => obstacle.body()),
-  ) by {
-    prove every i, obstacle in before.obstacles {
-      after.obstacles.map(each => each.body())[i].is_raised_from(obstacle.body())
-    }
-  }
-
   crowns_are_raised(before.obstacles, after.obstacles, month)
   trellises_are_raised(before.beds, after.beds, month)
 }

@@ -117,10 +117,6 @@ pub fn suggest(garden: Plan, which: Size) -> List<Suggestion> {
   at_risk = beds_at_risk(garden, which)
   var chosen = List<Suggestion>()
   for place in ranked_places(garden, which) {
-    invariant every each in chosen {
-      each.verdict == judge(moved(garden, which, each.area), which)
-    }
-
     if chosen.size == max_suggestions { break }
     if chosen.any(better => better.area.meets(place.area)) { continue }
 

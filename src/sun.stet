@@ -83,7 +83,6 @@ pub fn Site.rays(self, day: Day) -> List<Ray> {
   var rays = List<Ray>()
   for step in 0..steps_per_day {
     invariant rays.size <= step and every earlier in rays { earlier.step < step }
-    invariant every i in 1..rays.size { rays[i - 1].step < rays[i].step }
 
     if @ray(day, step) is some(ray) { rays.push(ray) }
   }
