@@ -15,3 +15,40 @@
 5. A suggested place is free to build on, and has the sun that it promises, with my trellis counted.
 6. If I measure from the fence as the sheet says, the bed ends up where it is on the map.
 7. My drawing is never lost or overwritten without a word.
+
+## Other rules
+**The sun**
+- The sampled days are each month's 1st, 15th and last, with the 21st in place of the 15th in June
+  and December. A day between them can be a little dimmer than any of them.
+- A time step is 6 minutes of solar time. The sun counts as down within 0.06° of the horizon.
+- A cell is lit if its center is, at ground level. A bed's own walls cast no shade.
+
+**The yard**
+- A cell is 1 ft or 30 cm, and typed lengths are rounded to whole cells. Changing the units keeps the
+  cells, so it changes every length by 1.6%.
+- A typed length is at most 500 cells and a height 1,000. The map ends 1,000 cells from the yard's corner.
+- Everything lines up with the map's grid, and the ground is flat. North can point any way.
+- A house or a fence is a solid block with a flat top, and a fence is drawn one cell thick.
+- A tree is a trunk one cell thick, and an eight-sided crown from its lowest branches to its top.
+  Making it taller leaves the lowest branches where they are. Typing a height below them brings
+  them down to the ground.
+- A trellis is a solid screen in the months when it's in leaf, and casts no shade in the others.
+- The yard's form builds a fence just outside each edge, and those fences follow the edges when the
+  yard is resized.
+
+**Beds**
+- A bed can slide anywhere, but while it's outside the yard or on a house, a fence, a trunk or another
+  bed, it isn't called sunny and gets no measurements.
+- The season's map uses the season of the bed that was last held or edited. With no beds it's April
+  to September, or October to March south of the equator. A bed's own cells show its own season.
+- Up to three places are suggested, which don't overlap. They're ranked by the dimmest cell on the
+  worst day, and then by how near they are to the bed. They keep the bed turned as it is, leave two
+  cells to walk on between beds, and may be too shady if nowhere is bright enough.
+- A bed is measured once across the map and once down it, to the nearest fence that's straight out
+  from it. If there's none, it's measured to the nearer edge of the yard.
+
+**Saving**
+- Undo goes back to when the program started, and takes back a whole slide at once.
+- A file that isn't a valid plan, or that something else has changed since it was read, is never
+  overwritten. The screen says when the plan isn't saved, and on exit such a plan is printed as JSON.
+- It exits with 0 after `q`, 130 after Ctrl-C, 1 if it can't read, save or draw, and 2 for a wrong option.

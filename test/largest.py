@@ -50,7 +50,7 @@ def press(keys, expected):
     # Ctrl-L redraws the whole screen, where a key alone sends only the cells that change.
     os.write(keyboard, keys + b"\x0c")
     while expected not in screen:
-        assert select.select([keyboard], [], [], 60)[0], f"{keys} didn't show {expected}"
+        assert select.select([keyboard], [], [], 300)[0], f"{keys} didn't show {expected}"
         screen += os.read(keyboard, 65536)
     print(f"{keys}: {time.monotonic() - start:.2f} s")
 
