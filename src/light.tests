@@ -47,6 +47,21 @@ test "a trellis shades the side of it that's away from the sun, while the beans 
   expect total(garden, december_21, 10, 10) == 91
 }
 
+test "a trellis shades the same part of its bed on any side, if north turns with it" {
+  // The trellis is always to the east, and the cells are the nearest to it and the farthest.
+  (side, north, near, far): (plan.Side, sun.Bearing, Cell, Cell) = each(
+    (:right, 0, Cell { x: 12, y: 10 }, Cell { x: 8, y: 10 }),
+    (:bottom, 90, Cell { x: 10, y: 12 }, Cell { x: 10, y: 8 }),
+    (:left, 180, Cell { x: 8, y: 10 }, Cell { x: 12, y: 10 }),
+    (:top, 270, Cell { x: 10, y: 8 }, Cell { x: 10, y: 12 }),
+  )
+
+  site = sun.Site { latitude: 4000, north }
+  garden = Plan { ..open_yard(), site, beds: [bed("Beans", area(8, 8, 5, 5), trellis: side)] }
+  expect total(garden, june_21, near.x, near.y) == 76
+  expect total(garden, june_21, far.x, far.y) == 98
+}
+
 test "making one thing taller adds no sun anywhere" (seed: u64, day: Day, which: u8, extra: u8) {
   before = samples.random_yard(seed)
   var after = copy before

@@ -77,7 +77,28 @@ pub type Target = Int where 1 <= it <= sun.steps_per_day
 
 pub data Bed { name: Name, area: Area, season: Months, target: Target, trellis: Trellis? = none }
 
+// Whether it's a strip along the whole of the area's edge on this side, within the outermost cells.
+spec fn runs_along(strip: Footprint, side: Side, area: Area) -> Bool {
+  cells = Footprint.square(side.of(area))
+  whole = Footprint.square(area)
+  strip.bevel == 0
+    and cells.left <= strip.left < strip.right <= cells.right
+    and cells.top <= strip.top < strip.bottom <= cells.bottom
+    and (strip.left == whole.left or side is :right)
+    and (strip.right == whole.right or side is :left)
+    and (strip.top == whole.top or side is :bottom)
+    and (strip.bottom == whole.bottom or side is :top)
+}
+
 pub fn Bed.foliage(self, month: Month) -> Solid? {
+  // A trellis in leaf casts its shade from the side where the map draws it, at its full height.
+  claim (result is not none) == (@trellis is some(drawn) and drawn.leaves.has(month))
+  claim if result is some(screen) and @trellis is some(drawn) {
+    runs_along(screen.footprint, drawn.side, @area)
+      and screen.base == 0
+      and screen.height == drawn.height
+  }
+
   trellis = try @trellis
   if not trellis.leaves.has(month) { return none }
 

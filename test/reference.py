@@ -2,7 +2,7 @@
 """Compares what $PROGRAM prints for each bed with a model that shares none of its methods.
 
 The model finds the sun by its elevation and azimuth, and follows each ray through each solid in
-floating point. Its crowns are true circles.
+floating point.
 """
 import calendar
 import datetime
@@ -36,7 +36,7 @@ def suns(site, date):
             math.sin(hour), math.cos(hour) * math.sin(latitude) - math.tan(tilt) * math.cos(latitude)
         )
         bearing = from_south + math.pi + math.radians(site["north"])
-        if elevation > 0:
+        if elevation > math.radians(0.06):
             yield math.sin(bearing), -math.cos(bearing), math.tan(elevation)
 
 
@@ -48,15 +48,13 @@ def between(start, speed, low, high):
 def is_hit(solid, x, y, right, down, slope):
     (left, top, far_right, bottom), base, height, is_round = solid
     ranges = [between(0, slope, base, height)]
+    ranges += [between(x, right, left, far_right), between(y, down, top, bottom)]
     if is_round:
-        to_x, to_y = (left + far_right) / 2 - x, (top + bottom) / 2 - y
-        half_chord_squared = ((far_right - left) / 2) ** 2 - (to_x * down - to_y * right) ** 2
-        if half_chord_squared < 0:
-            return False
-        nearest, half_chord = to_x * right + to_y * down, math.sqrt(half_chord_squared)
-        ranges.append([nearest - half_chord, nearest + half_chord])
-    else:
-        ranges += [between(x, right, left, far_right), between(y, down, top, bottom)]
+        # A regular octagon is a square, cut by the same square turned through 45 degrees.
+        from_x, from_y = x - (left + far_right) / 2, y - (top + bottom) / 2
+        reach = (far_right - left) / math.sqrt(2)
+        ranges.append(between(from_x + from_y, right + down, -reach, reach))
+        ranges.append(between(from_x - from_y, right - down, -reach, reach))
     return max(low for low, _ in ranges) <= min(high for _, high in ranges)
 
 
@@ -72,6 +70,12 @@ def check(rng):
     crown = {"clearance": 500, "leaves": {"first": MONTHS[leaves], "last": MONTHS[leaves]}}
     house, tree, trellis = rng.randint(4, 25), rng.randint(8, 30), rng.randint(0, 4)
     x, y = rng.randint(11, 20), rng.randint(9, 20)
+    side, screen = rng.choice([
+        ("top", (x, y, x + 3, y + 0.2)),
+        ("right", (x + 2.8, y, x + 3, y + 2)),
+        ("bottom", (x, y + 1.8, x + 3, y + 2)),
+        ("left", (x, y, x + 0.2, y + 2)),
+    ])
     plan = {
         "site": site,
         "width": 30,
@@ -85,7 +89,7 @@ def check(rng):
             "area": area(x, y, 3, 2),
             "season": season,
             "target": 60,
-            "trellis": {"side": "right", "height": 100 * trellis, "leaves": season},
+            "trellis": {"side": side, "height": 100 * trellis, "leaves": season},
         }],
     }
     with open("yard.json", "w") as file:
@@ -96,7 +100,7 @@ def check(rng):
     solids = [
         ((0, 0, 20, 8), 0, house, False),
         ((6, 18, 7, 19), 0, tree, False),
-        ((x + 2.8, y, x + 3, y + 2), 0, trellis, False),
+        (screen, 0, trellis, False),
     ] + [((2, 14, 11, 23), 5, tree, True)] * (leaves == month)
     last = calendar.monthrange(2027, month + 1)[1]
     days = [datetime.date(2027, month + 1, day) for day in (1, 21 if month in (5, 11) else 15, last)]
@@ -108,11 +112,11 @@ def check(rng):
     )
     difference = abs(printed - expected)
 
-    # The program's crowns are octagons, and its year is an average one, where this is 2027.
-    assert difference < 0.35, (printed, expected, plan)
+    # The program's year is an average one, where this is 2027.
+    assert difference < 0.25, (printed, expected, plan)
     return difference
 
 
 rng = random.Random(1)
 differences = [check(rng) for _ in range(100)]
-assert sum(differences) / len(differences) < 0.05, differences
+assert sum(differences) / len(differences) < 0.025, differences
