@@ -146,6 +146,25 @@ pub fn Plan.size_title(self, area: Area) -> Text {
 
 // Everything that casts shade in this month.
 pub fn Plan.solids(self, month: Month) -> List<Solid> {
+  // Nothing that's drawn is left out, or made lower than it is.
+  claim every obstacle in @obstacles {
+    result.has(Solid { footprint: Footprint.square(obstacle.ground()), height: obstacle.height })
+  }
+
+  claim every obstacle in @obstacles {
+    if obstacle.kind is :tree(crown) and crown.leaves.has(month) {
+      result.has(Solid {
+        footprint: Footprint.round(obstacle.area),
+        base: crown.clearance,
+        height: obstacle.height,
+      })
+    }
+  }
+
+  claim every bed in @beds {
+    if bed.foliage(month) is some(screen) { result.has(screen) }
+  }
+
   @obstacles.map(obstacle => obstacle.body())
     + @obstacles.filter_map(obstacle => obstacle.foliage(month))
     + @beds.filter_map(bed => bed.foliage(month))

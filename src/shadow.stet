@@ -3,6 +3,8 @@
 // A solid's footprint is convex, so its shadow is that footprint swept away from the sun. A point
 // is inside such a shape if it's between the shape's ends along the normal of each side: across the
 // map, down it, along both diagonals, and square to the sunlight. That takes whole numbers alone.
+part proofs/shadow
+
 import ./grid { Area, Cell, Coordinate }
 import ./sun { Ray }
 
@@ -41,6 +43,13 @@ pub fn Footprint.round(area: Area) -> Footprint {
     ..Footprint.square(area),
     bevel: min(area.width(), area.depth()) * units_per_cell * 293 / 1000,
   }
+}
+
+// Whether it has this point, whose coordinates have been multiplied by `scale`.
+spec fn Footprint.has(self, x: Int, y: Int, scale: Int) -> Bool {
+  in_from_side = min(x - @left * scale, @right * scale - x)
+  in_from_end = min(y - @top * scale, @bottom * scale - y)
+  in_from_side >= 0 and in_from_end >= 0 and in_from_side + in_from_end >= @bevel * scale
 }
 
 // Fills its footprint from `base` up to `height` above the ground.
@@ -153,6 +162,32 @@ pub fn Shadow.may_reach(self, area: Area) -> Bool {
     and center(area.left) * sun.rise <= @across.high
     and @down.low <= center(area.bottom) * sun.rise
     and center(area.top) * sun.rise <= @down.high
+}
+
+// Whether the ray from the cell's center is inside the solid at a height of `climb / parts`.
+spec fn Solid.blocks(self, ray: Ray, cell: Cell, climb: Int, parts: Int) -> Bool {
+  scale = sun.rise * parts
+  x = center(cell.x) * scale + climb * ray.right
+  y = center(cell.y) * scale + climb * ray.down
+  @base * parts <= climb <= @height * parts and @footprint.has(x, y, scale)
+}
+
+// A cell never counts as lit while the line from its center to the sun passes through the solid.
+pub proof fn blocked_ray_is_shaded(solid: Solid, ray: Ray, cell: Cell, climb: Int, parts: Int) {
+  require parts > 0, solid.blocks(ray, cell, climb, parts)
+  claim solid.shadow(ray).covers(cell)
+
+  Footprint { left, top, right, bottom, bevel } = solid.footprint
+  (x, y) = (center(cell.x), center(cell.y))
+  (sum, difference) = (ray.right + ray.down, ray.right - ray.down)
+  sweep_has(solid, left, right, ray.right, x, climb, parts)
+  sweep_has(solid, top, bottom, ray.down, y, climb, parts)
+  sweep_has(solid, left + top + bevel, right + bottom - bevel, sum, x + y, climb, parts)
+  sweep_has(solid, left - bottom + bevel, right - top - bevel, difference, x - y, climb, parts)
+
+  scale = sun.rise * parts
+  (hit_x, hit_y) = (x * scale + climb * ray.right, y * scale + climb * ray.down)
+  sideways_has(solid.footprint, ray, hit_x, hit_y, scale, x * ray.down - y * ray.right)
 }
 
 pub proof fn taller_covers_as_much(before: Solid, after: Solid, ray: Ray, cell: Cell) {

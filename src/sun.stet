@@ -80,6 +80,13 @@ pub fn Site.rays(self, day: Day) -> List<Ray> {
   claim every i in 1..result.size { result[i - 1].step < result[i].step }
   claim result.size <= steps_per_day
 
+  // None is left out, and none is made up.
+  claim every step: Step {
+    if @ray(day, step) is some(ray) { result.has(ray) }
+  }
+
+  claim every ray in result { @ray(day, ray.step) == ray }
+
   var rays = List<Ray>()
   for step in 0..steps_per_day {
     invariant rays.size <= step and every earlier in rays { earlier.step < step }
