@@ -94,28 +94,76 @@ pub fn Daylight.within(self, area: Area) -> Daylight {
   Daylight { steps: @steps.map(shade => shade.within(area)) }
 }
 
+// Whether `steps` is the cell's total on the worst of these days.
+pub spec fn is_worst_total(steps: Int, garden: Plan, days: [Day], cell: Cell) -> Bool {
+  (every day in days { steps <= sun_steps(garden, day, cell) })
+    and (any day in days { steps == sun_steps(garden, day, cell) })
+}
+
 // Each cell's total on the worst of some days.
 pub type SunMap { pub readonly area: Area, rows: List<List<Int>> }
+  claim @rows.size == @area.depth() and every row in @rows { row.size == @area.width() }
 
 pub fn SunMap.of(garden: Plan, days: [Day], area: Area) -> SunMap {
   require not days.is_empty()
-
-  var rows = List.filled(area.depth(), List.filled(area.width(), sun.steps_per_day))
-  for day in days {
-    daylight = Daylight.of(garden, day).within(area)
-    for row, edit lowest in rows {
-      for x, steps in daylight.row_totals(area, area.top + row) {
-        lowest[x] = min(lowest[x], steps)
-      }
+  claim result.area == area
+  claim every cell: Cell { (result.at(cell) is not none) == area.has(cell) }
+  claim every cell: Cell {
+    if area.has(cell) {
+      result.at(cell) is some(steps) and is_worst_total(steps, garden, days, cell)
     }
   }
 
-  SunMap { area, rows }
+  var map = SunMap.of_day(garden, days[0], area)
+  for i in 1..days.size {
+    invariant map.area == area
+    invariant every cell: Cell {
+      if area.has(cell) { is_worst_total(map.total(cell), garden, days[..i], cell) }
+    }
+
+    map.lower_to(SunMap.of_day(garden, days[i], area))
+  }
+
+  map
+}
+
+fn SunMap.total(self, cell: Cell) -> Int { @rows[cell.y - @area.top][cell.x - @area.left] }
+
+fn SunMap.of_day(garden: Plan, day: Day, area: Area) -> SunMap {
+  claim result.area == area
+  claim every cell: Cell {
+    if area.has(cell) { result.total(cell) == sun_steps(garden, day, cell) }
+  }
+
+  daylight = Daylight.of(garden, day).within(area)
+  SunMap {
+    area,
+    rows: List.filled_by(area.depth(), row => daylight.row_totals(area, area.top + row)),
+  }
+}
+
+fn SunMap.lower_to(edit self, other: SunMap) {
+  require other.area == @area
+  claim @area == old @area
+  claim every cell: Cell {
+    if @area.has(cell) {
+      @total(cell) == min((old self).total(cell), other.total(cell))
+    }
+  }
+
+  for y, edit row in @rows { lower_each(edit row, other.rows[y]) }
+}
+
+fn lower_each(edit totals: [Int], limits: [Int]) {
+  require totals.size == limits.size
+  claim every i, total in totals { total == min((old totals)[i], limits[i]) }
+
+  for i, limit in limits { totals[i] = min(totals[i], limit) }
 }
 
 // Returns none outside the map's area.
 pub fn SunMap.at(self, cell: Cell) -> Int? {
-  if @area.has(cell) { @rows[cell.y - @area.top][cell.x - @area.left] } else { none }
+  if @area.has(cell) { @total(cell) } else { none }
 }
 
 // Making obstacles or trellises taller never adds sun to any cell on any day.
