@@ -3,7 +3,7 @@
 import extra/tui { Frame, Style, truncate }
 import ./app { App }
 import ./grid { Area, Cell }
-import ./light { Shade, SunMap }
+import ./light { Shade, SunMap, is_worst_total }
 import ./palette { Rgb }
 import ./pick
 import ./plan { Bed, Obstacle, Side }
@@ -72,16 +72,21 @@ fn Glow.fill(self) -> Rgb {
   }
 }
 
-// A bed's cells are green where they meet its target, and red where they fall short.
-fn bed_tile(bed: Bed, cell: Cell, glow: Glow, is_held: Bool) -> Tile {
-  has_trellis = bed.trellis is some(trellis) and trellis.side.of(bed.area).has(cell)
-  fill = match glow {
+fn bed_fill(bed: Bed, glow: Glow) -> Rgb {
+  // A bed's cells are green where they meet its target, and red where they fall short.
+  claim if glow is :total(steps) { (result.green > result.red) == (steps >= bed.target) }
+
+  match glow {
     :total(steps) if steps >= bed.target => palette.bright_bed
     :total(_) | :beyond_the_yard => palette.dim_bed
     :sunlit => palette.bright_bed
     :shaded => palette.bright_bed.toward(palette.black, 55)
   }
+}
 
+fn bed_tile(bed: Bed, cell: Cell, glow: Glow, is_held: Bool) -> Tile {
+  has_trellis = bed.trellis is some(trellis) and trellis.side.of(bed.area).has(cell)
+  fill = bed_fill(bed, glow)
   text = (if has_trellis { "#" } else if is_held { "·" } else { " " }) + glow.mark()
   plain = Tile.solid(text, if is_held { fill.toward(palette.white, 20) } else { fill })
   if has_trellis { Tile { ..plain, dot: plain.dot.toward(palette.black, 35) } } else { plain }
@@ -140,6 +145,25 @@ fn own_season(state: App, bed: Bed, visible: Area) -> SunMap? {
 }
 
 fn lighting(state: App, visible: Area) -> Lighting {
+  // The ground has the hours of the days that are shown, and a bed has those of its own season.
+  claim every cell: Cell {
+    if state.lens is not :shadows and visible.has(cell) and state.garden.yard().has(cell) {
+      result.at(cell) is :total(steps) and is_worst_total(steps, state.garden, state.days(), cell)
+    }
+  }
+
+  claim every i, bed in state.garden.beds {
+    every cell: Cell {
+      if state.lens is :season
+          and visible.has(cell)
+          and state.garden.yard().has(cell)
+          and bed.area.has(cell) {
+        result.in_bed(i, cell) is :total(steps)
+          and is_worst_total(steps, state.garden, bed.season.days(), cell)
+      }
+    }
+  }
+
   area = visible.shared(state.garden.yard()) else return :out_of_sight
   if state.lens is not :shadows {
     beds = state.garden.beds.map(bed => own_season(state, bed, area))

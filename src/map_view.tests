@@ -1,0 +1,152 @@
+// These tests read the map as the gardener does, from the marks and colors on the screen.
+import ./calendar { Day }
+import ./light { Daylight }
+import ./plan { Plan }
+import ./samples { area, bed, open_yard }
+
+// One column of the screen.
+data Glyph { char: Char, style: Style }
+
+fn glyphs(state: App) -> List<List<Glyph>> {
+  var frame = Frame.new((80, 40))
+  draw(edit frame, state)
+  frame.runs().map(row => {
+    row.flat_map(run => run.text.char_list().map(char => Glyph { char, style: run.style }))
+  })
+}
+
+// The map, with the cursor parked just beyond the yard's corner to show where that is.
+type Screen { rows: List<List<Glyph>>, left: Int, top: Int }
+
+fn Screen.of(state: App) -> Screen {
+  rows = glyphs(App { ..state, cursor: Cell { x: -1, y: -1 } })
+  row = rows.find_where(line => line.any(glyph => glyph.char == '[')) else panic("no cursor")
+  column = rows[row].find_where(glyph => glyph.char == '[') else panic("no cursor")
+  Screen { rows, left: column + 2, top: row + 1 }
+}
+
+fn Screen.mark(self, x: Int, y: Int) -> Char { @rows[@top + y][@left + 2 * x].char }
+
+// The cell's right half, which has its hours.
+fn Screen.hours(self, x: Int, y: Int) -> Glyph { @rows[@top + y][@left + 2 * x + 1] }
+
+fn is_green(color: tui.Color) -> Bool { color is :rgb(red, green, blue) and green > max(red, blue) }
+
+fn digit(steps: Int) -> Char { Char("0123456789+"[min(steps / 10, 10)]) }
+
+// Every cell of an open yard gets 11.7 hours on September 30.
+fn lone_bed(target: plan.Target) -> App {
+  App.new(Plan { ..open_yard(), beds: [Bed { ..bed("Kale", area(4, 4, 3, 1)), target }] })
+}
+
+test "a bed's cell is green if it meets the target exactly, and red if it's one step short" {
+  expect is_green(Screen.of(lone_bed(117)).hours(5, 4).style.color)
+  expect not is_green(Screen.of(lone_bed(118)).hours(5, 4).style.color)
+}
+
+test "the same goes for a bed that's held, and for the zoomed out map" {
+  (is_zoomed_out, target): (Bool, plan.Target) = (each(false, true), each(117, 118))
+  state = App { ..lone_bed(target), mode: :holding(:bed(0)), is_zoomed_out }
+
+  // Zoomed out, every other row of cells is drawn in the background color.
+  colors = glyphs(state).flatten().flat_map(glyph => [glyph.style.color, glyph.style.background])
+  expect colors.count(is_green) == if target == 118 { 0 } else if is_zoomed_out { 3 } else { 6 }
+}
+
+test "zoomed out, each cell is a dot in the color of its own hours" (seed: u64, day: Day) {
+  garden = Plan { ..samples.random_yard(seed), beds: [] }
+  cursor = Cell { x: -1, y: -1 }
+  state = App { ..App.new(garden), cursor, lens: :day, day, is_zoomed_out: true }
+  dots = glyphs(state).flat_map(row => {
+    [row.map(glyph => glyph.style.color), row.map(glyph => glyph.style.background)]
+  })
+
+  top = dots.find_where(row => row.has(palette.cursor.color())) else panic("no cursor")
+  left = dots[top].find(palette.cursor.color()) else panic("no cursor")
+  daylight = Daylight.of(garden, day)
+  for y in 0..garden.depth {
+    for x in 0..garden.width {
+      cell = Cell { x, y }
+      if pick.at(garden, cell) is none {
+        expect dots[top + 1 + y][left + 1 + x] == palette.heat(daylight.total(cell)).color()
+      }
+    }
+  }
+}
+
+test "a trellis is drawn along its own side" {
+  (side, expected): (Side, Str) = each(
+    (:top, "###/.../..."),
+    (:right, "..#/..#/..#"),
+    (:bottom, ".../.../###"),
+    (:left, "#../#../#.."),
+  )
+
+  screen = Screen.of(App.new(Plan { ..open_yard(), beds: [bed("B", area(0, 0, 3, 3), side)] }))
+  rows = List.filled_by(3, y => {
+    List.filled_by(3, x => Text(if screen.mark(x, y) == '#' { "#" } else { "." })).join("")
+  })
+
+  expect rows.join("/") == expected
+}
+
+// A name of one letter hides at most one cell's hours.
+fn briefly_named(seed: u64) -> Plan {
+  var garden = samples.random_yard(seed)
+  for edit each in garden.beds { each.name = "B" }
+  garden
+}
+
+test "each cell shows its own hours, and a bed's color says if they're enough" (
+  seed: u64,
+  day: Day?,
+) {
+  garden = briefly_named(seed)
+  var state = App.new(garden)
+  if day is some(shown) { (state.lens, state.day) = (:day, shown) }
+  screen = Screen.of(state)
+
+  year = calendar.sampled_days.map(each => (each, Daylight.of(garden, each)))
+  for y in 0..garden.depth {
+    for x in 0..garden.width {
+      cell = Cell { x, y }
+      planted = garden.beds.last_where(each => each.area.has(cell))
+      glyph = screen.hours(x, y)
+      is_built_on = planted is none and garden.obstacles.any(each => each.ground().has(cell))
+      if is_built_on or glyph.char == 'B' { continue }
+
+      season = planted?.season else garden.beds[0].season
+      var steps = sun.steps_per_day
+      for (sampled, daylight) in year {
+        if day == sampled or (day is none and season.has(sampled.month)) {
+          steps = min(steps, daylight.total(cell))
+        }
+      }
+
+      expect glyph.char == digit(steps)
+      if planted is some(found) {
+        expect is_green(glyph.style.color) == (steps >= found.target)
+      }
+    }
+  }
+}
+
+test "the shadows are those of the day and the time that are shown" (
+  seed: u64,
+  day: Day,
+  step: sun.Step,
+) {
+  garden = briefly_named(seed)
+  screen = Screen.of(App { ..App.new(garden), lens: :shadows, day, step })
+  for y in 0..garden.depth {
+    for x in 0..garden.width {
+      cell = Cell { x, y }
+      glyph = screen.hours(x, y)
+      if pick.standing_at(garden, cell) is some(:obstacle(_)) or glyph.char == 'B' { continue }
+
+      is_lit = garden.site.ray(day, step) is some(ray)
+        and not garden.solids(day.month).any(solid => solid.shadow(ray).covers(cell))
+      expect glyph.char == if is_lit { ' ' } else { ':' }
+    }
+  }
+}
