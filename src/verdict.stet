@@ -42,17 +42,22 @@ fn dimmest_on(garden: Plan, area: Area, day: Day) -> Reading {
   readings.min_by(reading => reading.steps) else panic("an area has rows")
 }
 
-// The bed's dimmest cell, on the worst day of its season.
-fn dimmest(garden: Plan, bed: Bed) -> Reading {
-  claim bed.season.has(result.day.month) and bed.area.has(result.cell)
-  claim result.steps == sun_steps(garden, result.day, result.cell)
-  claim every day: Day {
-    every cell: Cell {
-      if bed.season.has(day.month) and bed.area.has(cell) {
-        result.steps <= sun_steps(garden, day, cell)
+// Whether it's a true reading of the bed's dimmest cell, on the worst day of its season.
+spec fn Reading.is_dimmest_of(self, garden: Plan, bed: Bed) -> Bool {
+  bed.season.has(@day.month)
+    and bed.area.has(@cell)
+    and @steps == sun_steps(garden, @day, @cell)
+    and every day: Day {
+      every cell: Cell {
+        if bed.season.has(day.month) and bed.area.has(cell) {
+          @steps <= sun_steps(garden, day, cell)
+        }
       }
     }
-  }
+}
+
+fn dimmest(garden: Plan, bed: Bed) -> Reading {
+  claim result.is_dimmest_of(garden, bed)
 
   readings = bed.season.days().map(day => dimmest_on(garden, bed.area, day))
   readings.min_by(reading => reading.steps) else panic("a season has days")
@@ -97,6 +102,7 @@ pub fn judge(garden: Plan, which: Size) -> Verdict {
   claim if result.status is :sunny { meets_its_target(garden, judged) }
   claim if result.status is :too_shady { not meets_its_target(garden, judged) }
   claim (result.status is :misplaced(_)) == not is_buildable(garden, which)
+  claim result.dimmest.is_dimmest_of(garden, judged)
 
   bed = garden.beds[which]
   reading = dimmest(garden, bed)
@@ -121,6 +127,8 @@ pub spec fn is_buildable(garden: Plan, which: Int) -> Bool {
 }
 
 pub fn Status.title(self) -> Text {
+  claim (result == "sunny") == (self is :sunny)
+
   match self {
     :sunny => "sunny"
     :too_shady => "too shady"

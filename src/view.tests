@@ -58,6 +58,41 @@ test "the panel gives the sun under the cursor, and each bed's verdict" {
   for row in ["h sunny", "h shady", "won't fit"] { expect screen.contains(row) }
 }
 
+// Kale meets its target exactly, Peas is one step short, and Mint is in full sun but over the edge.
+fn three_verdicts() -> Plan {
+  Plan {
+    ..open_yard(),
+    beds: [
+      plan.Bed { ..bed("Kale", area(0, 0, 4, 1)), target: 117 },
+      plan.Bed { ..bed("Peas", area(8, 12, 8, 1)), target: 118 },
+      bed("Mint", area(23, 0, 2, 1)),
+    ],
+  }
+}
+
+test "each bed has its own verdict in the panel, below the map and on the sheet" {
+  (tabs, row, title, heading): (Int, Str, Str, Str) = each(
+    (1, "Kale         11.7 h sunny", "Kale: sunny.", "Kale, 4 ft by 1 ft: sunny"),
+    (2, "Peas         11.7 h shady", "Peas: too shady.", "Peas, 8 ft by 1 ft: too shady"),
+    (3, "Mint            won't fit", "Mint: outside the yard.", "Mint, 2 ft by 1 ft: outside"),
+  )
+
+  expect screen_after(three_verdicts(), each("", "\t", "v", "vv")).contains(row)
+  expect screen_after(three_verdicts(), "\t".repeat(tabs)).contains(title)
+  expect screen_after(three_verdicts(), "m").contains(heading)
+}
+
+test "a list of beds that has scrolled keeps each verdict beside its own bed" {
+  beds = List.filled_by(18, i => {
+    plan.Bed { ..bed("Bed {i + 10}", area(0, i, 4, 1)), target: 117 + i % 2 }
+  })
+
+  screen = screen_after(Plan { ..open_yard(), beds }, "\t".repeat(17))
+  expect screen.contains("Bed 25       11.7 h shady")
+    and screen.contains("Bed 26       11.7 h sunny")
+  expect not screen.contains("Bed 10")
+}
+
 test "what's under the cursor is described" {
   expect screen_after(full_yard(), "").contains("11 ft from the left edge, 8 ft from the top")
   expect screen_after(full_yard(), up.repeat(5) + right.repeat(6))
