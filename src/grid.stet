@@ -48,11 +48,26 @@ pub fn Area.has(self, cell: Cell) -> Bool {
 }
 
 pub fn Area.holds(self, inner: Area) -> Bool {
+  claim result == every cell: Cell {
+    if inner.has(cell) { @has(cell) }
+  }
+
+  spec first = Cell { x: inner.left, y: inner.top }
+  spec last = Cell { x: inner.right, y: inner.bottom }
+  prove (every cell in [first, last] { @has(cell) }) == (@has(first) and @has(last))
   @left <= inner.left and inner.right <= @right and @top <= inner.top and inner.bottom <= @bottom
 }
 
 // Whether fewer than `gap` cells lie between them. With no gap, it's whether they overlap.
 pub fn Area.meets(self, other: Area, gap: u8 = 0) -> Bool {
+  claim every a: Cell {
+    every b: Cell {
+      if @has(a) and other.has(b) and (a.x - b.x).abs() <= gap and (a.y - b.y).abs() <= gap {
+        result
+      }
+    }
+  }
+
   @left <= other.right + gap
     and other.left <= @right + gap
     and @top <= other.bottom + gap

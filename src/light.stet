@@ -13,7 +13,7 @@ pub spec fn is_shaded(solids: [Solid], ray: Ray, cell: Cell) -> Bool {
 // it.
 pub spec fn sun_steps(garden: Plan, day: Day, cell: Cell) -> Int {
   rays = garden.site.rays(day)
-  solids = garden.solids(day.month)
+  solids = garden.standing(day.month)
   rays.size - rays.count(ray => is_shaded(solids, ray, cell))
 }
 
@@ -172,7 +172,12 @@ pub proof fn taller_never_adds_sun(before: Plan, after: Plan, day: Day, cell: Ce
   claim sun_steps(after, day, cell) <= sun_steps(before, day, cell)
 
   plan.every_solid_is_raised(before, after, day.month)
-  shaded_steps_stay(before.solids(day.month), after.solids(day.month), before.site.rays(day), cell)
+  shaded_steps_stay(
+    before.standing(day.month),
+    after.standing(day.month),
+    before.site.rays(day),
+    cell,
+  )
 }
 
 proof fn shaded_steps_stay(before: [Solid], after: [Solid], rays: [Ray], cell: Cell) {

@@ -144,8 +144,17 @@ pub fn Plan.size_title(self, area: Area) -> Text {
   "{@units.length(area.width())} by {@units.length(area.depth())}"
 }
 
+// What `solids` returns, for proofs. They can't rely on a call that might run out of memory.
+pub spec fn Plan.standing(self, month: Month) -> [Solid] {
+  @obstacles.map(obstacle => obstacle.body())
+    + @obstacles.filter_map(obstacle => obstacle.foliage(month))
+    + @beds.filter_map(bed => bed.foliage(month))
+}
+
 // Everything that casts shade in this month.
 pub fn Plan.solids(self, month: Month) -> List<Solid> {
+  claim result == @standing(month)
+
   // Nothing that's drawn is left out, or made lower than it is.
   claim every obstacle in @obstacles {
     result.has(Solid { footprint: Footprint.square(obstacle.ground()), height: obstacle.height })
@@ -194,7 +203,7 @@ pub spec fn Plan.is_raised_from(self, other: Plan) -> Bool {
 
 pub proof fn every_solid_is_raised(before: Plan, after: Plan, month: Month) {
   require after.is_raised_from(before)
-  claim shadow.are_raised(before.solids(month), after.solids(month))
+  claim shadow.are_raised(before.standing(month), after.standing(month))
 
   crowns_are_raised(before.obstacles, after.obstacles, month)
   trellises_are_raised(before.beds, after.beds, month)

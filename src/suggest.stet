@@ -1,10 +1,11 @@
 // Finds the brightest places for a bed. A search ranks every place in the yard, and then
 // verdict.stet judges the best of them, so what a suggestion promises doesn't rest on the search.
-import ./grid { Area }
-import ./light { Daylight }
-import ./plan { Plan }
+import ./calendar { Day }
+import ./grid { Area, Cell }
+import ./light { Daylight, sun_steps }
+import ./plan { Bed, Plan }
 import ./sun
-import ./verdict { Verdict, judge }
+import ./verdict { Verdict, is_sunny, judge }
 
 const max_suggestions = 3
 
@@ -47,14 +48,40 @@ fn dimmest_at(yard: [List<LitSteps>], bed: [List<LitSteps>], left: Int, top: Int
 
 data Place { area: Area, steps: Int }
 
-// The places that are clear of obstacles, with a path between them and the beds.
-fn free_areas(garden: Plan, like: Area) -> List<Area> {
+// Whether the bed, turned as it is, would fit here: in the yard, clear of obstacles, and with two
+// cells to walk on between it and each other bed.
+spec fn is_free(garden: Plan, which: Int, area: Area) -> Bool {
+  require 0 <= which < garden.beds.size
+
+  area.width() == garden.beds[which].area.width()
+    and area.depth() == garden.beds[which].area.depth()
+    and garden.yard().holds(area)
+    and (every obstacle in garden.obstacles { not obstacle.ground().meets(area) })
+    and (every index, other in garden.beds { index == which or not other.area.meets(area, gap: 2) })
+}
+
+fn free_areas(garden: Plan, which: Size) -> List<Area> {
+  require which < garden.beds.size
+  claim every area: Area { result.has(area) == is_free(garden, which, area) }
+
+  like = garden.beds[which].area
   var areas = List<Area>()
-  for top in 0..=garden.depth - like.depth() {
-    for left in 0..=garden.width - like.width() {
+  for top in 0..max(garden.depth - like.depth() + 1, 0) {
+    invariant every area: Area {
+      areas.has(area) == (is_free(garden, which, area) and area.top < top)
+    }
+
+    for left in 0..max(garden.width - like.width() + 1, 0) {
+      invariant every area: Area {
+        areas.has(area)
+          == (is_free(garden, which, area)
+            and (area.top < top or (area.top == top and area.left < left)))
+      }
+
       area = Area.at(left, top, like.width(), like.depth()) else panic("the yard is on the map")
       is_taken = garden.obstacles.any(obstacle => obstacle.ground().meets(area))
-        or garden.beds.any(bed => bed.area.meets(area, gap: path_width))
+        or is_near_another_bed(garden, which, area)
+      prove is_taken == not is_free(garden, which, area)
       if not is_taken { areas.push(area) }
     }
   }
@@ -62,18 +89,37 @@ fn free_areas(garden: Plan, like: Area) -> List<Area> {
   areas
 }
 
+fn is_near_another_bed(garden: Plan, which: Size, area: Area) -> Bool {
+  for index, other in garden.beds {
+    if index != which and other.area.meets(area, gap: path_width) { return true }
+  }
+
+  false
+}
+
 // The free places, brightest first, and among equals the nearest to where the bed is now.
 //
 // The bed's own trellis moves with it, so it shades the same cells of the bed wherever that goes.
 // Its shade is worked out once, and laid over the shade of everything else at each place.
 fn ranked_places(garden: Plan, which: Size) -> List<Place> {
+  require which < garden.beds.size
+  claim every place in result { is_free(garden, which, place.area) }
+  claim every area: Area {
+    if is_free(garden, which, area) {
+      any place in result { place.area == area }
+    }
+  }
+
   bed = garden.beds[which]
   alone = Plan { ..garden, obstacles: [], beds: [bed] }
   var others = copy garden
   _ = others.beds.remove(which)
 
-  var places = free_areas(others, bed.area).map(area => Place { area, steps: sun.steps_per_day })
+  areas = free_areas(garden, which)
+  var places = areas.map(area => Place { area, steps: sun.steps_per_day })
   for day in bed.season.days() {
+    invariant places.size == areas.size and every i, place in places { place.area == areas[i] }
+
     yard = lit_steps(Daylight.of(others, day), garden.yard())
     own = lit_steps(Daylight.of(alone, day), bed.area)
     for edit place in places {
@@ -88,43 +134,132 @@ fn ranked_places(garden: Plan, which: Size) -> List<Place> {
 
 fn moved(garden: Plan, which: Size, area: Area) -> Plan {
   require which < garden.beds.size
-  claim result.beds.size == garden.beds.size
+  claim result
+    == Plan { ..garden, beds: garden.beds.with_item_at(which, Bed { ..garden.beds[which], area }) }
 
   var after = copy garden
   after.beds[which].area = area
   after
 }
 
+// Whether each of the other beds that's sunny now would still be, with this one moved here.
+spec fn spares_sunny_beds(garden: Plan, which: Size, area: Area) -> Bool {
+  require which < garden.beds.size
+
+  every other in 0..garden.beds.size {
+    if other != which and is_sunny(garden, other) { is_sunny(moved(garden, which, area), other) }
+  }
+}
+
 // The other beds that are sunny now, which this one's trellis could spoil.
 fn beds_at_risk(garden: Plan, which: Size) -> List<Size> {
+  require which < garden.beds.size
+  claim every other: Size {
+    result.has(other)
+      == (garden.beds[which].trellis is not none
+        and other < garden.beds.size
+        and other != which
+        and is_sunny(garden, other))
+  }
+
   var at_risk = List<Size>()
   if garden.beds[which].trellis is none { return at_risk }
   for other in 0..garden.beds.size {
+    invariant every i: Size {
+      at_risk.has(i) == (i < other and i != which and is_sunny(garden, i))
+    }
+
     if other != which and judge(garden, other).status is :sunny { at_risk.push(other) }
   }
 
   at_risk
 }
 
-// The best places for a bed that don't overlap each other, brightest first. None of them would
-// leave a bed too shady that's sunny now.
+fn are_sunny(garden: Plan, beds: [Size]) -> Bool {
+  require every which in beds { which < garden.beds.size }
+  claim result == every which in beds { is_sunny(garden, which) }
+
+  beds.all(which => judge(garden, which).status is :sunny)
+}
+
+// The best places for a bed that don't overlap each other, brightest first.
 pub fn suggest(garden: Plan, which: Size) -> List<Suggestion> {
   require which < garden.beds.size
   claim every each in result {
     each.verdict == judge(moved(garden, which, each.area), which)
   }
 
+  claim every each in result {
+    is_free(garden, which, each.area) and each.verdict.status is not :misplaced(_)
+  }
+
+  claim every each in result { spares_sunny_beds(garden, which, each.area) }
+  claim result.size <= 3
+  claim every i, each in result {
+    every better in result[..i] { not better.area.meets(each.area) }
+  }
+
+  // There are fewer than three only if no other place would do.
+  claim every area: Area {
+    if result.size < 3 and is_free(garden, which, area) and spares_sunny_beds(garden, which, area) {
+      any each in result { each.area.meets(area) }
+    }
+  }
+
   at_risk = beds_at_risk(garden, which)
+  places = ranked_places(garden, which)
   var chosen = List<Suggestion>()
-  for place in ranked_places(garden, which) {
+  for at, place in places {
+    invariant chosen.size <= max_suggestions
+    invariant every each in chosen { spares_sunny_beds(garden, which, each.area) }
+    invariant every i, each in chosen {
+      every better in chosen[..i] { not better.area.meets(each.area) }
+    }
+
+    invariant every passed in places[..at] {
+      if spares_sunny_beds(garden, which, passed.area) {
+        any each in chosen { each.area.meets(passed.area) }
+      }
+    }
+
     if chosen.size == max_suggestions { break }
     if chosen.any(better => better.area.meets(place.area)) { continue }
 
     trial = moved(garden, which, place.area)
-    if at_risk.all(other => judge(trial, other).status is :sunny) {
+    is_harmless = are_sunny(trial, at_risk)
+    prove is_harmless == spares_sunny_beds(garden, which, place.area) by {
+      if garden.beds[which].trellis is none {
+        bare_bed_spoils_nothing(garden, trial, which, place.area)
+      }
+    }
+
+    if is_harmless {
       chosen.push(Suggestion { area: place.area, verdict: judge(trial, which) })
     }
   }
 
   chosen
+}
+
+// A bed with no trellis casts no shade, so the other beds needn't be judged again when it moves.
+proof fn bare_bed_spoils_nothing(before: Plan, after: Plan, which: Size, area: Area) {
+  require which < before.beds.size, before.beds[which].trellis is none
+  require is_free(before, which, area), after == moved(before, which, area)
+  claim every other in 0..before.beds.size {
+    if other != which and is_sunny(before, other) { is_sunny(after, other) }
+  }
+
+  prove after.is_raised_from(before) and before.is_raised_from(after)
+  prove every day: Day {
+    every cell: Cell { sun_steps(before, day, cell) <= sun_steps(after, day, cell) }
+  } by {
+    no_cell_gains(after, before, day)
+  }
+}
+
+proof fn no_cell_gains(before: Plan, after: Plan, day: Day) {
+  require after.is_raised_from(before)
+  claim every cell: Cell { sun_steps(after, day, cell) <= sun_steps(before, day, cell) } by {
+    light.taller_never_adds_sun(before, after, day, cell)
+  }
 }

@@ -57,3 +57,52 @@ test "taking a suggestion builds on nothing, and spoils no other bed" (seed: u64
     }
   }
 }
+
+// Judges the first bed at every place in the yard, and takes the best ones that NOTES.md allows.
+fn plain_suggestions(garden: Plan) -> List<Area> {
+  now = garden.beds[0].area
+  sunny = List.filled_by(garden.beds.size, i => judge(garden, i).status is :sunny)
+  var allowed = List<Place>()
+  for top in 0..garden.depth {
+    for left in 0..garden.width {
+      var trial = copy garden
+      trial.beds[0].area = area(left, top, now.width(), now.depth())
+      with_path = area(left - 2, top - 2, now.width() + 4, now.depth() + 4)
+      if garden.beds[1..].any(other => other.area.meets(with_path)) { continue }
+
+      judged = judge(trial, 0)
+      var is_allowed = judged.status is not :misplaced(_)
+      for i in 1..sunny.size {
+        if sunny[i] and judge(trial, i).status is not :sunny { is_allowed = false }
+      }
+
+      if is_allowed {
+        allowed.push(Place { area: trial.beds[0].area, steps: judged.dimmest.steps })
+      }
+    }
+  }
+
+  allowed.sort_by(place => (place.area.left - now.left).abs() + (place.area.top - now.top).abs())
+  allowed.sort_by(place => -place.steps)
+  var best = List<Area>()
+  for place in allowed {
+    if best.size < 3 and not best.any(better => better.meets(place.area)) { best.push(place.area) }
+  }
+
+  best
+}
+
+test "the suggestions are those that judging every place would give" (seed: u64) {
+  set_time_limit(120s)
+  var garden = samples.random_yard(seed)
+
+  // One month each keeps this quick. The search's longer seasons are tested above.
+  for edit each in garden.beds { each.season.last = each.season.first }
+  expect suggest(garden, 0).map(each => each.area) == plain_suggestions(garden)
+}
+
+test "it's the bed that was asked about that gets the places" (seed: u64) {
+  garden = samples.random_yard(seed)
+  reversed = Plan { ..garden, beds: garden.beds.reversed() }
+  expect suggest(reversed, garden.beds.size - 1) == suggest(garden, 0)
+}

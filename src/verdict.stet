@@ -102,6 +102,7 @@ pub fn judge(garden: Plan, which: Size) -> Verdict {
   claim if result.status is :sunny { meets_its_target(garden, judged) }
   claim if result.status is :too_shady { not meets_its_target(garden, judged) }
   claim (result.status is :misplaced(_)) == not is_buildable(garden, which)
+  claim (result.status is :sunny) == is_sunny(garden, which)
   claim result.dimmest.is_dimmest_of(garden, judged)
 
   bed = garden.beds[which]
@@ -124,6 +125,14 @@ pub spec fn is_buildable(garden: Plan, which: Int) -> Bool {
   garden.yard().holds(area)
     and (every obstacle in garden.obstacles { not obstacle.ground().meets(area) })
     and (every index, other in garden.beds { index == which or not other.area.meets(area) })
+}
+
+pub spec fn is_sunny(garden: Plan, which: Int) -> Bool {
+  opaque
+
+  require 0 <= which < garden.beds.size
+
+  is_buildable(garden, which) and meets_its_target(garden, garden.beds[which])
 }
 
 pub fn Status.title(self) -> Text {
