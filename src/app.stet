@@ -94,6 +94,8 @@ pub fn App.remove_picked(edit self) {
 }
 
 pub fn App.raise_picked(edit self, by: i16) {
+  claim if by >= 0 { @garden.is_raised_from(old @garden) }
+
   picked = @chosen() else return
   var after = copy @garden
   if picked.raise(edit after, by) {

@@ -25,6 +25,10 @@ pub fn heights(garden: Plan) -> List<Height> {
 
 // Replaces them with four new ones, or with none if the height is 0.
 pub fn rebuild(edit garden: Plan, height: Height) {
+  claim if height > 0 and (every lower in heights(old garden) { lower <= height }) {
+    garden.is_raised_from(old garden)
+  }
+
   garden.obstacles = garden.obstacles.filter(each => side_of(garden, each) is none)
   if height == 0 { return }
   for side in Side.all {

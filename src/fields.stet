@@ -213,8 +213,27 @@ pub fn Field.value(self, garden: Plan) -> Text {
   }
 }
 
-// If the text is refused, the plan is left as it was.
+// Whether this field is a height, and the text is one at least as great. For the yard's fence, it
+// has to reach the tallest side.
+spec fn Field.is_raised_by(self, garden: Plan, text: Str) -> Bool {
+  height = garden.units.parse_height(text) else return false
+  match self {
+    :obstacle(i, :height) => Pick.obstacle(i).height(garden) is some(lower) and lower <= height
+    :bed(i, :trellis_height) => Pick.bed(i).height(garden) is some(lower) and lower <= height
+    :yard(:fence) => height > 0
+      and not typed.means_none(text)
+      and every lower in boundary.heights(garden) { lower <= height }
+    else => false
+  }
+}
+
 pub fn Field.set(self, edit garden: Plan, text: Str) {
+  // If the text is refused, the plan is left as it was.
+  claim if fails { garden == old garden }
+
+  // A greater height is accepted, and `light.taller_never_adds_sun` applies to it.
+  claim if @is_raised_by(old garden, text) { succeeds and garden.is_raised_from(old garden) }
+
   match self {
     :yard(field) => field.set(edit garden, text)
     :obstacle(i, field) => field.set(edit garden.obstacles[i], garden.units, text)

@@ -1,3 +1,7 @@
+import ./boundary
+import ./calendar { Day }
+import ./grid { Cell }
+import ./light { Daylight }
 import ./plan { Plan }
 import ./samples { area, bed, open_yard, tree }
 
@@ -55,6 +59,50 @@ test "+ and - change a height, but don't take a tree below its branches" {
   garden = Plan { ..open_yard(), obstacles: [tree(area(9, 6, 5, 5), 7)] }
   expect after_keys(garden, "++-").garden.obstacles[0].height == 750
   expect after_keys(garden, "-----").garden.obstacles[0].height == 600
+}
+
+type Raised = obstacle | trellis | yard_fence
+
+test "a greater height that's typed into a form is kept, and adds no sun anywhere" (
+  seed: u64,
+  raised: Raised,
+  extra: u8,
+  day: Day,
+) {
+  var before = samples.random_yard(seed)
+  before.beds = [bed("Beans", before.beds[0].area, trellis: plan.Side.all[Int(seed % 4)])]
+  boundary.rebuild(edit before, 300)
+  before.obstacles.reverse()
+
+  // Nothing in a random yard is as tall as 16 ft.
+  feet = 16 + Int(extra)
+  last = before.obstacles.size - 1
+  is_tree = before.obstacles[last].kind is :tree(_)
+  in_form: Text = if is_tree { "e↓↓{feet}\r\r\r" } else { "e↓↓↓{feet}\r" }
+  after = after_keys(before, match raised {
+    :obstacle => "\t".repeat(last + 2) + in_form
+    :trellis => "\te↑↑{feet}\r\r"
+    :yard_fence => "y↑{feet}\r"
+  }).garden
+
+  expect match raised {
+    :obstacle => after.obstacles[last].height == 100 * feet
+    :trellis => after.beds[0].trellis is some(trellis) and trellis.height == 100 * feet
+    :yard_fence => boundary.heights(after) == List.filled(4, 100 * feet)
+  }
+
+  (lower, higher) = (Daylight.of(before, day), Daylight.of(after, day))
+  for y in -2..10 {
+    for x in -2..12 {
+      expect higher.total(Cell { x, y }) <= lower.total(Cell { x, y })
+    }
+  }
+}
+
+test "+ raises a bed's trellis, and says so if it has none" {
+  expect after_keys(with_beans(), "\t++").garden.beds[0].trellis?.height == 800
+  bare = after_keys(with_beans(), "\t\t+")
+  expect bare.garden == with_beans() and bare.notice.starts_with("Press e")
 }
 
 fn with_beans() -> Plan {

@@ -69,9 +69,25 @@ pub fn Pick.remove(self, edit garden: Plan) {
   }
 }
 
+// An obstacle's height, or that of a bed's trellis.
+pub spec fn Pick.height(self, garden: Plan) -> Height? {
+  match self {
+    :obstacle(i) => garden.obstacles.get(i)?.height
+    :bed(i) => (try (try garden.beds.get(i)).trellis).height
+  }
+}
+
 // Changes the height of an obstacle, or of a bed's trellis. Returns false if it can't.
 pub fn Pick.raise(self, edit garden: Plan, by: i16) -> Bool {
   claim if by >= 0 { garden.is_raised_from(old garden) }
+  claim garden.obstacles.size == (old garden).obstacles.size
+  claim every i, obstacle in garden.obstacles {
+    self == :obstacle(i) or obstacle == (old garden).obstacles[i]
+  }
+
+  claim if by >= 0 and @height(old garden) is some(before) and before + by <= shadow.max_height {
+    result and @height(garden) is some(after) and after == before + by
+  }
 
   match self {
     :obstacle(i) => {

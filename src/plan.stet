@@ -192,32 +192,46 @@ spec fn Bed.is_raised_from(self, other: Bed) -> Bool {
     and higher.height >= lower.height
 }
 
-// Whether this is the other plan, with any of its obstacles and trellises made taller.
+// Whether it has all of the other plan's obstacles and trellises, each as tall or taller. The
+// obstacles may be in another order, as they are after the yard's fence is rebuilt.
 pub spec fn Plan.is_raised_from(self, other: Plan) -> Bool {
   @site == other.site
-    and @obstacles.size == other.obstacles.size
     and @beds.size == other.beds.size
-    and (every i, obstacle in @obstacles { obstacle.is_raised_from(other.obstacles[i]) })
     and (every i, bed in @beds { bed.is_raised_from(other.beds[i]) })
+    and (every lower in other.obstacles {
+      any higher in @obstacles { higher.is_raised_from(lower) }
+    })
 }
 
 pub proof fn every_solid_is_raised(before: Plan, after: Plan, month: Month) {
   require after.is_raised_from(before)
   claim shadow.are_raised(before.standing(month), after.standing(month))
 
-  crowns_are_raised(before.obstacles, after.obstacles, month)
+  obstacles_are_raised(before.obstacles, after.obstacles, month)
   trellises_are_raised(before.beds, after.beds, month)
 }
 
-proof fn crowns_are_raised(before: [Obstacle], after: [Obstacle], month: Month) {
-  require after.size == before.size, every i, each in after { each.is_raised_from(before[i]) }
+proof fn obstacles_are_raised(before: [Obstacle], after: [Obstacle], month: Month) {
+  require every lower in before {
+    any higher in after { higher.is_raised_from(lower) }
+  }
+
+  claim shadow.are_raised(
+    before.map(obstacle => obstacle.body()),
+    after.map(obstacle => obstacle.body()),
+  )
   claim shadow.are_raised(
     before.filter_map(obstacle => obstacle.foliage(month)),
     after.filter_map(obstacle => obstacle.foliage(month)),
   )
 
-  if before.size > 0 {
-    crowns_are_raised(before[..before.size - 1], after[..after.size - 1], month)
+  if before.last() is some(lower)
+      and after.first_where(each => each.is_raised_from(lower)) is some(higher) {
+    obstacles_are_raised(before[..before.size - 1], after, month)
+    prove after.map(obstacle => obstacle.body()).has(higher.body())
+    prove if higher.foliage(month) is some(crown) {
+      after.filter_map(obstacle => obstacle.foliage(month)).has(crown)
+    }
   }
 }
 
