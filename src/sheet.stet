@@ -7,6 +7,49 @@ import ./verdict { Verdict, judge }
 // The distance from one side of a bed, straight out to a fence or else to the edge of the yard.
 data Tape { side: Side, cells: Int, fence: Obstacle? }
 
+// The grid line that the tape is hooked on, which is the fence's near face or the yard's edge.
+spec fn Tape.start(self, garden: Plan) -> Int {
+  match @side {
+    :left => if @fence is some(fence) { fence.area.right + 1 } else { 0 }
+    :right => if @fence is some(fence) { fence.area.left } else { garden.width }
+    :top => if @fence is some(fence) { fence.area.bottom + 1 } else { 0 }
+    :bottom => if @fence is some(fence) { fence.area.top } else { garden.depth }
+  }
+}
+
+// Whether the tape, pulled into the yard from there, ends at this side of the bed.
+spec fn Tape.ends_at(self, garden: Plan, bed: Area) -> Bool {
+  match @side {
+    :left => @start(garden) + @cells == bed.left
+    :right => @start(garden) - @cells == bed.right + 1
+    :top => @start(garden) + @cells == bed.top
+    :bottom => @start(garden) - @cells == bed.bottom + 1
+  }
+}
+
+// Whether it's a fence that a walk of `cells` or less, straight out from this side, would come to.
+spec fn is_fence_within(obstacle: Obstacle, bed: Area, side: Side, cells: Int) -> Bool {
+  fence = obstacle.area
+  is_level = max(fence.top, bed.top) <= min(fence.bottom, bed.bottom)
+  is_in_line = max(fence.left, bed.left) <= min(fence.right, bed.right)
+  obstacle.kind is :fence and match side {
+    :left => is_level and bed.left - cells <= fence.right + 1 <= bed.left
+    :right => is_level and bed.right < fence.left <= bed.right + 1 + cells
+    :top => is_in_line and bed.top - cells <= fence.bottom + 1 <= bed.top
+    :bottom => is_in_line and bed.bottom < fence.top <= bed.bottom + 1 + cells
+  }
+}
+
+// Whether the gardener can lay it: its fence is in the plan and straight out from the bed, and no
+// other fence is in the way.
+spec fn Tape.can_be_laid(self, garden: Plan, bed: Area) -> Bool {
+  @cells >= 0
+    and (if @fence is some(fence) {
+      garden.obstacles.has(fence) and is_fence_within(fence, bed, @side, @cells)
+    })
+    and (every other in garden.obstacles { not is_fence_within(other, bed, @side, @cells - 1) })
+}
+
 // The cells between this side of the bed and the fence, if a tape that's square to the side meets
 // it.
 fn gap(bed: Area, side: Side, fence: Area) -> Size? {
@@ -30,20 +73,66 @@ fn gap_to_edge(bed: Area, side: Side, yard: Area) -> Int {
   }
 }
 
-// The shortest tape from either side. A fence is easier to find than an edge, so it's used if any
-// lies that way.
-fn measure(garden: Plan, bed: Area, sides: [Side; 2]) -> Tape {
-  var tapes = List<Tape>()
-  for side in sides {
-    tapes.push(Tape { side, cells: gap_to_edge(bed, side, garden.yard()), fence: none })
-    for obstacle in garden.obstacles {
-      if obstacle.kind is :fence and gap(bed, side, obstacle.area) is some(cells) {
-        tapes.push(Tape { side, cells, fence: obstacle })
+// The tape from one side, to the nearest fence that way or else to the edge.
+fn tape_from(garden: Plan, bed: Area, side: Side) -> Tape {
+  claim result.side == side and result.ends_at(garden, bed)
+  claim if garden.yard().holds(bed) { result.can_be_laid(garden, bed) }
+
+  var tape = Tape { side, cells: gap_to_edge(bed, side, garden.yard()), fence: none }
+  for at, obstacle in garden.obstacles {
+    invariant tape.side == side and tape.ends_at(garden, bed)
+    invariant if tape.fence is some(fence) {
+      garden.obstacles.has(fence) and is_fence_within(fence, bed, side, tape.cells)
+    }
+
+    invariant every passed in garden.obstacles[..at] {
+      not is_fence_within(passed, bed, side, tape.cells - 1)
+    }
+
+    invariant if tape.fence is none {
+      every passed in garden.obstacles[..at] {
+        not is_fence_within(passed, bed, side, 2 * grid.reach)
       }
+    }
+
+    if obstacle.kind is :fence
+        and gap(bed, side, obstacle.area) is some(cells)
+        and (tape.fence is none or cells < tape.cells) {
+      tape = Tape { side, cells, fence: obstacle }
     }
   }
 
-  tapes.min_by(tape => (tape.fence is none, tape.cells)) else panic("the yard has edges")
+  tape
+}
+
+// The shortest tape from either side. A fence is easier to find than an edge, so it's used if any
+// lies that way.
+fn measure(garden: Plan, bed: Area, sides: [Side; 2]) -> Tape {
+  (first, second) = (tape_from(garden, bed, sides[0]), tape_from(garden, bed, sides[1]))
+  if (second.fence is none, second.cells) < (first.fence is none, first.cells) {
+    second
+  } else {
+    first
+  }
+}
+
+// The two tapes that place a bed, across the map and down it.
+fn tapes_to(garden: Plan, bed: Area) -> (Tape, Tape) {
+  spec across = result.0
+  spec down = result.1
+
+  // The bed's place is the only one where a bed of its size would meet the ends of both.
+  claim every built: Area {
+    if built.width() == bed.width() and built.depth() == bed.depth() {
+      (across.ends_at(garden, built) and down.ends_at(garden, built)) == (built == bed)
+    }
+  }
+
+  claim if garden.yard().holds(bed) {
+    across.can_be_laid(garden, bed) and down.can_be_laid(garden, bed)
+  }
+
+  (measure(garden, bed, [:left, :right]), measure(garden, bed, [:top, :bottom]))
 }
 
 fn side_title(garden: Plan, side: Side) -> Text {
@@ -58,12 +147,16 @@ fn tape_line(garden: Plan, bed: Area, tape: Tape) -> Text {
 }
 
 fn bed_lines(garden: Plan, bed: Bed, judged: Verdict) -> List<Text> {
+  claim if judged.status is not :misplaced(_) {
+    result.size >= 2
+      and result[0] == tape_line(garden, bed.area, tapes_to(garden, bed.area).0)
+      and result[1] == tape_line(garden, bed.area, tapes_to(garden, bed.area).1)
+  }
+
   if judged.status is :misplaced(_) { return ["It can't be built here, so move it first."] }
 
-  var lines: List<Text> = [
-    tape_line(garden, bed.area, measure(garden, bed.area, [:left, :right])),
-    tape_line(garden, bed.area, measure(garden, bed.area, [:top, :bottom])),
-  ]
+  (across, down) = tapes_to(garden, bed.area)
+  var lines: List<Text> = [tape_line(garden, bed.area, across), tape_line(garden, bed.area, down)]
 
   if bed.trellis is some(trellis) {
     height = garden.units.height(trellis.height)

@@ -1,3 +1,5 @@
+import ./boundary
+import ./units
 import ./samples { area, bed, fence, house, open_yard }
 
 fn fenced_yard() -> Plan {
@@ -67,4 +69,53 @@ test "a bed that slides the length of its tape ends up against the fence or the 
       expect is_clear == (distance == tape.cells)
     }
   }
+}
+
+// Follows one of the sheet's sentences, and returns the bed's first column or row.
+fn follow(garden: Plan, sentence: Str, size: Int) -> Int {
+  (before, some(after)) = sentence.cut_text(" on the map) is ") else panic("it isn't a distance")
+  (distance, some(landmark)) = after.cut_text(" from ") else panic("it has no landmark")
+  (number, unit) = distance.cut(' ')
+  length = number.to_float() else panic("it isn't a number")
+  exact = if unit == "m" { length / 0.3 } else { length }
+  cells = exact.round().to_int() else panic("it's too long")
+  expect exact.is_near(F64(cells), 0.001)
+
+  // An edge of the yard is like a fence that's just outside it.
+  met = garden.obstacles.first_where(obstacle => landmark == "{obstacle.name}.")?.area
+  expect met is not none or landmark == "the yard's edge."
+  match before.cut_last('(').1 else "" {
+    "left" => (met?.right else -1) + 1 + cells
+    "top" => (met?.bottom else -1) + 1 + cells
+    "right" => (met?.left else garden.width) - cells - size
+    "bottom" => (met?.top else garden.depth) - cells - size
+    else => panic("it names no side")
+  }
+}
+
+test "following the printed sheet puts each bed where it is on the map" (
+  seed: u64,
+  system: units.Units,
+  is_fenced: Bool,
+) {
+  var garden = Plan { ..samples.random_yard(seed), units: system }
+  if is_fenced { boundary.rebuild(edit garden, 400) }
+  for i, edit obstacle in garden.obstacles { obstacle.name = "Thing {i}" }
+  for i, edit each in garden.beds { each.name = "Bed {i}" }
+
+  sheet = lines(garden)
+  for i, each in garden.beds {
+    at = sheet.find_where(line => line.starts_with("Bed {i}, ")) else panic("a bed is left out")
+    if judge(garden, i).status is :misplaced(_) { continue }
+
+    expect follow(garden, sheet[at + 1], each.area.width()) == each.area.left
+    expect follow(garden, sheet[at + 2], each.area.depth()) == each.area.top
+  }
+}
+
+test "of two fences that are straight out from a bed, it's measured to the nearer" {
+  near = Obstacle { ..fence(area(13, 5, 1, 1), 4), name: "Post" }
+  garden = fenced_yard()
+  expect lines(Plan { ..garden, obstacles: garden.obstacles + [near] })[4]
+    == "  Its 4 ft east side (right on the map) is 2 ft from Post."
 }
