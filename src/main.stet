@@ -2,6 +2,7 @@
 //
 // Maps the sun in a yard. The plan is saved in FILE as it changes.
 import cli
+import file_changes
 import io
 import screen_io { ScreenIo }
 import terminal
@@ -11,6 +12,9 @@ import ./plan { Plan }
 import ./plan_file { PlanFile }
 import ./sheet
 import ./view
+
+// Nothing is written but by a call that first checks for somebody else's changes.
+claim never uses files except [file_changes.snapshot, file_changes.Snapshot.replace_if_unchanged]
 
 // Maps how many hours of sun each spot in a yard gets, and keeps your plan in FILE.
 data Options {
@@ -58,6 +62,13 @@ fn run_on_screen(path: Path, edit state: State) -> ui.Ending {
 fn print_sheet(garden: Plan) { Console.print(sheet.lines(garden).join("\n")) }
 
 fn edit_plan(path: Path, take file: PlanFile) -> u8 {
+  // Once the screen has closed, the plan is saved, or else this fails and prints it.
+  claim if succeeds {
+    after run_on_screen returned _ { PlanFile.save returned _ }
+  }
+
+  claim after run_on_screen returned _ { PlanFile.save returned _ or Console.print called }
+
   var state = State { app: App.new(file.saved else Plan.new()), file }
   if state.file.saved is none { state.app.open_form(:yard) }
   ending = run_on_screen(path, edit state)

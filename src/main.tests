@@ -77,6 +77,15 @@ test "a signal saves the plan, and the terminal is put back" {
   })
 }
 
+test "the last change is saved if the terminal's input ends" {
+  with_kale(() => {
+    program = open()
+    press(program, "n", "North at 5°")
+    program.close_input()
+    expect program.wait_for_exit(1s) == 130 and is_saved(`"north": 5`)
+  })
+}
+
 test "a full disk is reported until there's room again" {
   with_kale(() => {
     program = open()
@@ -108,6 +117,8 @@ test "a file that isn't a valid plan is left alone" {
       good.replace("4000", "9001"),
       good.replace("Kale", `\u001b[2J`),
       good.replace(`"left": 3`, `"left": 30`),
+      good.replace(`"left": 3`, `"left": 3, "soil": "clay"`),
+      "",
     )
     write_file("yard.json", bad)
     program = start_command("yard.json", has_terminal: true)

@@ -23,6 +23,10 @@ pub fn PlanFile.open(path: Path) -> PlanFile {
 
 // Fails with `changed`, and leaves the file alone, if something else has written to it.
 pub fn PlanFile.save(edit self, path: Path, garden: Plan) {
+  // A plan counts as saved only once it has been written.
+  claim (@saved == garden) == succeeds
+  claim if succeeds and old @saved != garden { Snapshot.replace_if_unchanged returned _ }
+
   if @saved == garden { return }
   if @attempted is some(ours) and file_changes.snapshot(path).bytes == ours {
     @contents = Snapshot { bytes: ours }

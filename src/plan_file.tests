@@ -1,5 +1,7 @@
+import io
 import sim
 import system { FakeDisk, FakeLog }
+import tasks
 import ./samples
 
 with Fs, Disk, FileInfo, FileControl = FakeDisk.new(), Log = FakeLog.new()
@@ -31,4 +33,55 @@ test "a save that failed after it replaced the file isn't taken for somebody els
   expect PlanFile.open("yard.json").saved == samples.random_yard(2)
   file.save("yard.json", samples.random_yard(1))
   expect PlanFile.open("yard.json").saved == samples.random_yard(1)
+}
+
+test "a crash or a power cut leaves the old plan or the new, and never undoes a finished save" {
+  (first, second) = (samples.random_yard(1), samples.random_yard(2))
+  var file = PlanFile.open("yard.json")
+  file.save("yard.json", first)
+  is_saved = simulate(() => sim.with_crashes(() => {
+    var reopened = PlanFile.open("yard.json") catch _ { return false }
+
+    // A save that crashed may have replaced the file, but it never finished.
+    if reopened.saved == second { return false }
+    reopened.save("yard.json", second) catch _ { return false }
+    true
+  }))
+
+  Disk.restart(Sim.below(9))
+  found = PlanFile.open("yard.json").saved
+  expect found == second or (found == first and not is_saved)
+}
+
+test "of three copies that save at once, just one is told that it has, and its plan is kept" {
+  if each(false, true) {
+    var file = PlanFile.open("yard.json")
+    file.save("yard.json", samples.random_yard(0))
+  }
+
+  opened = PlanFile.open("yard.json")
+  seeds: List<u64> = [1, 2, 3]
+  results = simulate(only: [], () => tasks.map(seeds, seed => {
+    var own = copy opened
+    own.save("yard.json", samples.random_yard(seed)) catch io.Error { reason: :changed, .. } {
+      return false
+    }
+
+    true
+  }))
+
+  expect results.count(has_saved => has_saved) == 1
+  winner = results.find(true) else panic("one has saved")
+  expect PlanFile.open("yard.json").saved == samples.random_yard(seeds[winner])
+}
+
+test "after a save that failed, somebody else's change is still left alone" {
+  var ours = PlanFile.open("yard.json")
+  ours.save("yard.json", samples.random_yard(1))
+  simulate(() => ours.save("yard.json", samples.random_yard(2)) catch _ {})
+
+  var theirs = PlanFile.open("yard.json")
+  theirs.save("yard.json", samples.random_yard(3))
+  expect ours.save("yard.json", samples.random_yard(4)) fails io.Error { reason: :changed, .. }
+  expect PlanFile.open("yard.json").saved == samples.random_yard(3)
 }
