@@ -39,8 +39,9 @@
 **Beds**
 - A bed can slide anywhere, but while it's outside the yard or on a house, a fence, a trunk or another
   bed, it isn't called sunny and gets no measurements.
-- The season's map uses the season of the bed that was last held or edited. With no beds it's April
-  to September, or October to March south of the equator. A bed's own cells show its own season.
+- The season's map uses the season of the bed that was last held or edited, or the first bed's if
+  that one is gone. With no beds it's April to September, or October to March south of the equator.
+  A bed's own cells show its own season.
 - Up to three places are suggested, which don't overlap. They're ranked by the dimmest cell on the
   worst day, and then by how near they are to the bed. They keep the bed turned as it is, leave two
   cells to walk on between beds, and may be too shady if nowhere is bright enough.

@@ -55,15 +55,25 @@ pub fn App.picked(self) -> Pick? {
   }
 }
 
+// Adding or removing a bed can renumber the others, so the one whose season is shown is found
+// again.
+fn App.follow_season_bed(edit self, after: Plan) {
+  if after.beds.size != @garden.beds.size and @garden.beds.get(@season_bed) is some(shown) {
+    @season_bed = after.beds.find(shown) else 0
+  }
+}
+
 fn App.change(edit self, take after: Plan) {
   @is_sliding = false
   @suggestions.clear()
+  @follow_season_bed(after)
   if after != @garden { @past.push(Frozen.of(replace(edit @garden, after))) }
 }
 
 pub fn App.undo(edit self) {
   before = @past.pop() else return @notice.add("There's nothing to undo.")
   @let_go()
+  @follow_season_bed(before)
   @garden = before
 }
 
@@ -128,8 +138,8 @@ pub fn App.finish_drawing(edit self) {
 
 pub fn App.finish_form(edit self) {
   done = @form.take() else return
-  if done.subject is :thing(:bed(which)) { @season_bed = which }
   @change(done.draft)
+  if done.subject is :thing(:bed(which)) { @season_bed = which }
   if @mode is :holding(held) { @hold(held) }
 }
 
