@@ -3,6 +3,7 @@ import ./calendar { Day, Months }
 import ./grid { Cell }
 import ./light { Daylight }
 import ./plan { Plan }
+import ./verdict
 import ./samples { area, bed, open_yard, tree }
 
 // The arrows stand for their keys.
@@ -150,6 +151,36 @@ test "suggestions don't outlast the plan that they were made for" {
     behind_the_house(),
     "\ts" + each("n", "r", "→", "x", "\t", "e\r9\r\r\r\r\r"),
   ).suggestions.is_empty()
+}
+
+// Each is a whole action, so that a few of them get through forms and drawings.
+const actions: List<Text> = "s 1 2 n r + - x u v ← ↓ \x1b".split(' ').map(key => Text(key))
+  + ["\t", "\r", "y10\r\r\r\r\r\r", "y↑9\r", "e↑↑9\r\r", "h→\r\r\r\r\r"]
+
+test "whatever is pressed, the suggestions on show are true of the plan as it is now" {
+  garden = Plan {
+    ..open_yard(),
+    width: 8,
+    depth: 5,
+    obstacles: [samples.house(area(0, 5, 4, 2), 4)],
+    beds: [june_bed("Beans", area(0, 0, 2, 1)), june_bed("Peas", area(6, 4, 2, 1))],
+  }
+
+  first = each(0..actions.size)
+  for second in actions {
+    state = after_keys(garden, "\tn+s" + actions[first] + second)
+    for suggestion in state.suggestions {
+      :holding(:bed(which)) = state.mode else panic("no bed is held")
+      var taken = copy state.garden
+      taken.beds[which].area = suggestion.area
+      expect suggestion.verdict == verdict.judge(taken, which)
+      expect suggestion.area.width() == state.garden.beds[which].area.width()
+    }
+  }
+}
+
+fn june_bed(name: Str, place: grid.Area) -> plan.Bed {
+  plan.Bed { ..bed(name, place, trellis: :bottom), season: Months { first: :jun, last: :jun } }
 }
 
 test "s says why it has nothing to suggest" {
