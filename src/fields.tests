@@ -66,3 +66,57 @@ test "a value can be typed back as it's shown, and text that's refused changes n
     }
   }
 }
+
+fn furnished_yard() -> Plan {
+  var garden = Plan {
+    ..open_yard(),
+    obstacles: [samples.house(area(0, 0, 6, 4), 12), tree(area(10, 10, 5, 5), 20)],
+    beds: [bed("Kale", area(0, 8, 2, 2)), bed("Beans", area(16, 0, 8, 4), trellis: :left)],
+  }
+
+  boundary.rebuild(edit garden, 400)
+  garden
+}
+
+// What every form in the plan shows, by field.
+fn all_values(garden: Plan) -> List<(Field, Text)> {
+  subjects = [
+    Subject.yard,
+    :thing(:obstacle(0)),
+    :thing(:obstacle(1)),
+    :thing(:bed(0)),
+    :thing(:bed(1)),
+  ]
+  subjects.flat_map(subject => subject.fields(garden).map(field => (field, field.value(garden))))
+}
+
+test "typing in a field changes that value, and no other" {
+  (field, text): (Field, Str) = each(
+    (:yard(:latitude), "12.5° S"),
+    (:yard(:north), "33°"),
+    (:yard(:width), "31 ft"),
+    (:yard(:depth), "31 ft"),
+    (:yard(:fence), "9 ft"),
+    (:obstacle(0, :width), "9 ft"),
+    (:obstacle(0, :depth), "9 ft"),
+    (:obstacle(0, :height), "9 ft"),
+    (:obstacle(1, :name), "Elm"),
+    (:obstacle(1, :spread), "9 ft"),
+    (:obstacle(1, :height), "9 ft"),
+    (:obstacle(1, :clearance), "9 ft"),
+    (:obstacle(1, :leaves), "May-Oct"),
+    (:bed(1, :name), "Peas"),
+    (:bed(1, :width), "3 ft"),
+    (:bed(1, :depth), "3 ft"),
+    (:bed(1, :season), "May-Oct"),
+    (:bed(1, :target), "7.5 h"),
+    (:bed(1, :trellis), "bottom"),
+    (:bed(1, :trellis_height), "9 ft"),
+    (:bed(1, :trellis_leaves), "May-Oct"),
+  )
+
+  var garden = furnished_yard()
+  field.set(edit garden, text)
+  expect all_values(garden) == all_values(furnished_yard())
+    .map(((other, value)) => (other, if other == field { Text(text) } else { value }))
+}

@@ -56,9 +56,25 @@ test "x removes a thing, and u brings it back" {
   expect after_keys(garden, "→xu").garden == garden
 }
 
+test "it's the thing that's held that slides or is removed, and no other" {
+  (oak, shed) = (tree(area(9, 6, 5, 5), 30), samples.house(area(0, 0, 2, 2), 8))
+  garden = Plan { ..open_yard(), obstacles: [oak, shed] }
+  expect after_keys(garden, "\t\t→").garden.obstacles == [oak, samples.house(area(1, 0, 2, 2), 8)]
+  expect after_keys(garden, "\t\tx").garden.obstacles == [oak]
+  expect after_keys(with_beans(), "\t\tx").garden.beds == with_beans().beds[..1]
+}
+
+test "an arrow in a form keeps what was typed, or stays on the row if that's refused" {
+  garden = drawn("y55↓90↑↑6\r")
+  expect garden.site.latitude == 5500 and garden.site.north == 90
+  expect boundary.heights(garden) == [600, 600, 600, 600]
+  expect after_keys(open_yard(), "y95↓").form?.row == 0
+}
+
 test "+ and - change a height, but don't take a tree below its branches" {
   garden = Plan { ..open_yard(), obstacles: [tree(area(9, 6, 5, 5), 7)] }
   expect after_keys(garden, "++-").garden.obstacles[0].height == 750
+  expect after_keys(garden, "=").garden.obstacles[0].height == 750
   expect after_keys(garden, "-----").garden.obstacles[0].height == 600
 }
 
