@@ -150,3 +150,42 @@ test "the shadows are those of the day and the time that are shown" (
     }
   }
 }
+
+test "a suggestion's number is drawn on the place that its key moves the bed to" {
+  var state = App { ..lone_bed(60), is_zoomed_out: each(false, true) }
+  state.garden.beds[0].area = area(4, 4, 3, 3)
+  state.hold_next(1)
+  state.suggest_places()
+  expect state.suggestions.size == 3
+
+  // The map is centered, so the places keep their distances from the first.
+  spots = List.filled_by(3, index => {
+    rows = glyphs(state).map(row => {
+      row.find_where(glyph => {
+        glyph.char == Char("123"[index]) and glyph.style == palette.suggestion.solid()
+      })
+    })
+
+    row = rows.find_where(column => column is not none) else panic("a number is missing")
+    (rows[row] else panic("it was just found"), row)
+  })
+
+  first = state.suggestions[0].area
+  for index, (column, row) in spots {
+    state.take_suggestion(index)
+    taken = state.garden.beds[0].area
+    (right, down) = (taken.left - first.left, taken.top - first.top)
+    if state.is_zoomed_out {
+      expect column - spots[0].0 == right and (2 * (row - spots[0].1) - down).abs() <= 1
+    } else {
+      expect column - spots[0].0 == 2 * right and row - spots[0].1 == down
+    }
+  }
+}
+
+test "a bed's cells aren't green beyond the yard" {
+  var state = lone_bed(60)
+  state.garden.beds[0].area = area(22, 4, 3, 1)
+  screen = Screen.of(state)
+  expect is_green(screen.hours(23, 4).style.color) and not is_green(screen.hours(24, 4).style.color)
+}

@@ -119,3 +119,11 @@ test "of two fences that are straight out from a bed, it's measured to the neare
   expect lines(Plan { ..garden, obstacles: garden.obstacles + [near] })[4]
     == "  Its 4 ft east side (right on the map) is 2 ft from Post."
 }
+
+test "the sheet puts a trellis on its own side" {
+  (side, title): (Side, Str) =
+    each((:top, "north"), (:right, "east"), (:bottom, "south"), (:left, "west"))
+  garden = Plan { ..open_yard(), beds: [bed("Beans", area(3, 2, 8, 4), trellis: side)] }
+  expect lines(garden)[6]
+    == "  A trellis 7 ft tall stands along its {title} side ({side.name} on the map)."
+}

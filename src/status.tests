@@ -26,6 +26,7 @@ test "each suggested place is called what its own verdict says" {
   state.suggest_places()
   expect words_in(:green, state) == ["11.5 h sunny"]
   expect words_in(:red, state) == ["0.4 h too shady", "0.0 h too shady"]
+  expect words_in(palette.suggestion.color(), state) == ["1", "2", "3"]
 }
 
 test "the brightest place isn't called sunny if it's one step short" {

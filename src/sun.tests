@@ -48,5 +48,17 @@ test "the poles have midnight sun and polar night" {
   expect daylight(each(-7000, -9000), june_21) == 0
 }
 
+test "a direction is named by the nearest point of the compass" {
+  north = each(0..360)
+  for i, point in [
+    "north", "northeast", "east", "southeast", "south", "southwest", "west", "northwest",
+  ] {
+    for off in [-22, 0, 22] {
+      expect Site { latitude: 0, north }.compass_point((north + 45 * i + off).floor_mod(360))
+        == point
+    }
+  }
+}
+
 expect clock_time(96) == "9:36"
 expect hours(63) == "6.3 h"
