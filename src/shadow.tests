@@ -54,6 +54,11 @@ test "a crown's shadow is round, and low sun gets in under it" {
   expect not picture(crown, 2 * sun.rise, 0).contains("#")
 }
 
+test "a crown's eight sides are the same length" {
+  crown = Footprint.round(area(0, 0, 20, 20))
+  expect (F64(crown.bevel) * 2.0.sqrt()).is_near(F64(crown.right - 2 * crown.bevel), 1.0)
+}
+
 // Climbs the ray from the cell's center, and returns how deep it gets inside the footprint while
 // it's between the solid's base and its top. That's negative if it passes by.
 fn deepest(solid: Solid, ray: Ray, cell: Cell) -> F64 {
