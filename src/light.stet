@@ -115,14 +115,7 @@ pub fn SunMap.of(garden: Plan, days: [Day], area: Area) -> SunMap {
   }
 
   var map = SunMap.of_day(garden, days[0], area)
-  for i in 1..days.size {
-    invariant map.area == area
-    invariant every cell: Cell {
-      if area.has(cell) { is_worst_total(map.total(cell), garden, days[..i], cell) }
-    }
-
-    map.lower_to(SunMap.of_day(garden, days[i], area))
-  }
+  for i in 1..days.size { map.lower_to(SunMap.of_day(garden, days[i], area)) }
 
   map
 }

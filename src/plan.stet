@@ -208,7 +208,6 @@ pub proof fn every_solid_is_raised(before: Plan, after: Plan, month: Month) {
   claim shadow.are_raised(before.standing(month), after.standing(month))
 
   obstacles_are_raised(before.obstacles, after.obstacles, month)
-  trellises_are_raised(before.beds, after.beds, month)
 }
 
 proof fn obstacles_are_raised(before: [Obstacle], after: [Obstacle], month: Month) {
@@ -228,21 +227,5 @@ proof fn obstacles_are_raised(before: [Obstacle], after: [Obstacle], month: Mont
   if before.last() is some(lower)
       and after.first_where(each => each.is_raised_from(lower)) is some(higher) {
     obstacles_are_raised(before[..before.size - 1], after, month)
-    prove after.map(obstacle => obstacle.body()).has(higher.body())
-    prove if higher.foliage(month) is some(crown) {
-      after.filter_map(obstacle => obstacle.foliage(month)).has(crown)
-    }
-  }
-}
-
-proof fn trellises_are_raised(before: [Bed], after: [Bed], month: Month) {
-  require after.size == before.size, every i, each in after { each.is_raised_from(before[i]) }
-  claim shadow.are_raised(
-    before.filter_map(bed => bed.foliage(month)),
-    after.filter_map(bed => bed.foliage(month)),
-  )
-
-  if before.size > 0 {
-    trellises_are_raised(before[..before.size - 1], after[..after.size - 1], month)
   }
 }

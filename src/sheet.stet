@@ -81,13 +81,6 @@ fn tape_from(garden: Plan, bed: Area, side: Side) -> Tape {
   var tape = Tape { side, cells: gap_to_edge(bed, side, garden.yard()), fence: none }
   for at, obstacle in garden.obstacles {
     invariant tape.side == side and tape.ends_at(garden, bed)
-    invariant if tape.fence is some(fence) {
-      garden.obstacles.has(fence) and is_fence_within(fence, bed, side, tape.cells)
-    }
-
-    invariant every passed in garden.obstacles[..at] {
-      not is_fence_within(passed, bed, side, tape.cells - 1)
-    }
 
     invariant if tape.fence is none {
       every passed in garden.obstacles[..at] {

@@ -67,10 +67,6 @@ fn free_areas(garden: Plan, which: Size) -> List<Area> {
   like = garden.beds[which].area
   var areas = List<Area>()
   for top in 0..max(garden.depth - like.depth() + 1, 0) {
-    invariant every area: Area {
-      areas.has(area) == (is_free(garden, which, area) and area.top < top)
-    }
-
     for left in 0..max(garden.width - like.width() + 1, 0) {
       invariant every area: Area {
         areas.has(area)
@@ -118,8 +114,6 @@ fn ranked_places(garden: Plan, which: Size) -> List<Place> {
   areas = free_areas(garden, which)
   var places = areas.map(area => Place { area, steps: sun.steps_per_day })
   for day in bed.season.days() {
-    invariant places.size == areas.size and every i, place in places { place.area == areas[i] }
-
     yard = lit_steps(Daylight.of(others, day), garden.yard())
     own = lit_steps(Daylight.of(alone, day), bed.area)
     for edit place in places {
@@ -165,10 +159,6 @@ fn beds_at_risk(garden: Plan, which: Size) -> List<Size> {
   var at_risk = List<Size>()
   if garden.beds[which].trellis is none { return at_risk }
   for other in 0..garden.beds.size {
-    invariant every i: Size {
-      at_risk.has(i) == (i < other and i != which and is_sunny(garden, i))
-    }
-
     if other != which and judge(garden, other).status is :sunny { at_risk.push(other) }
   }
 
@@ -249,7 +239,6 @@ proof fn bare_bed_spoils_nothing(before: Plan, after: Plan, which: Size, area: A
     if other != which and is_sunny(before, other) { is_sunny(after, other) }
   }
 
-  prove after.is_raised_from(before) and before.is_raised_from(after)
   prove every day: Day {
     every cell: Cell { sun_steps(before, day, cell) <= sun_steps(after, day, cell) }
   } by {

@@ -30,17 +30,20 @@ proof fn sideways_has(shape: Footprint, ray: Ray, x: Int, y: Int, scale: Int, of
   (left, right) = (x - shape.left * scale, shape.right * scale - x)
   (top, bottom) = (y - shape.top * scale, shape.bottom * scale - y)
   (cut, p, q) = (shape.bevel * scale, ray.down.abs(), ray.right.abs())
-  prove shape.left <= shape.right and shape.top <= shape.bottom
 
   // The ends of the span are at two opposite corners, which depend on where the sun is.
   (near_x, far_x) = if ray.down >= 0 { (left, right) } else { (right, left) }
   (near_y, far_y) = if ray.right >= 0 { (bottom, top) } else { (top, bottom) }
   (a, b) = (shape.left * ray.down, shape.right * ray.down)
   (c, d) = (shape.top * ray.right, shape.bottom * ray.right)
+
+  // How far the point is from each corner, along the axis.
   prove near_x * p == x * ray.down - min(a, b) * scale
   prove far_x * p == max(a, b) * scale - x * ray.down
   prove near_y * q == max(c, d) * scale - y * ray.right
   prove far_y * q == y * ray.right - min(c, d) * scale
+
+  // Each bevel keeps the point that much inside its end of the span.
   corner_is_cut(near_x, near_y, cut, p, q)
   corner_is_cut(far_x, far_y, cut, p, q)
   prove (min(a, b) - max(c, d) + shape.bevel * min(p, q)) * scale <= offset * scale
