@@ -34,7 +34,8 @@
   them down to the ground.
 - A trellis is a solid screen in the months when it's in leaf, and casts no shade in the others.
 - The yard's form builds a fence just outside each edge, and those fences follow the edges when the
-  yard is resized.
+  yard is resized. A height typed there replaces all four, names included, so it lowers any side
+  that was taller.
 
 **Beds**
 - A bed can slide anywhere, but while it's outside the yard or on a house, a fence, a trunk or another
@@ -50,6 +51,8 @@
 
 **Saving**
 - Undo goes back to when the program started, and takes back a whole slide at once.
+- A change is saved within about 0.3 s, so a kill or a power cut can lose the very last one. What's in
+  a form isn't part of the plan until the form is finished.
 - A file that isn't a valid plan, or that something else has changed since it was read, is never
   overwritten. The screen says when the plan isn't saved, and on exit such a plan is printed as JSON.
 - It exits with 0 after `q`, 130 after Ctrl-C, 1 if it can't read, save or draw, and 2 for a wrong option.
