@@ -58,14 +58,27 @@ pub fn Area.holds(self, inner: Area) -> Bool {
   @left <= inner.left and inner.right <= @right and @top <= inner.top and inner.bottom <= @bottom
 }
 
+spec fn Cell.is_within(self, cells: Int, other: Cell) -> Bool {
+  (@x - other.x).abs() <= cells and (@y - other.y).abs() <= cells
+}
+
+spec fn Area.nearest_to(self, cell: Cell) -> Cell {
+  Cell { x: cell.x.clamp(@left, @right), y: cell.y.clamp(@top, @bottom) }
+}
+
 // Whether fewer than `gap` cells lie between them. With no gap, it's whether they overlap.
 pub fn Area.meets(self, other: Area, gap: u8 = 0) -> Bool {
   claim every a: Cell {
     every b: Cell {
-      if @has(a) and other.has(b) and (a.x - b.x).abs() <= gap and (a.y - b.y).abs() <= gap {
-        result
-      }
+      if @has(a) and other.has(b) and a.is_within(gap, b) { result }
     }
+  }
+
+  // It's true only if there's such a pair.
+  spec ours = @nearest_to(Cell { x: other.left, y: other.top })
+  spec theirs = other.nearest_to(ours)
+  claim if result {
+    @has(ours) and other.has(theirs) and ours.is_within(gap, theirs)
   }
 
   @left <= other.right + gap
