@@ -31,3 +31,16 @@ test "a name can't be blank" {
   expect name(" Kale ") == "Kale"
   expect name("  ") fails Refusal { .. }
 }
+
+test "a word that only begins like a month isn't taken for that month" {
+  expect months("Apr–Oct") == Months { first: :apr, last: :oct }
+  expect months(each("Apr/Oct", "Apr..Oct", "deciduous")) fails Refusal { .. }
+}
+
+test "half a range of months is refused, and so is a date" {
+  expect months(each("Apr-", "to Oct", "May 1")) fails Refusal { .. }
+}
+
+test "degrees and minutes aren't run together into one number" {
+  expect latitude(each("0°13 S", "1°5 N")) fails Refusal { .. }
+}
