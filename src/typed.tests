@@ -44,3 +44,55 @@ test "half a range of months is refused, and so is a date" {
 test "degrees and minutes aren't run together into one number" {
   expect latitude(each("0°13 S", "1°5 N")) fails Refusal { .. }
 }
+
+const english_months = """
+  January February March April May June July August September October November December
+  """
+
+fn spellings(of: Month) -> List<Text> {
+  full = english_months.words().list()[Int(of)]
+  [Text(full), Text(of.title), full.upper_ascii(), "{of.title}.", "{Int(of) + 1}"]
+}
+
+// Whatever isn't a letter or a digit on a keyboard, and some marks that come with pasted text.
+const marks: List<Char> = " !\"#$%&'()*+,-./:;<=>?@[\\]^_`\{|}~°′–—→…".char_list()
+
+test "two months are read as the run from one to the other, or else refused" (
+  first: Month,
+  last: Month,
+) {
+  for from in spellings(first) {
+    for to in spellings(last) {
+      for dash in ["-", " - ", "–", " to "] {
+        expect months("{from}{dash}{to}") == Months { first, last }
+      }
+
+      for mark in marks {
+        found = months("{from}{mark}{to}") catch _ { continue }
+        expect found == Months { first, last }
+      }
+    }
+  }
+}
+
+test "a word is a month only if all of it spells one" {
+  full = each(english_months.words().list())
+  for size in 3..=full.size {
+    expect months(full[..size]).title() == full[..3]
+    for letter in "abcdefghijklmnopqrstuvwxyz".chars {
+      word = "{full[..size]}{letter}"
+      if not full.starts_with(word) { expect months(word) fails Refusal { .. } }
+    }
+  }
+}
+
+test "no number is read across a mark, other than a decimal point" {
+  text = "1{each(marks.filter(mark => mark != '.'))}2"
+  expect latitude(text) fails Refusal { .. }
+  expect bearing(text) fails Refusal { .. }
+  expect target(text) fails Refusal { .. }
+  for system in Units.all {
+    expect length(text, system) fails Refusal { .. }
+    expect height(text, system) fails Refusal { .. }
+  }
+}
