@@ -14,11 +14,13 @@ pub fn name(text: Str) -> Name {
 // Reads a number, and returns it times `scale` to the nearest whole.
 fn scaled(text: Str, scale: F64) -> Int? { ((try text.trim().to_float()) * scale).round().to_int() }
 
+fn degrees(text: Str, scale: F64) -> Int? { scaled(text.trim().trim_suffix("°"), scale) }
+
 pub fn latitude(text: Str) -> Latitude {
   refusal = Refusal { message: "Type degrees up to 90, such as 40.7 N or 33.9 S." }
-  words = text.trim().lower_ascii().replace("°", "")
+  words = text.trim().lower_ascii()
   number = words.strip_suffix("s") else words.trim_suffix("n")
-  hundredths = Latitude.of(scaled(number, 100.0) else fail refusal) else fail refusal
+  hundredths = Latitude.of(degrees(number, 100.0) else fail refusal) else fail refusal
 
   // Nobody can tell what "-34 S" or "-34 N" was meant to be.
   if hundredths < 0 and number != words { fail refusal }
@@ -28,7 +30,7 @@ pub fn latitude(text: Str) -> Latitude {
 pub fn bearing(text: Str) -> Bearing {
   if Side.from_name(text.trim().lower_ascii()) is some(side) { return side.bearing }
   refusal = Refusal { message: "Type 0 to 359, or top, right, bottom or left." }
-  Bearing.of(scaled(text.trim().trim_suffix("°"), 1.0) else fail refusal) else fail refusal
+  Bearing.of(degrees(text, 1.0) else fail refusal) else fail refusal
 }
 
 pub fn unit_system(text: Str) -> Units {
@@ -57,21 +59,31 @@ pub fn target(text: Str) -> Target {
   Target.of(steps) else fail refusal
 }
 
-// A month's number, or a word that begins with its first three letters.
+const month_names = [
+  "january", "february", "march", "april", "may", "june", "july", "august", "september", "october",
+  "november", "december",
+]
+
+// A month's number, or its name, which may be cut short after three letters or more.
 fn month(word: Str) -> Month? {
   if word.to_u64() is some(number) {
     return if 1 <= number <= 12 { Month.all[Int(number) - 1] } else { none }
   }
 
-  Month.from_name(word.first_bytes(3))
+  letters = word.trim_suffix(".")
+  if letters.size < 3 { return none }
+  Month.all[try month_names.find_where(full => full.starts_with(letters))]
 }
 
 pub fn months(text: Str) -> Months {
   refusal = Refusal { message: "Type months such as Apr-Sep, 11-3, Jun or all." }
-  match text.lower_ascii().replace("-", " ").words().filter(word => word != "to") {
+  match text.lower_ascii().replace("–", "-").replace("-", " to ").words().list() {
     ["all"] | ["all", "year"] => Months { first: :jan, last: :dec }
     [only] if month(only) is some(first) => Months { first, last: first }
-    [from, to] if month(from) is some(first) and month(to) is some(last) => Months { first, last }
+    [from, "to", to] if month(from) is some(first) and month(to) is some(last) => Months {
+      first,
+      last,
+    }
     else => fail refusal
   }
 }
