@@ -242,3 +242,10 @@ test "whatever is pressed, the screen is drawn and undo leads back to the start"
   while not state.past.is_empty() { state.undo() }
   expect state.garden == garden
 }
+
+// As a terminal sends it.
+fn pasted(text: Str) -> Text { "\x1b[200~{text}\x1b[201~" }
+
+test "a latitude can be pasted from an online map" {
+  expect screen_after(open_yard(), "y" + pasted("51.5074\n") + "\r".repeat(6)).contains("51.51° N")
+}
