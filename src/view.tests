@@ -249,3 +249,21 @@ fn pasted(text: Str) -> Text { "\x1b[200~{text}\x1b[201~" }
 test "a latitude can be pasted from an online map" {
   expect screen_after(open_yard(), "y" + pasted("51.5074\n") + "\r".repeat(6)).contains("51.51° N")
 }
+
+fn state_after(typed: Str) -> App {
+  var state = App.new(full_yard()), session = ui.Session.new((1, 1))
+  session.send_keys(typed, uses_alt: false)
+  _ = render(edit session, edit state)
+  state
+}
+
+test "in any row of any form, pasting some text does what typing it does" (row: u8, text: Text) {
+  plain = text.chars.filter(char => not char.is_unsafe_to_print()).map(char => "{char}").join("")
+  form = each("y", "\te", "\t\te", "\t\t\t\te") + "\x1b[B".repeat(row % 8) + "1"
+  expect state_after(form + pasted(plain)) == state_after(form + plain)
+}
+
+test "pasted lines aren't run together, and don't press any keys" {
+  expect screen_after(open_yard(), "y" + pasted("1\r5") + "\r").contains("Type degrees up to 90")
+  expect state_after("\t" + pasted("xq\r")) == state_after("\t")
+}
