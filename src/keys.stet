@@ -33,6 +33,14 @@ pub fn press(edit state: App, key: Key, has_shift: Bool) {
   }
 }
 
+// Only a form takes pasted text. A line break becomes a space, so two lines can't make one number.
+pub fn paste(edit state: App, text: Str) {
+  edit form = state.form else return
+  for char in text.chars {
+    form.type_char(if char is '\r' | '\n' | '\t' { ' ' } else { char })
+  }
+}
+
 fn in_form(edit state: App, key: Key, has_shift: Bool) {
   edit form = state.form else panic("a form is open")
   match key {

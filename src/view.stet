@@ -17,6 +17,11 @@ const step_time = 80ms
 // painted once.
 pub fn show(edit state: App) {
   ui.intercept_keys(event => {
+    if event is :paste(text) {
+      keys.paste(edit state, text)
+      return true
+    }
+
     :key(key, mods) = event else return false
     if mods.has_ctrl or keys.is_for_page(state, key) { return false }
     keys.press(edit state, key, mods.has_shift)
