@@ -127,3 +127,15 @@ test "the sheet puts a trellis on its own side" {
   expect lines(garden)[6]
     == "  A trellis 7 ft tall stands along its {title} side ({side.name} on the map)."
 }
+
+test "a bed isn't measured through the house" {
+  var garden = Plan {
+    ..open_yard(),
+    width: 60,
+    obstacles: [house(area(0, 0, 20, 18), 14)],
+    beds: [bed("Kale", area(24, 4, 8, 4))],
+  }
+
+  boundary.rebuild(edit garden, 400)
+  expect lines(garden)[4] == "  Its 4 ft east side (right on the map) is 28 ft from Right fence."
+}
