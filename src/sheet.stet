@@ -27,27 +27,28 @@ spec fn Tape.ends_at(self, garden: Plan, bed: Area) -> Bool {
   }
 }
 
-// Whether it's a fence that a walk of `cells` or less, straight out from this side, would come to.
-spec fn is_fence_within(obstacle: Obstacle, bed: Area, side: Side, cells: Int) -> Bool {
-  fence = obstacle.area
-  is_level = max(fence.top, bed.top) <= min(fence.bottom, bed.bottom)
-  is_in_line = max(fence.left, bed.left) <= min(fence.right, bed.right)
-  obstacle.kind is :fence and match side {
-    :left => is_level and bed.left - cells <= fence.right + 1 <= bed.left
-    :right => is_level and bed.right < fence.left <= bed.right + 1 + cells
-    :top => is_in_line and bed.top - cells <= fence.bottom + 1 <= bed.top
-    :bottom => is_in_line and bed.bottom < fence.top <= bed.bottom + 1 + cells
+// Whether it's a fence or a house that a walk of `cells` or less, straight out from this side,
+// would come to.
+spec fn is_wall_within(obstacle: Obstacle, bed: Area, side: Side, cells: Int) -> Bool {
+  wall = obstacle.area
+  is_level = max(wall.top, bed.top) <= min(wall.bottom, bed.bottom)
+  is_in_line = max(wall.left, bed.left) <= min(wall.right, bed.right)
+  obstacle.kind is :fence | :house and match side {
+    :left => is_level and bed.left - cells <= wall.right + 1 <= bed.left
+    :right => is_level and bed.right < wall.left <= bed.right + 1 + cells
+    :top => is_in_line and bed.top - cells <= wall.bottom + 1 <= bed.top
+    :bottom => is_in_line and bed.bottom < wall.top <= bed.bottom + 1 + cells
   }
 }
 
-// Whether the gardener can lay it: its fence is in the plan and straight out from the bed, and no
-// other fence is in the way.
+// Whether the gardener can lay it: what it's hooked on is in the plan and straight out from the
+// bed, and no fence or house is in the way.
 spec fn Tape.can_be_laid(self, garden: Plan, bed: Area) -> Bool {
   @cells >= 0
     and (if @fence is some(fence) {
-      garden.obstacles.has(fence) and is_fence_within(fence, bed, @side, @cells)
+      garden.obstacles.has(fence) and is_wall_within(fence, bed, @side, @cells)
     })
-    and (every other in garden.obstacles { not is_fence_within(other, bed, @side, @cells - 1) })
+    and (every other in garden.obstacles { not is_wall_within(other, bed, @side, @cells - 1) })
 }
 
 // The cells between this side of the bed and the fence, if a tape that's square to the side meets
@@ -84,7 +85,7 @@ fn tape_from(garden: Plan, bed: Area, side: Side) -> Tape {
 
     invariant if tape.fence is none {
       every passed in garden.obstacles[..at] {
-        not is_fence_within(passed, bed, side, 2 * grid.reach)
+        not is_wall_within(passed, bed, side, 2 * grid.reach)
       }
     }
 
