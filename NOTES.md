@@ -49,7 +49,8 @@
   worst day, and then by how near they are to the bed. They keep the bed turned as it is, leave two
   cells to walk on between beds, and may be too shady if nowhere is bright enough.
 - A bed is measured once across the map and once down it, to the nearest fence that's straight out
-  from it. If there's none, it's measured to the nearer edge of the yard.
+  from it and not behind a house. If there's none, it's measured to the nearest house in the yard or
+  edge of the yard. A tape may cross another bed, or pass a trunk.
 
 **Saving**
 - Undo goes back to when the program started, and takes back a whole slide at once.

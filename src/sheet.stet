@@ -4,16 +4,19 @@ import ./plan { Bed, Obstacle, Plan, Side }
 import ./sun
 import ./verdict { Verdict, judge }
 
-// The distance from one side of a bed, straight out to a fence or else to the edge of the yard.
-data Tape { side: Side, cells: Int, fence: Obstacle? }
+// The distance from one side of a bed, straight out to a wall, which is a fence or a house, or else
+// to the edge of the yard.
+data Tape { side: Side, cells: Int, wall: Obstacle? }
 
-// The grid line that the tape is hooked on, which is the fence's near face or the yard's edge.
+fn Tape.is_to_fence(self) -> Bool { @wall is some(wall) and wall.kind is :fence }
+
+// The grid line that the tape is hooked on, which is the wall's near face or the yard's edge.
 spec fn Tape.start(self, garden: Plan) -> Int {
   match @side {
-    :left => if @fence is some(fence) { fence.area.right + 1 } else { 0 }
-    :right => if @fence is some(fence) { fence.area.left } else { garden.width }
-    :top => if @fence is some(fence) { fence.area.bottom + 1 } else { 0 }
-    :bottom => if @fence is some(fence) { fence.area.top } else { garden.depth }
+    :left => if @wall is some(wall) { wall.area.right + 1 } else { 0 }
+    :right => if @wall is some(wall) { wall.area.left } else { garden.width }
+    :top => if @wall is some(wall) { wall.area.bottom + 1 } else { 0 }
+    :bottom => if @wall is some(wall) { wall.area.top } else { garden.depth }
   }
 }
 
@@ -45,22 +48,22 @@ spec fn is_wall_within(obstacle: Obstacle, bed: Area, side: Side, cells: Int) ->
 // bed, and no fence or house is in the way.
 spec fn Tape.can_be_laid(self, garden: Plan, bed: Area) -> Bool {
   @cells >= 0
-    and (if @fence is some(fence) {
-      garden.obstacles.has(fence) and is_wall_within(fence, bed, @side, @cells)
+    and (if @wall is some(wall) {
+      garden.obstacles.has(wall) and is_wall_within(wall, bed, @side, @cells)
     })
     and (every other in garden.obstacles { not is_wall_within(other, bed, @side, @cells - 1) })
 }
 
-// The cells between this side of the bed and the fence, if a tape that's square to the side meets
+// The cells between this side of the bed and the wall, if a tape that's square to the side meets
 // it.
-fn gap(bed: Area, side: Side, fence: Area) -> Size? {
-  shares_rows = fence.top <= bed.bottom and bed.top <= fence.bottom
-  shares_columns = fence.left <= bed.right and bed.left <= fence.right
+fn gap(bed: Area, side: Side, wall: Area) -> Size? {
+  shares_rows = wall.top <= bed.bottom and bed.top <= wall.bottom
+  shares_columns = wall.left <= bed.right and bed.left <= wall.right
   match side {
-    :left if shares_rows => Size.of(bed.left - fence.right - 1)
-    :right if shares_rows => Size.of(fence.left - bed.right - 1)
-    :top if shares_columns => Size.of(bed.top - fence.bottom - 1)
-    :bottom if shares_columns => Size.of(fence.top - bed.bottom - 1)
+    :left if shares_rows => Size.of(bed.left - wall.right - 1)
+    :right if shares_rows => Size.of(wall.left - bed.right - 1)
+    :top if shares_columns => Size.of(bed.top - wall.bottom - 1)
+    :bottom if shares_columns => Size.of(wall.top - bed.bottom - 1)
     else => none
   }
 }
@@ -74,36 +77,37 @@ fn gap_to_edge(bed: Area, side: Side, yard: Area) -> Int {
   }
 }
 
-// The tape from one side, to the nearest fence that way or else to the edge.
+// The tape from one side, to the nearest wall that way or else to the edge. A house that's beyond
+// the edge may be somebody else's, so the tape stops at the edge.
 fn tape_from(garden: Plan, bed: Area, side: Side) -> Tape {
   claim result.side == side and result.ends_at(garden, bed)
   claim if garden.yard().holds(bed) { result.can_be_laid(garden, bed) }
 
-  var tape = Tape { side, cells: gap_to_edge(bed, side, garden.yard()), fence: none }
+  to_edge = Tape { side, cells: gap_to_edge(bed, side, garden.yard()), wall: none }
+  var tape = to_edge
   for at, obstacle in garden.obstacles {
     invariant tape.side == side and tape.ends_at(garden, bed)
 
-    invariant if tape.fence is none {
+    invariant if tape.wall is none {
       every passed in garden.obstacles[..at] {
         not is_wall_within(passed, bed, side, 2 * grid.reach)
       }
     }
 
-    if obstacle.kind is :fence
+    if obstacle.kind is not :tree(_)
         and gap(bed, side, obstacle.area) is some(cells)
-        and (tape.fence is none or cells < tape.cells) {
-      tape = Tape { side, cells, fence: obstacle }
+        and (tape.wall is none or cells < tape.cells) {
+      tape = Tape { side, cells, wall: obstacle }
     }
   }
 
-  tape
+  if tape.is_to_fence() or tape.cells < to_edge.cells { tape } else { to_edge }
 }
 
-// The shortest tape from either side. A fence is easier to find than an edge, so it's used if any
-// lies that way.
+// The shorter tape from either side, except that one to a fence is used if there is one.
 fn measure(garden: Plan, bed: Area, sides: [Side; 2]) -> Tape {
   (first, second) = (tape_from(garden, bed, sides[0]), tape_from(garden, bed, sides[1]))
-  if (second.fence is none, second.cells) < (first.fence is none, first.cells) {
+  if (not second.is_to_fence(), second.cells) < (not first.is_to_fence(), first.cells) {
     second
   } else {
     first
@@ -135,7 +139,7 @@ fn side_title(garden: Plan, side: Side) -> Text {
 
 fn tape_line(garden: Plan, bed: Area, tape: Tape) -> Text {
   length = garden.units.length(if tape.side is :left | :right { bed.depth() } else { bed.width() })
-  landmark = if tape.fence is some(fence) { "{fence.name}" } else { "the yard's edge" }
+  landmark = if tape.wall is some(wall) { "{wall.name}" } else { "the yard's edge" }
 
   "Its {length} {side_title(garden, tape.side)} is {garden.units.length(tape.cells)} from {landmark}."
 }

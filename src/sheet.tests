@@ -33,11 +33,11 @@ test "sides are named by the compass, and lengths are in the plan's units" {
   expect sheet[4] == "  Its 1.2 m northeast side (right on the map) is 3.9 m from Side fence."
 }
 
-test "with no fence straight across from it, a bed is measured from the nearer edge" {
+test "with no fence straight across from it, a bed is measured from the nearer edge or house" {
   obstacles = [fence(area(0, 0, 1, 5), 4), house(area(0, 17, 24, 1), 1)]
   sheet = lines(Plan { ..open_yard(), obstacles, beds: [bed("Kale", area(3, 10, 8, 4))] })
   expect sheet[4] == "  Its 4 ft west side (left on the map) is 3 ft from the yard's edge."
-  expect sheet[5] == "  Its 8 ft south side (bottom on the map) is 4 ft from the yard's edge."
+  expect sheet[5] == "  Its 8 ft south side (bottom on the map) is 3 ft from House."
 }
 
 test "a bed that can't be built gets no measurements" {
@@ -60,7 +60,7 @@ test "a bed that slides the length of its tape ends up against the fence or the 
       }
 
       slid = moved else panic("it's near the yard")
-      is_clear = if tape.fence is some(met) {
+      is_clear = if tape.wall is some(met) {
         not met.area.meets(slid)
       } else {
         garden.yard().holds(slid)
@@ -138,4 +138,10 @@ test "a bed isn't measured through the house" {
 
   boundary.rebuild(edit garden, 400)
   expect lines(garden)[4] == "  Its 4 ft east side (right on the map) is 28 ft from Right fence."
+}
+
+test "a neighbor's house isn't measured to, and nor is a fence behind it" {
+  obstacles = [house(area(26, 0, 30, 18), 14), fence(area(80, 0, 1, 18), 4)]
+  sheet = lines(Plan { ..open_yard(), obstacles, beds: [bed("Kale", area(15, 2, 8, 4))] })
+  expect sheet[4] == "  Its 4 ft east side (right on the map) is 1 ft from the yard's edge."
 }
