@@ -230,3 +230,10 @@ test "once that bed is gone, the map has the first bed's season" {
 }
 
 test "a new bed gives the map its season" { expect season_after("b\r\r\r\rJun\r\r\r") == "Jun" }
+
+test "going from one suggestion to another doesn't take a bed's sun away again" {
+  beds = [bed("Beans", area(0, 9, 12, 2), trellis: :top), bed("Kale", area(4, 6, 4, 2))]
+  garden = Plan { ..open_yard(), width: 12, depth: 12, beds }
+  expect verdict.judge(after_keys(garden, "\ts2").garden, 1).status is :sunny
+  expect verdict.judge(after_keys(garden, "\ts21").garden, 1).status is :sunny
+}
