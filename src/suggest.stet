@@ -145,6 +145,17 @@ spec fn spares_sunny_beds(garden: Plan, which: Size, area: Area) -> Bool {
   }
 }
 
+// Whether the other beds that are sunny with this one at `from` are still sunny with it at `to`.
+spec fn keeps_sunny(garden: Plan, which: Size, from: Area, to: Area) -> Bool {
+  require which < garden.beds.size
+
+  every other in 0..garden.beds.size {
+    if other != which and is_sunny(moved(garden, which, from), other) {
+      is_sunny(moved(garden, which, to), other)
+    }
+  }
+}
+
 // The other beds that are sunny now, which this one's trellis could spoil.
 fn beds_at_risk(garden: Plan, which: Size) -> List<Size> {
   require which < garden.beds.size
@@ -184,6 +195,12 @@ pub fn suggest(garden: Plan, which: Size) -> List<Suggestion> {
   }
 
   claim every each in result { spares_sunny_beds(garden, which, each.area) }
+
+  // No other bed is left shady that would be sunny with this one in some other place.
+  claim every each in result {
+    every elsewhere: Area { keeps_sunny(garden, which, elsewhere, each.area) }
+  }
+
   claim result.size <= 3
   claim every i, each in result {
     every better in result[..i] { not better.area.meets(each.area) }
