@@ -47,7 +47,8 @@
   A bed's own cells show its own season.
 - Up to three places are suggested, which don't overlap. They're ranked by the dimmest cell on the
   worst day, and then by how near they are to the bed. They keep the bed turned as it is, leave two
-  cells to walk on between beds, and may be too shady if nowhere is bright enough.
+  cells to walk on between beds, and may be too shady if nowhere is bright enough. A place is passed
+  over if its trellis would make another bed too shady, even one that it's shading already.
 - A bed is measured once across the map and once down it, to the nearest fence that's straight out
   from it and not behind a house. If there's none, it's measured to the nearest house in the yard or
   edge of the yard. A tape may cross another bed, or pass a trunk.

@@ -214,7 +214,7 @@ pub fn App.suggest_places(edit self) {
   @hold(:bed(which))
   @suggestions = suggest.suggest(@garden, which)
   if @suggestions.is_empty() {
-    @notice = "No place has room for it and a path, without shading a sunny bed."
+    @notice = "No place has room for it and a path, without shading another bed."
   }
 }
 

@@ -136,13 +136,44 @@ fn moved(garden: Plan, which: Size, area: Area) -> Plan {
   after
 }
 
-// Whether each of the other beds that's sunny now would still be, with this one moved here.
-spec fn spares_sunny_beds(garden: Plan, which: Size, area: Area) -> Bool {
+fn without_trellis(garden: Plan, which: Size) -> Plan {
+  require which < garden.beds.size
+  claim result == Plan {
+    ..garden,
+    beds: garden.beds.with_item_at(which, Bed { ..garden.beds[which], trellis: none }),
+  }
+
+  var after = copy garden
+  after.beds[which].trellis = none
+  after
+}
+
+// Whether each of the other beds that would be sunny without this one's trellis is sunny with it.
+spec fn spoils_no_bed(garden: Plan, which: Size) -> Bool {
   require which < garden.beds.size
 
   every other in 0..garden.beds.size {
-    if other != which and is_sunny(garden, other) { is_sunny(moved(garden, which, area), other) }
+    if other != which and is_sunny(without_trellis(garden, which), other) {
+      is_sunny(garden, other)
+    }
   }
+}
+
+fn is_harmless(garden: Plan, which: Size) -> Bool {
+  require which < garden.beds.size
+  claim result == spoils_no_bed(garden, which)
+
+  bare = without_trellis(garden, which)
+  if bare == garden { return true }
+  for other in 0..garden.beds.size {
+    if other != which
+        and judge(garden, other).status is not :sunny
+        and judge(bare, other).status is :sunny {
+      return false
+    }
+  }
+
+  true
 }
 
 // Whether the other beds that are sunny with this one at `from` are still sunny with it at `to`.
@@ -156,33 +187,6 @@ spec fn keeps_sunny(garden: Plan, which: Size, from: Area, to: Area) -> Bool {
   }
 }
 
-// The other beds that are sunny now, which this one's trellis could spoil.
-fn beds_at_risk(garden: Plan, which: Size) -> List<Size> {
-  require which < garden.beds.size
-  claim every other: Size {
-    result.has(other)
-      == (garden.beds[which].trellis is not none
-        and other < garden.beds.size
-        and other != which
-        and is_sunny(garden, other))
-  }
-
-  var at_risk = List<Size>()
-  if garden.beds[which].trellis is none { return at_risk }
-  for other in 0..garden.beds.size {
-    if other != which and judge(garden, other).status is :sunny { at_risk.push(other) }
-  }
-
-  at_risk
-}
-
-fn are_sunny(garden: Plan, beds: [Size]) -> Bool {
-  require every which in beds { which < garden.beds.size }
-  claim result == every which in beds { is_sunny(garden, which) }
-
-  beds.all(which => judge(garden, which).status is :sunny)
-}
-
 // The best places for a bed that don't overlap each other, brightest first.
 pub fn suggest(garden: Plan, which: Size) -> List<Suggestion> {
   require which < garden.beds.size
@@ -193,8 +197,6 @@ pub fn suggest(garden: Plan, which: Size) -> List<Suggestion> {
   claim every each in result {
     is_free(garden, which, each.area) and each.verdict.status is not :misplaced(_)
   }
-
-  claim every each in result { spares_sunny_beds(garden, which, each.area) }
 
   // No other bed is left shady that would be sunny with this one in some other place.
   claim every each in result {
@@ -208,23 +210,27 @@ pub fn suggest(garden: Plan, which: Size) -> List<Suggestion> {
 
   // There are fewer than three only if no other place would do.
   claim every area: Area {
-    if result.size < 3 and is_free(garden, which, area) and spares_sunny_beds(garden, which, area) {
+    if result.size < 3
+        and is_free(garden, which, area)
+        and spoils_no_bed(moved(garden, which, area), which) {
       any each in result { each.area.meets(area) }
     }
   }
 
-  at_risk = beds_at_risk(garden, which)
   places = ranked_places(garden, which)
   var chosen = List<Suggestion>()
   for at, place in places {
     invariant chosen.size <= max_suggestions
-    invariant every each in chosen { spares_sunny_beds(garden, which, each.area) }
+    invariant every each in chosen {
+      every elsewhere: Area { keeps_sunny(garden, which, elsewhere, each.area) }
+    }
+
     invariant every i, each in chosen {
       every better in chosen[..i] { not better.area.meets(each.area) }
     }
 
     invariant every passed in places[..at] {
-      if spares_sunny_beds(garden, which, passed.area) {
+      if spoils_no_bed(moved(garden, which, passed.area), which) {
         any each in chosen { each.area.meets(passed.area) }
       }
     }
@@ -233,14 +239,11 @@ pub fn suggest(garden: Plan, which: Size) -> List<Suggestion> {
     if chosen.any(better => better.area.meets(place.area)) { continue }
 
     trial = moved(garden, which, place.area)
-    is_harmless = are_sunny(trial, at_risk)
-    prove is_harmless == spares_sunny_beds(garden, which, place.area) by {
-      if garden.beds[which].trellis is none {
-        bare_bed_spoils_nothing(garden, trial, which, place.area)
+    if is_harmless(trial, which) {
+      prove every elsewhere: Area { keeps_sunny(garden, which, elsewhere, place.area) } by {
+        no_place_is_kinder(garden, which, elsewhere, place.area)
       }
-    }
 
-    if is_harmless {
       chosen.push(Suggestion { area: place.area, verdict: judge(trial, which) })
     }
   }
@@ -248,10 +251,24 @@ pub fn suggest(garden: Plan, which: Size) -> List<Suggestion> {
   chosen
 }
 
-// A bed with no trellis casts no shade, so the other beds needn't be judged again when it moves.
+proof fn no_place_is_kinder(garden: Plan, which: Size, elsewhere: Area, area: Area) {
+  require which < garden.beds.size, is_free(garden, which, area)
+  require spoils_no_bed(moved(garden, which, area), which)
+  claim keeps_sunny(garden, which, elsewhere, area)
+
+  bare = without_trellis(moved(garden, which, area), which)
+  bare_bed_spoils_nothing(moved(garden, which, elsewhere), bare, which, area)
+}
+
+// A bed with no trellis casts no shade, so it spoils no other bed if it's clear of them.
 proof fn bare_bed_spoils_nothing(before: Plan, after: Plan, which: Size, area: Area) {
-  require which < before.beds.size, before.beds[which].trellis is none
-  require is_free(before, which, area), after == moved(before, which, area)
+  require which < before.beds.size
+  require every index, other in before.beds { index == which or not other.area.meets(area) }
+  require after == Plan {
+    ..before,
+    beds: before.beds.with_item_at(which, Bed { ..before.beds[which], area, trellis: none }),
+  }
+
   claim every other in 0..before.beds.size {
     if other != which and is_sunny(before, other) { is_sunny(after, other) }
   }

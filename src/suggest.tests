@@ -61,7 +61,8 @@ test "taking a suggestion builds on nothing, and spoils no other bed" (seed: u64
 // Judges the first bed at every place in the yard, and takes the best ones that NOTES.md allows.
 fn plain_suggestions(garden: Plan) -> List<Area> {
   now = garden.beds[0].area
-  sunny = List.filled_by(garden.beds.size, i => judge(garden, i).status is :sunny)
+  others = Plan { ..garden, beds: garden.beds[1..] }
+  sunny = List.filled_by(others.beds.size, i => judge(others, i).status is :sunny)
   var allowed = List<Place>()
   for top in 0..garden.depth {
     for left in 0..garden.width {
@@ -72,8 +73,8 @@ fn plain_suggestions(garden: Plan) -> List<Area> {
 
       judged = judge(trial, 0)
       var is_allowed = judged.status is not :misplaced(_)
-      for i in 1..sunny.size {
-        if sunny[i] and judge(trial, i).status is not :sunny { is_allowed = false }
+      for i in 0..sunny.size {
+        if sunny[i] and judge(trial, i + 1).status is not :sunny { is_allowed = false }
       }
 
       if is_allowed {
