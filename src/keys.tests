@@ -237,3 +237,20 @@ test "going from one suggestion to another doesn't take a bed's sun away again" 
   expect verdict.judge(after_keys(garden, "\ts2").garden, 1).status is :sunny
   expect verdict.judge(after_keys(garden, "\ts21").garden, 1).status is :sunny
 }
+
+// The fence is 4 ft tall, but for the wall on its south side.
+fn walled_yard() -> Plan {
+  var garden = Plan { ..open_yard(), beds: [bed("Kale", area(8, 9, 8, 3))] }
+  boundary.rebuild(edit garden, 400)
+  (garden.obstacles[2].name, garden.obstacles[2].height) = ("Wall", 800)
+  garden
+}
+
+test "raising the fence round the yard doesn't lower its tallest side" {
+  expect verdict.judge(walled_yard(), 0).status is :too_shady
+  expect verdict.judge(after_keys(walled_yard(), "y↑6\r").garden, 0).status is :too_shady
+}
+
+test "raising the fence round the yard keeps the names of its sides" {
+  expect after_keys(walled_yard(), "y↑9\r").garden.obstacles.any(side => side.name == "Wall")
+}
