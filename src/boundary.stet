@@ -29,6 +29,13 @@ pub fn rebuild(edit garden: Plan, height: Height) {
     garden.is_raised_from(old garden)
   }
 
+  // Everything keeps its name and its place.
+  claim if height > 0 {
+    every before in (old garden).obstacles {
+      any after in garden.obstacles { after.name == before.name and after.area == before.area }
+    }
+  }
+
   garden.obstacles = garden.obstacles.filter(each => side_of(garden, each) is none)
   if height == 0 { return }
   for side in Side.all {

@@ -234,6 +234,14 @@ pub fn Field.set(self, edit garden: Plan, text: Str) {
   // A greater height is accepted, and `light.taller_never_adds_sun` applies to it.
   claim if @is_raised_by(old garden, text) { succeeds and garden.is_raised_from(old garden) }
 
+  // A height that's accepted, and raises any side of the yard's fence, lowers nothing.
+  claim if succeeds and self is :yard(:fence) and not typed.means_none(text) {
+    if (old garden).units.parse_height(text) is some(height)
+        and any lower in boundary.heights(old garden) { lower < height } {
+      garden.is_raised_from(old garden)
+    }
+  }
+
   match self {
     :yard(field) => field.set(edit garden, text)
     :obstacle(i, field) => field.set(edit garden.obstacles[i], garden.units, text)
