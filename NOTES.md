@@ -36,8 +36,8 @@
   them down to the ground.
 - A trellis is a solid screen in the months when it's in leaf, and casts no shade in the others.
 - The yard's form builds a fence just outside each edge, and those fences follow the edges when the
-  yard is resized. A height typed there replaces all four, names included, so it lowers any side
-  that was taller.
+  yard is resized. A height typed there goes to all four, and builds any that's missing. It's
+  refused if it would raise one side and lower another.
 
 **Beds**
 - A bed can slide anywhere, but while it's outside the yard or on a house, a fence, a trunk or another

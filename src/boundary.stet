@@ -23,7 +23,7 @@ pub fn heights(garden: Plan) -> List<Height> {
   garden.obstacles.filter_map(each => side_of(garden, each).map(_ => each.height))
 }
 
-// Replaces them with four new ones, or with none if the height is 0.
+// Gives them all this height, and builds any that are missing. A height of 0 removes them.
 pub fn rebuild(edit garden: Plan, height: Height) {
   claim if height > 0 and (every lower in heights(old garden) { lower <= height }) {
     garden.is_raised_from(old garden)
@@ -36,9 +36,19 @@ pub fn rebuild(edit garden: Plan, height: Height) {
     }
   }
 
-  garden.obstacles = garden.obstacles.filter(each => side_of(garden, each) is none)
-  if height == 0 { return }
+  if height == 0 {
+    garden.obstacles = garden.obstacles.filter(each => side_of(garden, each) is none)
+    return
+  }
+
+  built = garden.obstacles.filter_map(each => side_of(garden, each))
+  garden.obstacles = garden.obstacles.map(each => {
+    if side_of(garden, each) is none { each } else { Obstacle { ..each, height } }
+  })
+
   for side in Side.all {
+    if built.has(side) { continue }
+
     // allow(slow-guard): it checks one short name.
     garden.obstacles.push(Obstacle {
       name: fence_name(side),

@@ -32,6 +32,20 @@ fn YardField.value(self, garden: Plan) -> Text {
   }
 }
 
+// A height that would raise one side and lower another is refused. She'd expect more shade from it,
+// and could get less.
+fn set_fence(edit garden: Plan, text: Str) {
+  height = if typed.means_none(text) { 0 } else { typed.height(text, garden.units) }
+  sides = boundary.heights(garden)
+  if sides.any(side => side < height) and sides.first_where(side => side > height) is some(taller) {
+    fail Refusal {
+      message: "That lowers the {garden.units.height(taller)} side. Edit each side with e.",
+    }
+  }
+
+  boundary.rebuild(edit garden, height)
+}
+
 fn YardField.set(self, edit garden: Plan, text: Str) {
   match self {
     :latitude => garden.site.latitude = typed.latitude(text)
@@ -39,10 +53,7 @@ fn YardField.set(self, edit garden: Plan, text: Str) {
     :units => garden.units = typed.unit_system(text)
     :width => boundary.resize(edit garden, typed.length(text, garden.units), garden.depth)
     :depth => boundary.resize(edit garden, garden.width, typed.length(text, garden.units))
-    :fence => boundary.rebuild(
-      edit garden,
-      if typed.means_none(text) { 0 } else { typed.height(text, garden.units) },
-    )
+    :fence => set_fence(edit garden, text)
   }
 }
 

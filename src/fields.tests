@@ -9,7 +9,7 @@ test "the fence round the yard follows its edges" {
   expect YardField.fence.value(garden) == "6 ft"
 }
 
-test "a new height replaces the fence round the yard, and leaves other fences alone" {
+test "a new height goes to the whole fence round the yard, and leaves other fences alone" {
   var garden = Plan { ..open_yard(), obstacles: [samples.fence(area(3, 3, 5, 1), 4)] }
   YardField.fence.set(edit garden, "6")
   garden.obstacles[1].height = 800
@@ -119,4 +119,17 @@ test "typing in a field changes that value, and no other" {
   field.set(edit garden, text)
   expect all_values(garden) == all_values(furnished_yard())
     .map(((other, value)) => (other, if other == field { Text(text) } else { value }))
+}
+
+test "a side that's missing is built again, and a height between two sides' is refused" {
+  var garden = open_yard()
+  YardField.fence.set(edit garden, "4")
+  _ = garden.obstacles.remove(0)
+  garden.obstacles[0].height = 800
+  expect YardField.fence.set(edit garden, "6") fails Refusal {
+    message: "That lowers the 8 ft side. Edit each side with e.",
+  }
+
+  YardField.fence.set(edit garden, each("4", "8"))
+  expect garden.obstacles.size == 4 and YardField.fence.value(garden) != "varies"
 }

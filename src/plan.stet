@@ -192,8 +192,8 @@ spec fn Bed.is_raised_from(self, other: Bed) -> Bool {
     and higher.height >= lower.height
 }
 
-// Whether it has all of the other plan's obstacles and trellises, each as tall or taller. The
-// obstacles may be in another order, as they are after the yard's fence is rebuilt.
+// Whether it has all of the other plan's obstacles and trellises, each as tall or taller. It may
+// have more obstacles, as it does when the yard's fence gets a side that was missing.
 pub spec fn Plan.is_raised_from(self, other: Plan) -> Bool {
   @site == other.site
     and @beds.size == other.beds.size
