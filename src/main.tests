@@ -1,4 +1,5 @@
 // These tests run the real main on a simulated machine, where waiting takes no time.
+import tasks
 import extra/tui
 import server/scenarios {
   HostProcess, becomes_true, read_file, run_command, set_disk_fault, start_command, write_file,
@@ -135,5 +136,18 @@ test "it says so if there's no terminal, or nothing to print" {
     no_file = run_command("yard.json --print")
     expect no_file.exit_code == 1 and no_file.stderr.contains("no such file")
     expect read_file("yard.json") is none
+  })
+}
+
+// Time stands still here while the program computes, so the save's timer never gets a turn, just as
+// when a key keeps the real one busy.
+test "a change is saved before the search for places begins" {
+  with_kale(() => {
+    program = open()
+    program.type_text("n\ts")
+    _ = tasks.sleep(save_interval / 10)
+    expect screen(program).contains("Press a place's number")
+    program.signal(:kill)
+    press(open(), "", "North at 5°")
   })
 }
