@@ -151,3 +151,12 @@ test "a change is saved before the search for places begins" {
     press(open(), "", "North at 5°")
   })
 }
+
+test "no key but an arrow is acted on while an earlier change is unsaved" {
+  key = each("hftbexrs1uynNvzm?p[],.<>+-\r\t ".char_list())
+  with_kale(() => {
+    open().type_text("\t\x1b[C{key}")
+    _ = tasks.sleep(save_interval / 10)
+    expect read_file("yard.json") is some(file) and file.contains(`"left": 4`)
+  })
+}
