@@ -14,6 +14,8 @@ table direction(key: Key) -> (Int, Int)? {
   else   => none
 }
 
+pub fn is_arrow(key: Key) -> Bool { direction(key) is not none }
+
 const north_step = 5
 const height_step = 50  // half a cell
 

@@ -8,6 +8,7 @@ import screen_io { ScreenIo }
 import terminal
 import extra/term_ui as ui
 import ./app { App }
+import ./keys
 import ./plan { Plan }
 import ./plan_file { PlanFile }
 import ./sheet
@@ -34,11 +35,25 @@ type Failure { message: LogLine }
 type State { app: App, file: PlanFile }
 
 // The drawing goes on after a failure, and the save is tried again.
+fn try_to_save(path: Path, edit state: State) {
+  state.app.save_problem = ""
+  state.file.save(path, state.app.garden) catch e { state.app.save_problem = "{e}" }
+}
+
+fn State.is_unsaved(self) -> Bool { @file.saved != @app.garden }
+
+// A key can keep the timer waiting for seconds, so what's unsaved is saved before the key is acted
+// on. Arrows are quick, and a slide would otherwise be written at every cell.
 fn autosave(path: Path, edit state: State) {
-  if state.file.saved != state.app.garden and ui.every("save", save_interval) {
-    state.app.save_problem = ""
-    state.file.save(path, state.app.garden) catch e { state.app.save_problem = "{e}" }
-  }
+  ui.intercept_keys(event => {
+    if event is :key(key, _) and not keys.is_arrow(key) and state.is_unsaved() {
+      try_to_save(path, edit state)
+    }
+
+    false
+  })
+
+  if state.is_unsaved() and ui.every("save", save_interval) { try_to_save(path, edit state) }
 }
 
 // Takes over the terminal, runs the view until it ends, and then puts the terminal back.
@@ -47,8 +62,8 @@ fn run_on_screen(path: Path, edit state: State) -> ui.Ending {
   options = ui.Options { uses_mouse: false, uses_alt: false }
   (ending, received) = terminal.full_screen(time_to_stop, screen => with ScreenIo = screen.io() {
     ui.run(edit state, options, (edit draft, edit provider) => with ui.View = edit provider {
-      view.show(edit draft.app)
       autosave(path, edit draft)
+      view.show(edit draft.app)
     })
   }) catch e {
     fail Failure { message: "can't use the terminal: {e}" }
