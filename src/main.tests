@@ -160,3 +160,15 @@ test "no key but an arrow is acted on while an earlier change is unsaved" {
     expect read_file("yard.json") is some(file) and file.contains(`"left": 4`)
   })
 }
+
+test "if the file is replaced after the last save, quitting says so and prints the drawing" {
+  with_kale(() => {
+    program = open()
+    program.type_text("n")
+    expect is_saved(`"north": 5`)
+    write_file("yard.json", plan_file.encode(open_yard()))
+    program.type_text("q")
+    expect program.wait_for_exit(1s) == 1 and program.terminal_output().contains(`"north": 5`)
+    expect read_file("yard.json") == plan_file.encode(open_yard())
+  })
+}
