@@ -85,3 +85,29 @@ test "after a save that failed, somebody else's change is still left alone" {
   expect ours.save("yard.json", samples.random_yard(4)) fails io.Error { reason: :changed, .. }
   expect PlanFile.open("yard.json").saved == samples.random_yard(3)
 }
+
+type Event = we_save(Bool) | they_save(Bool) | it_is_removed
+
+type Events = List<Event> where it.size <= 8
+
+// There are only two plans, so a save is often of the one that was saved last.
+test "whatever happens to the file, a save that succeeds leaves that plan in it" (events: Events) {
+  var ours = PlanFile.open("yard.json")
+  for event in events {
+    match event {
+      :we_save(which) => {
+        garden = samples.random_yard(if which { 1 } else { 2 })
+        before = PlanFile.open("yard.json").saved
+        ours.save("yard.json", garden) catch io.Error { reason: :changed, .. } {
+          expect PlanFile.open("yard.json").saved == before
+          continue
+        }
+
+        expect PlanFile.open("yard.json").saved == garden
+      }
+      :they_save(which) =>
+        io.save("yard.json", encode(samples.random_yard(if which { 1 } else { 2 })))
+      :it_is_removed => io.remove("yard.json")
+    }
+  }
+}
