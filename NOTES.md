@@ -59,4 +59,5 @@
   a form isn't part of the plan until the form is finished.
 - A file that isn't a valid plan, or that something else has changed since it was read, is never
   overwritten. The screen says when the plan isn't saved, and on exit such a plan is printed as JSON.
+  That includes a plan that was saved, if its file has since been replaced or removed.
 - It exits with 0 after `q`, 130 after Ctrl-C, 1 if it can't read, save or draw, and 2 for a wrong option.

@@ -27,13 +27,18 @@ pub fn PlanFile.save(edit self, path: Path, garden: Plan) {
   claim (@saved == garden) == succeeds
   claim if succeeds and old @saved != garden { Snapshot.replace_if_unchanged returned _ }
 
-  if @saved == garden { return }
+  // Even a plan that was saved is looked for, since the file may have been replaced or removed.
+  if @saved.take() == garden and file_changes.snapshot(path).bytes == @contents.bytes {
+    @saved = garden
+    return
+  }
+
   if @attempted is some(ours) and file_changes.snapshot(path).bytes == ours {
     @contents = Snapshot { bytes: ours }
   }
 
   bytes = encode(garden).into_bytes()
-  (@attempted, @saved) = (bytes, none)
+  @attempted = bytes
   @contents.replace_if_unchanged(path, bytes)
   self = PlanFile { contents: Snapshot { bytes }, saved: garden }
 }
