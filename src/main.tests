@@ -172,3 +172,12 @@ test "if the file is replaced after the last save, quitting says so and prints t
     expect read_file("yard.json") == plan_file.encode(open_yard())
   })
 }
+
+test "someone who leaves to look up her latitude is asked for it again" {
+  scenarios.run(main, autostart: false, () => {
+    program = open()
+    program.type_text("\x03")
+    expect program.wait_for_exit(1s) == 130
+    press(open(), "", "Your yard")
+  })
+}
