@@ -181,3 +181,22 @@ test "someone who leaves to look up her latitude is asked for it again" {
     press(open(), "", "Your yard")
   })
 }
+
+test "however the first run ends, the next one asks about the yard unless it was told" {
+  (typed, is_told): (Str, Bool) =
+    each(("", false), ("51\r", false), ("51\r\r\r\r\r\r", true), ("51\r\r\r\r\r\ru", false))
+  scenarios.run(main, autostart: false, () => {
+    first = open()
+    first.type_text(typed)
+    expect is_saved("latitude")
+    _ = tasks.sleep(2 * save_interval)
+    match each("kill", "hang up", "quit") {
+      "kill" => first.signal(:kill)
+      "hang up" => first.signal(:hup)
+      else => first.type_text("\x1b\x1bq")
+    }
+
+    _ = first.wait_for_exit(1s)
+    expect screen(open()).contains("Your yard") == not is_told
+  })
+}
