@@ -54,6 +54,7 @@
   edge of the yard. A tape may cross another bed, or pass a trunk.
 
 **Saving**
+- The yard's form opens at the start for as long as the plan is the untouched starting one.
 - Undo goes back to when the program started, and takes back a whole slide at once.
 - A change is saved within about 0.3 s, so a kill or a power cut can lose the very last one. What's in
   a form isn't part of the plan until the form is finished.

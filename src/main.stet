@@ -85,7 +85,9 @@ fn edit_plan(path: Path, take file: PlanFile) -> u8 {
   claim after run_on_screen returned _ { PlanFile.save returned _ or Console.print called }
 
   var state = State { app: App.new(file.saved else Plan.new()), file }
-  if state.file.saved is none { state.app.open_form(:yard) }
+
+  // A first run saves the starting plan even if its form is never finished.
+  if state.app.garden == Plan.new() { state.app.open_form(:yard) }
   ending = run_on_screen(path, edit state)
 
   state.file.save(path, state.app.garden) catch e {
