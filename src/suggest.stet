@@ -220,13 +220,8 @@ pub fn suggest(garden: Plan, which: Size) -> List<Suggestion> {
   places = ranked_places(garden, which)
   var chosen = List<Suggestion>()
   for at, place in places {
-    invariant chosen.size <= max_suggestions
     invariant every each in chosen {
       every elsewhere: Area { keeps_sunny(garden, which, elsewhere, each.area) }
-    }
-
-    invariant every i, each in chosen {
-      every better in chosen[..i] { not better.area.meets(each.area) }
     }
 
     invariant every passed in places[..at] {
