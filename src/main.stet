@@ -8,7 +8,6 @@ import screen_io { ScreenIo }
 import terminal
 import extra/term_ui as ui
 import ./app { App }
-import ./keys
 import ./plan { Plan }
 import ./plan_file { PlanFile }
 import ./sheet
@@ -35,25 +34,10 @@ type Failure { message: LogLine }
 type State { app: App, file: PlanFile }
 
 // The drawing goes on after a failure, and the save is tried again.
-fn try_to_save(path: Path, edit state: State) {
-  state.app.save_problem = ""
-  state.file.save(path, state.app.garden) catch e { state.app.save_problem = "{e}" }
-}
-
-fn State.is_unsaved(self) -> Bool { @file.saved != @app.garden }
-
-// A key can keep the timer waiting for seconds, so what's unsaved is saved before the key is acted
-// on. Arrows are quick, and a slide would otherwise be written at every cell.
-fn autosave(path: Path, edit state: State) {
-  ui.intercept_keys(event => {
-    if event is :key(key, _) and not keys.is_arrow(key) and state.is_unsaved() {
-      try_to_save(path, edit state)
-    }
-
-    false
-  })
-
-  if state.is_unsaved() and ui.every("save", save_interval) { try_to_save(path, edit state) }
+fn autosave(path: Path, edit file: PlanFile, edit state: App) {
+  if file.saved == state.garden { return }
+  state.save_problem = ""
+  file.save(path, state.garden) catch e { state.save_problem = "{e}" }
 }
 
 // Takes over the terminal, runs the view until it ends, and then puts the terminal back.
@@ -62,8 +46,14 @@ fn run_on_screen(path: Path, edit state: State) -> ui.Ending {
   options = ui.Options { uses_mouse: false, uses_alt: false }
   (ending, received) = terminal.full_screen(time_to_stop, screen => with ScreenIo = screen.io() {
     ui.run(edit state, options, (edit draft, edit provider) => with ui.View = edit provider {
-      autosave(path, edit draft)
-      view.show(edit draft.app)
+      // A slow key keeps the timer waiting, so earlier changes are saved first.
+      view.show(
+        edit draft.app,
+        before_slow_key: (edit app) => autosave(path, edit draft.file, edit app),
+      )
+      if draft.file.saved != draft.app.garden and ui.every("save", save_interval) {
+        autosave(path, edit draft.file, edit draft.app)
+      }
     })
   }) catch e {
     fail Failure { message: "can't use the terminal: {e}" }

@@ -14,8 +14,8 @@ import ./sun
 const step_time = 80ms
 
 // This runs several times for each key, so the sun is only worked out inside a canvas, which is
-// painted once.
-pub fn show(edit state: App) {
+// painted once. Any key but an arrow counts as slow, since it may take seconds in a large yard.
+pub fn show(edit state: App, before_slow_key: fn(edit App)) {
   ui.intercept_keys(event => {
     if event is :paste(text) {
       keys.paste(edit state, text)
@@ -24,6 +24,7 @@ pub fn show(edit state: App) {
 
     :key(key, mods) = event else return false
     if mods.has_ctrl or keys.is_for_page(state, key) { return false }
+    if not keys.is_arrow(key) { before_slow_key(edit state) }
     keys.press(edit state, key, mods.has_shift)
     if state.has_quit { ui.quit() }
     true

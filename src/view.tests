@@ -9,7 +9,9 @@ const up = "\x1b[A"
 const far_right = "\x1b[1;2C"
 
 fn render(edit session: ui.Session, edit state: App) -> tui.Frame {
-  session.render((edit provider) => with ui.View = edit provider { show(edit state) })
+  session.render((edit provider) => with ui.View = edit provider {
+    show(edit state, (edit _app) => {})
+  })
 }
 
 // Returns the text on the screen after these keys are typed.
