@@ -198,6 +198,8 @@ pub fn suggest(garden: Plan, which: Size) -> List<Suggestion> {
     is_free(garden, which, each.area) and each.verdict.status is not :misplaced(_)
   }
 
+  claim every each in result { spoils_no_bed(moved(garden, which, each.area), which) }
+
   // No other bed is left shady that would be sunny with this one in some other place.
   claim every each in result {
     every elsewhere: Area { keeps_sunny(garden, which, elsewhere, each.area) }
