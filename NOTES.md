@@ -3,9 +3,19 @@
 ## Open questions
 - **Does a bare tree cast shade?** The spec only gives the months when trees have leaves. Out of
   leaf, the trunk casts shade and the branches don't. Real branches dim the light, so a winter bed
-  under a tree gets less than the map says.
+  under a tree gets less than the map says. One bed north of a 35 ft oak is called sunny with 8.7 h,
+  and would get 4.2 h if the bare crown were solid. The alternative is to count some share of it.
 - **Is the trellis part of a bed?** It is here: it stands along one side of a bed and slides with it.
 - **Does low sun count?** Every step with the sun above the horizon counts in full, however weak.
+- **Should changing the units keep the true lengths?** It keeps the cells, so a tape of 46 ft
+  becomes 13.8 m, which is 22 cm short. The alternative is a cell of 30.48 cm, with untidy numbers.
+- **Is a whole cell fine enough?** A yard typed as 10 m becomes 9.9 m, and anything drawn may be
+  half a cell from where it stands. Smaller cells would be slower, and show less of the yard.
+- **Should a near miss between sampled days be flagged?** In random yards, the worst day between
+  them was up to 0.3 h dimmer. A bed that just meets its target is still called sunny.
+- **Should there be a redo?** One `u` too many can't be taken back, and it's saved like any change.
+- **Should the first form insist on a latitude?** Esc closes it, and leaves the yard at 40° N.
+- **Must the zoomed out map work without color?** Under NO_COLOR, all of its cells look the same.
 
 ## Rules that must always hold
 1. A bed is called sunny only if its dimmest cell meets its target on every sampled day of its season.
@@ -56,8 +66,9 @@
 **Saving**
 - The yard's form opens at the start for as long as the plan is the untouched starting one.
 - Undo goes back to when the program started, and takes back a whole slide at once.
-- A change is saved within about 0.3 s, so a kill or a power cut can lose the very last one. What's in
-  a form isn't part of the plan until the form is finished.
+- A change is saved within about 0.3 s, and before the next key that isn't an arrow, so a kill or a
+  power cut can lose the very last one. What's in a form isn't part of the plan until the form is
+  finished.
 - A file that isn't a valid plan, or that something else has changed since it was read, is never
   overwritten. The screen says when the plan isn't saved, and on exit such a plan is printed as JSON.
   That includes a plan that was saved, if its file has since been replaced or removed.
