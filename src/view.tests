@@ -259,10 +259,18 @@ fn state_after(typed: Str) -> App {
   state
 }
 
-test "in any row of any form, pasting some text does what typing it does" (row: u8, text: Text) {
+// Each key that's typed draws the screen, so long text is only pasted, in the next test.
+type Short = Text where it.size <= 12
+
+test "in any row of any form, pasting some text does what typing it does" (row: u8, text: Short) {
   plain = text.chars.filter(char => not char.is_unsafe_to_print()).map(char => "{char}").join("")
   form = each("y", "\te", "\t\te", "\t\t\t\te") + "\x1b[B".repeat(row % 8) + "1"
   expect state_after(form + pasted(plain)) == state_after(form + plain)
+}
+
+test "a long paste is kept whole" {
+  long = "a".repeat(5004)
+  expect state_after("\te" + pasted(long)).form?.typed == long
 }
 
 test "pasted lines aren't run together, and don't press any keys" {
