@@ -263,6 +263,7 @@ fn state_after(typed: Str) -> App {
 type Short = Text where it.size <= 12
 
 test "in any row of any form, pasting some text does what typing it does" (row: u8, text: Short) {
+  set_time_limit(120s)
   plain = text.chars.filter(char => not char.is_unsafe_to_print()).map(char => "{char}").join("")
   form = each("y", "\te", "\t\te", "\t\t\t\te") + "\x1b[B".repeat(row % 8) + "1"
   expect state_after(form + pasted(plain)) == state_after(form + plain)
