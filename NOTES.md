@@ -1,21 +1,7 @@
 # Notes
 
 ## Open questions
-- **Does a bare tree cast shade?** The spec only gives the months when trees have leaves. Out of
-  leaf, the trunk casts shade and the branches don't. Real branches dim the light, so a winter bed
-  under a tree gets less than the map says. One bed north of a 35 ft oak is called sunny with 8.7 h,
-  and would get 4.2 h if the bare crown were solid. The alternative is to count some share of it.
-- **Is the trellis part of a bed?** It is here: it stands along one side of a bed and slides with it.
-- **Does low sun count?** Every step with the sun above the horizon counts in full, however weak.
-- **Should changing the units keep the true lengths?** It keeps the cells, so a tape of 46 ft
-  becomes 13.8 m, which is 22 cm short. The alternative is a cell of 30.48 cm, with untidy numbers.
-- **Is a whole cell fine enough?** A yard typed as 10 m becomes 9.9 m, and anything drawn may be
-  half a cell from where it stands. Smaller cells would be slower, and show less of the yard.
-- **Should a near miss between sampled days be flagged?** In random yards, the worst day between
-  them was up to 0.3 h dimmer. A bed that just meets its target is still called sunny.
-- **Should there be a redo?** One `u` too many can't be taken back, and it's saved like any change.
-- **Should the first form insist on a latitude?** Esc closes it, and leaves the yard at 40° N.
-- **Must the zoomed out map work without color?** Under NO_COLOR, all of its cells look the same.
+None.
 
 ## Rules that must always hold
 1. A bed is called sunny only if its dimmest cell meets its target on every sampled day of its season.
@@ -25,17 +11,18 @@
 5. A suggested place is free to build on, and has the sun that it promises, with my trellis counted.
 6. If I measure from the fence as the sheet says, the bed ends up where it is on the map.
 7. My drawing is never lost or overwritten without a word.
+8. Arranging never moves or turns a built bed, or makes a sunny built bed too shady.
+9. A layout that I take is allowed and better than the one I had, and each bed gets the hours and
+   verdict that the proposal showed.
 
 ## Other rules
 **The sun**
 - The sampled days are each month's 1st, 15th and last, with the 21st in place of the 15th in June
-  and December. A day between them can be a little dimmer than any of them.
+  and December.
 - A time step is 6 minutes of solar time. The sun counts as down within 0.06° of the horizon.
 - A cell is lit if its center is, at ground level. A bed's own walls cast no shade.
 
 **The yard**
-- A cell is 1 ft or 30 cm, and typed lengths are rounded to whole cells. Changing the units keeps the
-  cells, so it changes every length by 1.6%.
 - A typed length is at most 500 cells and a height 1,000. The map ends 1,000 cells from the yard's corner.
 - Months are names or numbers, and a run of them needs a dash or "to". A latitude is in decimal
   degrees. Anything else is refused, and never partly read.
@@ -44,7 +31,8 @@
 - A tree is a trunk one cell thick, and an eight-sided crown from its lowest branches to its top.
   Making it taller leaves the lowest branches where they are. Typing a height below them brings
   them down to the ground.
-- A trellis is a solid screen in the months when it's in leaf, and casts no shade in the others.
+- A trellis is part of its bed, and slides and turns with it. It's a solid screen in the months when
+  it's in leaf, and casts no shade in the others.
 - The yard's form builds a fence just outside each edge, and those fences follow the edges when the
   yard is resized. A height typed there goes to all four, and builds any that's missing. It's
   refused if it would raise one side and lower another.
@@ -62,10 +50,37 @@
 - A bed is measured once across the map and once down it, to the nearest fence that's straight out
   from it and not behind a house. If there's none, it's measured to the nearest house in the yard or
   edge of the yard. A tape may cross another bed, or pass a trunk.
+- A bed isn't built until its form says so, and nor is one in an older plan. The list of beds and the
+  sheet mark a built bed. It can still be slid, turned and edited, but `s` only says that it's built.
+
+**Arranging**
+- `a` may move each unbuilt bed, and turn it as `r` does. A layout is allowed if every unbuilt bed is
+  in the yard, on top of nothing and two cells clear of every other bed, and every built bed that's
+  sunny now stays sunny.
+- Layouts are compared over all beds, built or not, with every trellis counted. A bed's hours are
+  its dimmest cell's on its season's worst day, or 0 if it's outside the yard or on top of something.
+  The first of these that differs decides: fewer beds outside the yard or on top of something, more
+  sunny beds, fewer hours short of the targets in all, and more hours in all.
+- It proposes only an allowed layout that's better than the present one. Moving and turning just one
+  bed of the proposal, or of the present layout if it proposes none, never gives a better allowed
+  layout. Among equal layouts it leans to the one that moves the beds least. The same plan always
+  gives the same proposal.
+- If there's no unbuilt bed, no room for them all or nothing better, it says which and changes
+  nothing. No room means that it found no allowed layout, which may be for a built bed's sake.
+- The screen says when it's searching, and Esc stops it within a second. Eight beds, two with
+  trellises, in a 100 by 150 ft yard with ten trees take under ten seconds.
+- The map shows the proposal with its own hours and shadows, and says that it's one. The list has
+  each bed's hours and verdict, now and as proposed, and whether it moves or turns. A bed that only
+  turns about its middle, as `r` turns it, isn't said to move. Enter takes the proposal, as one change
+  for `u`, and Esc drops it.
+- `a` puts down what's held. During the search and the proposal, only the cursor, the keys that
+  change the view, `?`, Esc and `q` work, and Tab moves the cursor from bed to bed. Nothing of the
+  proposal is saved. Quitting drops it, and prints the sheet for her own layout.
 
 **Saving**
-- The yard's form opens at the start for as long as the plan is the untouched starting one.
-- Undo goes back to when the program started, and takes back a whole slide at once.
+- The yard's form opens at the start for as long as the plan is the untouched starting one. Esc
+  closes it, and leaves the yard at 40° N.
+- Undo goes back to when the program started, and takes back a whole slide at once. There's no redo.
 - A change is saved within about 0.3 s, and before the next key that isn't an arrow, so a kill or a
   power cut can lose the very last one. What's in a form isn't part of the plan until the form is
   finished.
