@@ -211,6 +211,8 @@ pub fn App.hold_next(edit self, count: Int) {
 pub fn App.suggest_places(edit self) {
   some(:bed(which)) =
     @picked() else return @notice.add("Pick up a bed first, with Tab, or draw one with b.")
+  bed = @garden.beds[which]
+  if bed.is_built { return @notice.add("{bed.name} is already built.") }
   @hold(:bed(which))
   @suggestions = suggest.suggest(@garden, which)
   if @suggestions.is_empty() {

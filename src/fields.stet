@@ -130,6 +130,7 @@ pub table BedField | label: Str        | hint: Str {
   trellis          | "Trellis"         | "The side that it's on: top, right, bottom, left or none."
   trellis_height   | "Trellis height"  | "From the ground, with the beans fully grown."
   trellis_leaves   | "Trellis in leaf" | "The months when the beans cover it."
+  built            | "Built"           | "Yes if it's already standing, so it has to stay put."
 }
 
 const usual_trellis_height = 7 * shadow.units_per_cell
@@ -148,6 +149,7 @@ fn BedField.value(self, bed: Bed, system: Units) -> Text {
     :trellis => if bed.trellis is some(found) { found.side.name } else { "none" }
     :trellis_height => system.height(trellis(bed).height)
     :trellis_leaves => trellis(bed).leaves.title()
+    :built => if bed.is_built { "yes" } else { "no" }
   }
 }
 
@@ -165,6 +167,7 @@ fn BedField.set(self, edit bed: Bed, system: Units, text: Str) {
     }
     :trellis_height => bed.trellis = Trellis { ..trellis(bed), height: typed.height(text, system) }
     :trellis_leaves => bed.trellis = Trellis { ..trellis(bed), leaves: typed.months(text) }
+    :built => bed.is_built = typed.yes_or_no(text)
   }
 }
 

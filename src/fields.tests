@@ -45,11 +45,12 @@ test "a tree is never lower than its branches" {
 
 test "a trellis brings two more fields, and keeps them when it changes sides" {
   var garden = Plan { ..open_yard(), beds: [bed("Beans", area(0, 0, 8, 4))] }
-  expect values(:thing(:bed(0)), garden) == ["Beans", "8 ft", "4 ft", "Apr-Sep", "6.0 h", "none"]
+  expect values(:thing(:bed(0)), garden)
+    == ["Beans", "8 ft", "4 ft", "Apr-Sep", "6.0 h", "none", "no"]
   Field.bed(0, :trellis).set(edit garden, "top")
   Field.bed(0, :trellis_height).set(edit garden, "5.5")
   Field.bed(0, :trellis).set(edit garden, "left")
-  expect values(:thing(:bed(0)), garden)[5..] == ["left", "5.5 ft", "Apr-Sep"]
+  expect values(:thing(:bed(0)), garden)[5..] == ["left", "5.5 ft", "Apr-Sep", "no"]
 }
 
 test "a value can be typed back as it's shown, and text that's refused changes nothing" (
@@ -113,6 +114,7 @@ test "typing in a field changes that value, and no other" {
     (:bed(1, :trellis), "bottom"),
     (:bed(1, :trellis_height), "9 ft"),
     (:bed(1, :trellis_leaves), "May-Oct"),
+    (:bed(1, :built), "yes"),
   )
 
   var garden = furnished_yard()

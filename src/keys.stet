@@ -145,7 +145,7 @@ pub const help = """
   h f t b   Draw a house, a fence, a tree (♣) or a bed.
   Enter     Pick up what's under the cursor, or put it down.
   Tab       Pick up the next thing.
-  e         Edit it: size, height, months, target and trellis (#).
+  e         Edit it: size, height, months, target, trellis (#) and built (■).
   r x       Turn it, or remove it.
   + -       Make it taller or shorter. For a bed, that's its trellis.
   s         Suggest bright places for a bed. 1, 2 or 3 moves it there.

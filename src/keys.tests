@@ -41,7 +41,7 @@ test "a fence is a straight line, and a tree spreads from its trunk" {
 }
 
 test "new beds get names of their own, and the season of their hemisphere" {
-  garden = drawn("y-34\r\r\r\r\r\r" + "b→\r\r\r\r\r\r\r↓".repeat(2))
+  garden = drawn("y-34\r\r\r\r\r\r" + "b→\r\r\r\r\r\r\r\r↓".repeat(2))
   expect garden.beds.map(bed => "{bed.name} {bed.season.title()}")
     == ["Bed Oct-Mar", "Bed 2 Oct-Mar"]
 }
@@ -98,7 +98,7 @@ test "a greater height that's typed into a form is kept, and adds no sun anywher
   in_form: Text = if is_tree { "e↓↓{feet}\r\r\r" } else { "e↓↓↓{feet}\r" }
   after = after_keys(before, match raised {
     :obstacle => "\t".repeat(last + 2) + in_form
-    :trellis => "\te↑↑{feet}\r\r"
+    :trellis => "\te↑↑↑{feet}\r\r\r"
     :yard_fence => "y↑{feet}\r"
   }).garden
 
@@ -165,13 +165,13 @@ test "a suggestion's number moves the bed there" {
 test "suggestions don't outlast the plan that they were made for" {
   expect after_keys(
     behind_the_house(),
-    "\ts" + each("n", "r", "→", "x", "\t", "e\r9\r\r\r\r\r"),
+    "\ts" + each("n", "r", "→", "x", "\t", "e\r9\r\r\r\r\r\r"),
   ).suggestions.is_empty()
 }
 
 // Each is a whole action, so that a few of them get through forms and drawings.
 const actions: List<Text> = "s 1 2 n r + - x u v ← ↓ \x1b".split(' ').map(key => Text(key))
-  + ["\t", "\r", "y10\r\r\r\r\r\r", "y↑9\r", "e↑↑9\r\r", "h→\r\r\r\r\r"]
+  + ["\t", "\r", "y10\r\r\r\r\r\r", "y↑9\r", "e↑↑↑9\r\r\r", "h→\r\r\r\r\r"]
 
 test "whatever is pressed, the suggestions on show are true of the plan as it is now" {
   garden = Plan {
@@ -229,7 +229,7 @@ test "once that bed is gone, the map has the first bed's season" {
   expect season_after("\tx\t\tx") == "Mar-May"
 }
 
-test "a new bed gives the map its season" { expect season_after("b\r\r\r\rJun\r\r\r") == "Jun" }
+test "a new bed gives the map its season" { expect season_after("b\r\r\r\rJun\r\r\r\r") == "Jun" }
 
 test "going from one suggestion to another doesn't take a bed's sun away again" {
   beds = [bed("Beans", area(0, 9, 12, 2), trellis: :top), bed("Kale", area(4, 6, 4, 2))]
@@ -253,4 +253,22 @@ test "raising the fence round the yard doesn't lower its tallest side" {
 
 test "raising the fence round the yard keeps the names of its sides" {
   expect after_keys(walled_yard(), "y↑9\r").garden.obstacles.any(side => side.name == "Wall")
+}
+
+test "a new bed isn't built until its form says yes" {
+  expect not drawn("b\r" + "\r".repeat(7)).beds[0].is_built
+  expect drawn("b\r↑" + each("yes", "Y") + "\r").beds[0].is_built
+  expect not drawn("b\r↑yes\re↑" + each("no", "n") + "\r").beds[0].is_built
+  expect after_keys(open_yard(), "b\r↑soon\r").form?.problem == "Type yes or no."
+}
+
+test "a built bed can be slid, turned and edited, but s only says that it's built" {
+  var garden = with_beans()
+  garden.beds[0].is_built = true
+  expect after_keys(garden, "\t→rePeas↑\r").garden.beds[0]
+    == plan.Bed { ..bed("Peas", area(11, 6, 3, 6), trellis: :right), is_built: true }
+
+  held = each("", "\t")
+  expect after_keys(garden, held + "s")
+    == App { ..after_keys(garden, held), notice: "Beans is already built." }
 }

@@ -42,7 +42,7 @@ test "a new plan begins with the yard's form, and quitting saves it and prints i
   scenarios.run(main, autostart: false, () => {
     program = open()
     press(program, "", "Your yard")
-    program.type_text("51.5\r\r\r\r\r4\rb\rKale\r4\r2\r\r\r\rq")
+    program.type_text("51.5\r\r\r\r\r4\rb\rKale\r4\r2\r\r\r\r\rq")
     expect program.wait_for_exit(1s) == 0
 
     tape = "Its 4 ft north side (top on the map) is 8 ft from Top fence."
@@ -198,5 +198,40 @@ test "however the first run ends, the next one asks about the yard unless it was
 
     _ = first.wait_for_exit(1s)
     expect screen(open()).contains("Your yard") == not is_told
+  })
+}
+
+test "a bed is still built when its plan is opened again" {
+  with_kale(() => {
+    program = open()
+    program.type_text("\te\x1b[Ayes\rq")
+    expect program.wait_for_exit(1s) == 0
+    press(open(), "\ts", "Kale is already built.")
+    expect run_command("yard.json --print").stdout.contains("sunny, already built")
+  })
+}
+
+const older_plan = """
+  \{"site": \{"latitude": 4200, "north": 0}, "units": "feet", "width": 26, "depth": 24,
+    "obstacles": [\{"name": "Wall", "kind": "fence", "height": 600,
+      "area": \{"left": -1, "top": 24, "right": 26, "bottom": 24}}],
+    "beds": [\{"name": "Beans", "area": \{"left": 9, "top": 10, "right": 16, "bottom": 13},
+      "season": \{"first": "may", "last": "sep"}, "target": 60,
+      "trellis": \{"side": "top", "height": 700, "leaves": \{"first": "may", "last": "sep"}}}]}
+  """
+
+test "a plan from before beds could be built has none that are, and the same sheet as it had" {
+  scenarios.run(main, autostart: false, () => {
+    write_file("yard.json", older_plan)
+    expect run_command("yard.json --print").stdout.trim_end() == """
+      A yard of 26 ft by 24 ft at 42° N. The top of the map faces north.
+      Measure to the near face of a fence.
+
+      Beans, 8 ft by 4 ft: sunny
+        Its 4 ft west side (left on the map) is 9 ft from the yard's edge.
+        Its 8 ft south side (bottom on the map) is 10 ft from Wall.
+        A trellis 7 ft tall stands along its north side (top on the map).
+        It needs 6.0 h a day, May-Sep. Its dimmest cell gets 9.0 h on Jun 21.
+      """
   })
 }

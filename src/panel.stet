@@ -4,7 +4,7 @@ import ./app { App }
 import ./calendar { Day, Month }
 import ./light { Daylight }
 import ./palette
-import ./plan { Plan }
+import ./plan { Bed, Plan }
 import ./sun
 import ./verdict { Status, judge }
 
@@ -77,6 +77,12 @@ pub fn status_style(status: Status) -> Style {
   Style { color: if status is :sunny { :green } else { :red } }
 }
 
+const built_mark = "■"
+
+fn listed_name(bed: Bed) -> Text {
+  truncate(if bed.is_built { "{built_mark} {bed.name}" } else { bed.name }, width - 13)
+}
+
 fn bed_row(edit frame: Frame, row: Int, garden: Plan, which: Size, is_picked: Bool) {
   judged = judge(garden, which)
   summary = match judged.status {
@@ -85,8 +91,7 @@ fn bed_row(edit frame: Frame, row: Int, garden: Plan, which: Size, is_picked: Bo
     :misplaced(_) => "won't fit"
   }
 
-  name = truncate(garden.beds[which].name, width - 13)
-  frame.put(0, row, name, Style { reverse: is_picked })
+  frame.put(0, row, listed_name(garden.beds[which]), Style { reverse: is_picked })
   frame.put(width - summary.size, row, summary, status_style(judged.status))
 }
 
@@ -97,6 +102,10 @@ fn beds(edit frame: Frame, top: Int, state: App) {
   picked = if state.picked() is some(:bed(which)) { which } else { -1 }
   first = max(picked + 1 - room, 0)
   frame.put(0, top - 1, if count > room { "Beds ({count} in all)" } else { "Beds" }, strong)
+  if state.garden.beds.any(bed => bed.is_built) {
+    frame.put(width - 7, top - 1, "{built_mark} built", faint)
+  }
+
   if count == 0 { frame.put(0, top, "None yet", faint) }
   for which in first..min(count, first + room) {
     bed_row(edit frame, top + which - first, state.garden, which, which == picked)

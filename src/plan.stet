@@ -75,7 +75,14 @@ const trellis_thickness = units_per_cell / 5
 // The sun that a bed needs each day, in time steps.
 pub type Target = Int where 1 <= it <= sun.steps_per_day
 
-pub data Bed { name: Name, area: Area, season: Months, target: Target, trellis: Trellis? = none }
+pub data Bed {
+  name: Name,
+  area: Area,
+  season: Months,
+  target: Target,
+  trellis: Trellis? = none,
+  is_built: Bool = false,
+}
 
 // Whether it's a strip along the whole of the area's edge on this side, within the outermost cells.
 spec fn runs_along(strip: Footprint, side: Side, area: Area) -> Bool {

@@ -184,7 +184,8 @@ pub fn lines(garden: Plan) -> List<Text> {
   for which, bed in garden.beds {
     judged = judge(garden, which)
     sheet.push("")
-    sheet.push("{bed.name}, {garden.size_title(bed.area)}: {judged.status.title()}")
+    mark = if bed.is_built { ", already built" } else { "" }
+    sheet.push("{bed.name}, {garden.size_title(bed.area)}: {judged.status.title()}{mark}")
     for line in bed_lines(garden, bed, judged) { sheet.push("  {line}") }
   }
 

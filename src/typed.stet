@@ -97,3 +97,11 @@ pub fn side_or_none(text: Str) -> Side? {
     else fail Refusal { message: "Type top, right, bottom, left or none." }
   side
 }
+
+pub fn yes_or_no(text: Str) -> Bool {
+  match text.trim().lower_ascii() {
+    "y" | "yes" => true
+    "n" | "no" => false
+    else => fail Refusal { message: "Type yes or no." }
+  }
+}

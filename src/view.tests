@@ -153,7 +153,7 @@ test "Esc drops a form's changes, and u takes back one that was saved" {
 
 test "e opens the form of what's under the cursor" {
   expect screen_after(full_yard(), "e").contains("Move the cursor onto something first.")
-  typed = up.repeat(5) + left.repeat(6) + "ePeas\r\r\r\r\rbottom\r\r\r"
+  typed = up.repeat(5) + left.repeat(6) + "ePeas\r\r\r\r\rbottom\r\r\r\r"
   expect screen_after(full_yard(), typed).contains("Peas: too shady.")
 }
 
@@ -220,7 +220,7 @@ test "a screen of any size can be drawn" (columns: u8, rows: u8, is_zoomed_out: 
 
 const any_keys: List<Text> = "h f t b e x r s 1 2 u y n v z m ? p [ > + - 0 7 600 top jun".words()
     .map(word => Text(word))
-  + ["\r", "\r", "\r\r\r\r\r\r", "\t", "\x1b\x1b", "\x7f", left, right, up, far_right, "\x1b[B"]
+  + ["\r", "\r", "\r\r\r\r\r\r\r", "\t", "\x1b\x1b", "\x7f", left, right, up, far_right, "\x1b[B"]
 
 // Returns the state after these keys, having drawn the screen after each.
 fn after_any_keys(garden: Plan, choices: [u8]) -> App {
@@ -265,7 +265,7 @@ type Short = Text where it.size <= 12
 test "in any row of any form, pasting some text does what typing it does" (row: u8, text: Short) {
   set_time_limit(120s)
   plain = text.chars.filter(char => not char.is_unsafe_to_print()).map(char => "{char}").join("")
-  form = each("y", "\te", "\t\te", "\t\t\t\te") + "\x1b[B".repeat(row % 8) + "1"
+  form = each("y", "\te", "\t\te", "\t\t\t\te") + "\x1b[B".repeat(row % 9) + "1"
   expect state_after(form + pasted(plain)) == state_after(form + plain)
 }
 
@@ -277,4 +277,16 @@ test "a long paste is kept whole" {
 test "pasted lines aren't run together, and don't press any keys" {
   expect screen_after(open_yard(), "y" + pasted("1\r5") + "\r").contains("Type degrees up to 90")
   expect state_after("\t" + pasted("xq\r")) == state_after("\t")
+}
+
+test "the list of beds and the sheet mark a built bed, and no other" {
+  expect not screen_after(three_verdicts(), "").contains("■")
+
+  listed = screen_after(three_verdicts(), "\te\x1b[Ayes\r")
+  expect listed.contains("■ Kale       11.7 h sunny") and listed.contains("■ built")
+  expect listed.count("■") == 2
+
+  sheet = screen_after(three_verdicts(), "\te\x1b[Ayes\rm")
+  expect sheet.contains("Kale, 4 ft by 1 ft: sunny, already built")
+  expect sheet.count("already built") == 1
 }
