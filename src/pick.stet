@@ -1,6 +1,6 @@
 // One of the things in a plan.
 import ./grid { Area, Cell }
-import ./plan { Plan, Side }
+import ./plan { Plan }
 import ./shadow { Height }
 
 pub type Pick = obstacle(Size) | bed(Size)
@@ -51,7 +51,7 @@ pub fn Pick.turn(self, edit garden: Plan) {
   turned = Area.at(middle.x - (width - 1) / 2, middle.y - (depth - 1) / 2, width, depth) else return
   @place(edit garden, turned)
   if self is :bed(i) and edit garden.beds[i].trellis is some(trellis) {
-    trellis.side = Side.all[(Int(trellis.side) + 1) % Side.all.size]
+    trellis = trellis.turned(1)
   }
 }
 

@@ -70,6 +70,11 @@ pub fn Side.of(self, area: Area) -> Area {
 // It stands along one side of a bed, and casts shade in the months when the beans cover it.
 pub data Trellis { side: Side, height: Height, leaves: Months }
 
+// After some quarter turns of its bed, clockwise.
+pub fn Trellis.turned(self, quarters: Int) -> Trellis {
+  Trellis { ..self, side: Side.all[(Int(@side) + quarters).floor_mod(Side.all.size)] }
+}
+
 const trellis_thickness = units_per_cell / 5
 
 // The sun that a bed needs each day, in time steps.
@@ -149,6 +154,17 @@ pub fn Plan.yard(self) -> Area {
 
 pub fn Plan.size_title(self, area: Area) -> Text {
   "{@units.length(area.width())} by {@units.length(area.depth())}"
+}
+
+// The cells that are left to walk on between a bed that the program places and the other beds.
+pub const path_width = 2
+
+pub fn Plan.is_near_another_bed(self, which: Size, area: Area) -> Bool {
+  for index, other in @beds {
+    if index != which and other.area.meets(area, gap: path_width) { return true }
+  }
+
+  false
 }
 
 // What `solids` returns, for proofs. They can't rely on a call that might run out of memory.

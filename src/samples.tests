@@ -46,6 +46,8 @@ pub fn bed(name: Str, place: Area, trellis: Side? = none) -> Bed {
   }
 }
 
+pub fn built(unbuilt: Bed) -> Bed { Bed { ..unbuilt, is_built: true } }
+
 fn random_months(edit rng: random.Rng) -> Months {
   first = rng.below(12)
   Months { first: Month.all[first], last: Month.all[(first + rng.below(4)) % 12] }

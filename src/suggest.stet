@@ -9,9 +9,6 @@ import ./verdict { Verdict, is_sunny, judge }
 
 const max_suggestions = 3
 
-// The cells that are left to walk on between a suggested place and the other beds.
-const path_width = 2
-
 pub data Suggestion { area: Area, verdict: Verdict }
 
 // A bit for each step of a day's daylight, which is set if a cell is lit then.
@@ -76,21 +73,13 @@ fn free_areas(garden: Plan, which: Size) -> List<Area> {
 
       area = Area.at(left, top, like.width(), like.depth()) else panic("the yard is on the map")
       is_taken = garden.obstacles.any(obstacle => obstacle.ground().meets(area))
-        or is_near_another_bed(garden, which, area)
+        or garden.is_near_another_bed(which, area)
       prove is_taken == not is_free(garden, which, area)
       if not is_taken { areas.push(area) }
     }
   }
 
   areas
-}
-
-fn is_near_another_bed(garden: Plan, which: Size, area: Area) -> Bool {
-  for index, other in garden.beds {
-    if index != which and other.area.meets(area, gap: path_width) { return true }
-  }
-
-  false
 }
 
 // The free places, brightest first, and among equals the nearest to where the bed is now.

@@ -43,7 +43,7 @@ fn dimmest_on(garden: Plan, area: Area, day: Day) -> Reading {
 }
 
 // Whether it's a true reading of the bed's dimmest cell, on the worst day of its season.
-spec fn Reading.is_dimmest_of(self, garden: Plan, bed: Bed) -> Bool {
+pub spec fn Reading.is_dimmest_of(self, garden: Plan, bed: Bed) -> Bool {
   bed.season.has(@day.month)
     and bed.area.has(@cell)
     and @steps == sun_steps(garden, @day, @cell)

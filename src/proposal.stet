@@ -1,0 +1,152 @@
+// The rules for rearranging the beds. A search may offer any layout, but only one that verdict.stet
+// shows to be allowed and better can become a Proposal.
+import ./plan { Bed, Plan }
+import ./verdict { Verdict, is_buildable, is_sunny, judge }
+
+fn is_turned_from(bed: Bed, other: Bed, quarters: Int) -> Bool {
+  (width, depth) = (other.area.width(), other.area.depth())
+  (bed.area.width(), bed.area.depth())
+      == (if quarters % 2 == 0 { (width, depth) } else { (depth, width) })
+    and bed.trellis == other.trellis.map(trellis => trellis.turned(quarters))
+}
+
+// Whether it's the other bed, trellis and all, after some quarter turns and a move to anywhere.
+fn is_moved_from(bed: Bed, other: Bed) -> Bool {
+  bed == Bed { ..other, area: bed.area, trellis: bed.trellis }
+    and [0, 1, 2, 3].any(quarters => is_turned_from(bed, other, quarters))
+}
+
+// Whether nothing has changed but where the unbuilt beds are, and which way they face.
+pub spec fn is_rearranged(before: Plan, after: Plan) -> Bool {
+  after == Plan { ..before, beds: after.beds }
+    and after.beds.size == before.beds.size
+    and every i, bed in before.beds {
+      after.beds[i] == bed or (not bed.is_built and is_moved_from(after.beds[i], bed))
+    }
+}
+
+fn only_moves_unbuilt_beds(before: Plan, after: Plan) -> Bool {
+  claim result == is_rearranged(before, after)
+
+  if after != Plan { ..before, beds: after.beds } or after.beds.size != before.beds.size {
+    return false
+  }
+
+  for i, bed in before.beds {
+    if after.beds[i] != bed and (bed.is_built or not is_moved_from(after.beds[i], bed)) {
+      return false
+    }
+  }
+
+  true
+}
+
+// Every unbuilt bed is in the yard, on top of nothing and two cells clear of every other bed, and
+// every built bed that was sunny still is.
+pub spec fn is_allowed(before: Plan, after: Plan) -> Bool {
+  is_rearranged(before, after) and every i, bed in after.beds {
+    if bed.is_built {
+      not is_sunny(before, i) or is_sunny(after, i)
+    } else {
+      is_buildable(after, i)
+        and every j, other in after.beds { i == j or not other.area.meets(bed.area, gap: 2) }
+    }
+  }
+}
+
+// A bed and its verdict.
+pub data Judged { bed: Bed, verdict: Verdict }
+
+pub spec fn are_verdicts_of(beds: [Judged], garden: Plan) -> Bool {
+  beds.size == garden.beds.size and every i, each in beds {
+    each.bed == garden.beds[i]
+      and each.verdict.dimmest.is_dimmest_of(garden, each.bed)
+      and (each.verdict.status is :sunny) == is_sunny(garden, i)
+      and (each.verdict.status is :misplaced(_)) == not is_buildable(garden, i)
+  }
+}
+
+fn judge_all(garden: Plan) -> List<Judged> {
+  claim are_verdicts_of(result, garden)
+
+  List.filled_by(garden.beds.size, i => Judged { bed: garden.beds[i], verdict: judge(garden, i) })
+}
+
+fn Judged.is_misplaced(self) -> Bool { @verdict.status is :misplaced(_) }
+
+fn Judged.is_sunny(self) -> Bool { @verdict.status is :sunny }
+
+fn Judged.steps(self) -> Int {
+  if @is_misplaced() { 0 } else { @verdict.dimmest.steps }
+}
+
+spec fn misplaced(beds: [Judged]) -> Int {
+  beds.count(each => each.verdict.status is :misplaced(_))
+}
+
+spec fn sunny(beds: [Judged]) -> Int { beds.count(each => each.verdict.status is :sunny) }
+
+spec fn Judged.counted_steps(self) -> Int {
+  if @verdict.status is :misplaced(_) { 0 } else { @verdict.dimmest.steps }
+}
+
+spec fn steps_short(beds: [Judged]) -> Int {
+  beds.sum(each => max(each.bed.target - each.counted_steps(), 0))
+}
+
+spec fn total_steps(beds: [Judged]) -> Int { beds.sum(each => each.counted_steps()) }
+
+// The first of the four that differs decides.
+pub spec fn is_better(after: [Judged], before: [Judged]) -> Bool {
+  if misplaced(after) != misplaced(before) { return misplaced(after) < misplaced(before) }
+  if sunny(after) != sunny(before) { return sunny(after) > sunny(before) }
+  if steps_short(after) != steps_short(before) { return steps_short(after) < steps_short(before) }
+  total_steps(after) > total_steps(before)
+}
+
+// A better layout has a lower rank.
+fn rank(beds: [Judged]) -> (Int, Int, Int, Int) {
+  claim result.0 == misplaced(beds) and result.1 == -sunny(beds)
+  claim result.2 == steps_short(beds) and result.3 == -total_steps(beds)
+
+  var short = 0, total = 0
+  for each in beds {
+    short += max(each.bed.target - each.steps(), 0)
+    total += each.steps()
+  }
+
+  (beds.count(each => each.is_misplaced()), -beds.count(each => each.is_sunny()), short, -total)
+}
+
+pub type Proposal {
+  pub readonly before: Plan,
+  pub readonly after: Plan,
+  // The beds in each of those plans.
+  pub readonly now: List<Judged>,
+  pub readonly proposed: List<Judged>,
+}
+  claim are_verdicts_of(@now, @before) and are_verdicts_of(@proposed, @after)
+  claim is_allowed(@before, @after) and is_better(@proposed, @now)
+
+pub type Rejection = not_allowed | no_better
+
+pub fn Proposal.of(before: Plan, after: Plan) -> Proposal {
+  claim if succeeds { result.before == before and result.after == after }
+  claim if is_allowed(before, after) { never fails Rejection.not_allowed }
+
+  if not only_moves_unbuilt_beds(before, after) { fail Rejection.not_allowed }
+
+  (now, proposed) = (judge_all(before), judge_all(after))
+  for i, each in proposed {
+    is_fine = if each.bed.is_built {
+      each.is_sunny() or not now[i].is_sunny()
+    } else {
+      not each.is_misplaced() and not after.is_near_another_bed(i, each.bed.area)
+    }
+
+    if not is_fine { fail Rejection.not_allowed }
+  }
+
+  if rank(proposed) >= rank(now) { fail Rejection.no_better }
+  Proposal { before, after, now, proposed }
+}

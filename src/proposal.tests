@@ -1,0 +1,92 @@
+import ./grid
+import ./samples { area, bed, built, house, open_yard }
+
+fn with_beds(beds: List<Bed>) -> Plan { Plan { ..open_yard(), beds } }
+
+fn outcome(before: Plan, beds: List<Bed>) -> Text {
+  _ = Proposal.of(before, Plan { ..before, beds }) catch rejection { return rejection.name }
+  "better"
+}
+
+// Beans is outside the yard, so any layout that's allowed is better.
+fn stray_beans() -> Plan {
+  Plan {
+    ..with_beds([built(bed("Kale", area(8, 6, 4, 2))), bed("Beans", area(-9, 0, 8, 2), :top)]),
+    obstacles: [house(area(20, 0, 4, 2), 1)],
+  }
+}
+
+test "an unbuilt bed has to be in the yard, on top of nothing and two cells from the others" {
+  (place, expected): (grid.Area, Str) = each(
+    (area(8, 2, 8, 2), "better"),
+    (area(8, 3, 8, 2), "not_allowed"),
+    (area(12, 0, 8, 2), "better"),
+    (area(13, 0, 8, 2), "not_allowed"),
+    (area(8, -1, 8, 2), "not_allowed"),
+  )
+
+  expect outcome(stray_beans(), [stray_beans().beds[0], bed("Beans", place, :top)]) == expected
+}
+
+test "a built bed stays where it is, and stays sunny if it's sunny now" {
+  (kale, north, south) = (
+    stray_beans().beds[0],
+    bed("Beans", area(6, 0, 8, 2), :top),
+    bed("Beans", area(6, 10, 8, 2), :top),
+  )
+
+  expect outcome(stray_beans(), [Bed { ..kale, area: area(9, 6, 4, 2) }, north]) == "not_allowed"
+  expect outcome(stray_beans(), [kale, north]) == "better"
+
+  fussy = Bed { ..kale, target: 100 }
+  expect outcome(with_beds([fussy, stray_beans().beds[1]]), [fussy, south]) == "not_allowed"
+  hopeless = Bed { ..kale, target: 200 }
+  expect outcome(with_beds([hopeless, stray_beans().beds[1]]), [hopeless, south]) == "better"
+}
+
+test "a bed turns with its trellis, and changes in no other way" {
+  (beans, expected): (Bed, Str) = each(
+    (bed("Beans", area(0, 8, 2, 8), :left), "better"),
+    (bed("Beans", area(0, 0, 8, 2), :bottom), "better"),
+    (bed("Beans", area(0, 8, 2, 8), :top), "not_allowed"),
+    (bed("Beans", area(0, 0, 7, 2), :top), "not_allowed"),
+    (bed("Beans", area(0, 0, 8, 2)), "not_allowed"),
+    (bed("Peas", area(0, 0, 8, 2), :top), "not_allowed"),
+  )
+
+  expect outcome(stray_beans(), [stray_beans().beds[0], beans]) == expected
+}
+
+// Beds that need 6 h, and get these steps. A negative number is for one that's outside the yard.
+fn getting(steps: [Int]) -> List<Judged> {
+  steps.map(each => Judged {
+    bed: bed("Kale", area(0, 0, 1, 1)),
+    verdict: Verdict {
+      status: if each < 0 {
+        :misplaced(:outside_the_yard)
+      } else if each < 60 {
+        :too_shady
+      } else {
+        :sunny
+      },
+      dimmest: verdict.Reading {
+        steps: each.abs(),
+        day: samples.june_21,
+        cell: area(0, 0, 1, 1).middle(),
+      },
+    },
+  })
+}
+
+test "each of the four ways to be better outweighs those after it" {
+  expect rank(getting([0, 0])) < rank(getting([-99, 99]))
+  expect rank(getting([60, 0])) < rank(getting([59, 59]))
+  expect rank(getting([60, 50])) < rank(getting([99, 49]))
+  expect rank(getting([61, 50])) < rank(getting([60, 50]))
+  expect rank(getting([-99, 50])) == rank(getting([-1, 50]))
+}
+
+test "a layout that only adds paths is no better" {
+  touching = with_beds([bed("Kale", area(0, 0, 8, 4)), bed("Peas", area(0, 4, 8, 4))])
+  expect outcome(touching, [touching.beds[0], bed("Peas", area(0, 6, 8, 4))]) == "no_better"
+}
