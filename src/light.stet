@@ -94,6 +94,23 @@ pub fn Daylight.within(self, area: Area) -> Daylight {
   Daylight { steps: @steps.map(shade => shade.within(area)) }
 }
 
+// A bit for each step of a day's daylight, which is set if a cell is lit then.
+pub type LitSteps = [u64; 4]
+
+pub fn Daylight.lit_steps(self, area: Area) -> List<List<LitSteps>> {
+  nearby = @within(area)
+  var lit = List.filled(area.width(), u8(0))
+  List.filled_by(area.depth(), row => {
+    var cells: List<LitSteps> = List.filled(area.width(), [0; 4])
+    for step, shade in nearby.steps {
+      shade.light_row(area.left, area.top + row, edit lit)
+      for x, flag in lit { cells[x][step / 64] |= u64(flag) << (step % 64) }
+    }
+
+    cells
+  })
+}
+
 // Whether `steps` is the cell's total on the worst of these days.
 pub spec fn is_worst_total(steps: Int, garden: Plan, days: [Day], cell: Cell) -> Bool {
   (every day in days { steps <= sun_steps(garden, day, cell) })

@@ -167,6 +167,10 @@ pub fn Plan.is_near_another_bed(self, which: Size, area: Area) -> Bool {
   false
 }
 
+pub fn Plan.without_unbuilt_beds(self) -> Plan {
+  Plan { ..self, beds: @beds.filter(bed => bed.is_built) }
+}
+
 // What `solids` returns, for proofs. They can't rely on a call that might run out of memory.
 pub spec fn Plan.standing(self, month: Month) -> [Solid] {
   @obstacles.map(obstacle => obstacle.body())

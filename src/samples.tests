@@ -92,3 +92,17 @@ pub fn random_yard(seed: u64) -> Plan {
     beds: List.filled_by(rng.below(2) + 1, _ => random_bed(edit rng)),
   }
 }
+
+// The same with up to four beds, of which some are built. Their seasons are a month or two.
+pub fn crowded_yard(seed: u64) -> Plan {
+  var rng = random.new(~seed), garden = random_yard(seed)
+  garden.beds += List.filled_by(rng.below(3), _ => random_bed(edit rng))
+  for edit each in garden.beds {
+    first = Month.all[4 + rng.below(2)]
+    each.season = Months { first, last: Month.all[Int(first) + rng.below(2)] }
+    if edit each.trellis is some(trellis) { trellis.leaves = each.season }
+    each.is_built = rng.below(3) == 0
+  }
+
+  garden
+}

@@ -2,7 +2,7 @@
 // verdict.stet judges the best of them, so what a suggestion promises doesn't rest on the search.
 import ./calendar { Day }
 import ./grid { Area, Cell }
-import ./light { Daylight, sun_steps }
+import ./light { Daylight, LitSteps, sun_steps }
 import ./plan { Bed, Plan }
 import ./sun
 import ./verdict { Verdict, is_sunny, judge }
@@ -10,23 +10,6 @@ import ./verdict { Verdict, is_sunny, judge }
 const max_suggestions = 3
 
 pub data Suggestion { area: Area, verdict: Verdict }
-
-// A bit for each step of a day's daylight, which is set if a cell is lit then.
-type LitSteps = [u64; 4]
-
-fn lit_steps(daylight: Daylight, area: Area) -> List<List<LitSteps>> {
-  nearby = daylight.within(area)
-  var lit = List.filled(area.width(), u8(0))
-  List.filled_by(area.depth(), row => {
-    var cells: List<LitSteps> = List.filled(area.width(), [0; 4])
-    for step, shade in nearby.steps {
-      shade.light_row(area.left, area.top + row, edit lit)
-      for x, flag in lit { cells[x][step / 64] |= u64(flag) << (step % 64) }
-    }
-
-    cells
-  })
-}
 
 // The steps at which the bed's dimmest cell is lit by both, with the bed's corner at (left, top).
 fn dimmest_at(yard: [List<LitSteps>], bed: [List<LitSteps>], left: Int, top: Int) -> Int {
@@ -103,8 +86,8 @@ fn ranked_places(garden: Plan, which: Size) -> List<Place> {
   areas = free_areas(garden, which)
   var places = areas.map(area => Place { area, steps: sun.steps_per_day })
   for day in bed.season.days() {
-    yard = lit_steps(Daylight.of(others, day), garden.yard())
-    own = lit_steps(Daylight.of(alone, day), bed.area)
+    yard = Daylight.of(others, day).lit_steps(garden.yard())
+    own = Daylight.of(alone, day).lit_steps(bed.area)
     for edit place in places {
       place.steps = min(place.steps, dimmest_at(yard, own, place.area.left, place.area.top))
     }
