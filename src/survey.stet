@@ -19,19 +19,21 @@ pub fn Spot.given_to(self, bed: Bed) -> Bed {
   Bed { ..bed, area: @area, trellis: bed.trellis.map(trellis => trellis.turned(@quarters)) }
 }
 
+// An area's width and depth after some quarter turns.
+pub fn turned_size(area: Area, quarters: Int) -> (Int, Int) {
+  if quarters % 2 == 0 { (area.width(), area.depth()) } else { (area.depth(), area.width()) }
+}
+
 // The different ways that the bed can face and still fit in the yard, each at the yard's corner.
 pub fn facings(garden: Plan, bed: Bed) -> List<Spot> {
-  (width, depth) = (bed.area.width(), bed.area.depth())
-  count = if bed.trellis is not none { 4 } else if width != depth { 2 } else { 1 }
+  is_square = bed.area.width() == bed.area.depth()
+  count = if bed.trellis is not none { 4 } else if is_square { 1 } else { 2 }
   var spots = List<Spot>()
   for quarters in 0..count {
-    turned = if quarters % 2 == 0 {
-      Area.at(0, 0, width, depth)
-    } else {
-      Area.at(0, 0, depth, width)
+    (width, depth) = turned_size(bed.area, quarters)
+    if Area.at(0, 0, width, depth) is some(area) and garden.yard().holds(area) {
+      spots.push(Spot { area, quarters })
     }
-
-    if turned is some(area) and garden.yard().holds(area) { spots.push(Spot { area, quarters }) }
   }
 
   spots
