@@ -1,5 +1,6 @@
 // Yards for the other tests.
 import random
+import ./boundary
 import ./calendar { Day, Month, Months }
 import ./grid { Area }
 import ./plan { Bed, Crown, Kind, Obstacle, Plan, Side, Trellis }
@@ -47,6 +48,35 @@ pub fn bed(name: Str, place: Area, trellis: Side? = none) -> Bed {
 }
 
 pub fn built(unbuilt: Bed) -> Bed { Bed { ..unbuilt, is_built: true } }
+
+const may_to_september = Months { first: :may, last: :sep }
+
+// It's 8 ft by 4, and grows from May to September.
+pub fn may_bed(name: Str, left: Int, top: Int, hours: Int, trellis: Side? = none) -> Bed {
+  Bed {
+    name,
+    area: area(left, top, 8, 4),
+    season: may_to_september,
+    target: 10 * hours,
+    trellis: trellis.map(side => Trellis { side, height: 700, leaves: may_to_september }),
+  }
+}
+
+pub fn yard_at_42(width: Int, depth: Int, beds: List<Bed>) -> Plan {
+  Plan { site: Site { latitude: 4200, north: 0 }, width, depth, beds }
+}
+
+// It's 26 ft by 24, with a 6 ft fence all round.
+pub fn fenced_yard(beds: List<Bed>) -> Plan {
+  var garden = yard_at_42(26, 24, beds)
+  boundary.rebuild(edit garden, 600)
+  garden
+}
+
+// Beans is in the shade of its own trellis, and would shade Kale if it were turned round.
+pub fn kale_and_beans() -> Plan {
+  yard_at_42(8, 12, [may_bed("Kale", 0, 0, 8), may_bed("Beans", 0, 8, 6, :bottom)])
+}
 
 fn random_months(edit rng: random.Rng) -> Months {
   first = rng.below(12)

@@ -66,7 +66,7 @@ fn dimmest(garden: Plan, bed: Bed) -> Reading {
 // Why a bed can't be built where it is.
 pub type Clash = outside_the_yard | overlaps(Text)
 
-fn clash(garden: Plan, which: Size) -> Clash? {
+pub fn clash(garden: Plan, which: Size) -> Clash? {
   area = garden.beds[which].area
   if not garden.yard().holds(area) { return :outside_the_yard }
   if garden.obstacles.first_where(obstacle => obstacle.ground().meets(area)) is some(obstacle) {
