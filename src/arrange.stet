@@ -4,6 +4,7 @@ import ./layout { Layout, Search, leaves_paths }
 import ./places
 import ./plan { Plan }
 import ./proposal { Proposal }
+import ./shuffle
 import ./survey { Spot }
 
 pub type Outcome = found(Proposal) | nothing_better | no_room | no_unbuilt_bed
@@ -16,6 +17,7 @@ pub fn arrange(garden: Plan) -> Outcome {
   var (search, bare) = Search.start(garden)
   var best = best_first_move(edit search, bare)
   search.settle(edit best)
+  shuffle.explore(edit search, edit best)
   if not search.cost(best).is_allowed() { return :no_room }
 
   :found(Proposal.of(garden, search.plan_of(best)) catch rejection {

@@ -45,6 +45,43 @@ test "a built bed that's misplaced doesn't stop the others from being arranged" 
   expect proposed(yard_at_42(24, 18, beds)).beds[1].area == area(4, 6, 8, 4)
 }
 
+test "four beds that crowd each other are all made sunny" {
+  set_time_limit(120s)
+  after = proposed(samples.four_beds())
+  expect steps(samples.four_beds()) == [57, 63, 0, 0]
+  for which in 0..4 { expect judge(after, which).status is :sunny }
+}
+
+test "two beds swap places, so that a trellis can face north" {
+  after = proposed(samples.kale_and_beans())
+  expect steps(samples.kale_and_beans()) == [117, 2] and steps(after) == [117, 90]
+  expect after.beds[1].area.top < after.beds[0].area.top and after.beds[1].trellis?.side == :top
+}
+
+test "beds that overlap are both turned to fit, unless there's no room even then" {
+  beds = [may_bed("Kale", 0, 0, 6), may_bed("Peas", 0, 2, 6)]
+  after = proposed(yard_at_42(10, 8, beds))
+  expect Set.of(after.beds.map(bed => bed.area)) == Set.of([area(0, 0, 4, 8), area(6, 0, 4, 8)])
+  expect steps(after) == [117, 117]
+  expect arrange(yard_at_42(each(9, 3), 8, beds)) is :no_room
+}
+
+test "room is found for beds that only just fit" {
+  (width, depth, count): (Int, Int, Int) = each((18, 16, 6), (14, 14, 4), (20, 14, 5), (34, 18, 12))
+  expect arrange(yard_at_42(width, depth, List.filled(count, may_bed("Kale", 0, 0, 6))))
+    is :found(_)
+}
+
+test "there's no room if every place for a trellis would spoil a built bed" {
+  beds = [built(may_bed("Kale", 0, 0, 11)), may_bed("Beans", 0, -900, 6, :top)]
+  expect arrange(yard_at_42(8, 10, beds)) is :no_room
+}
+
+test "the same plan gives the same proposal" (seed: u64) {
+  set_time_limit(120s)
+  expect arrange(samples.crowded_yard(seed)) == arrange(samples.crowded_yard(seed))
+}
+
 // The rules once more, from the ticket's words. A better layout has a lower standing.
 fn standing(garden: Plan) -> (Int, Int, Int, Int) {
   var misplaced = 0, sunny = 0, short = 0, total = 0

@@ -33,7 +33,7 @@ pub type Search {
   pub readonly garden: Plan,
   pub readonly unbuilt: List<Size>,
   // These have an item for each bed.
-  pub readonly places: List<List<Place>>,
+  places: List<List<Place>>,
   must_stay_sunny: List<Bool>,
   // All that can change when the bed moves. The checks that last found less sun come first.
   checks: List<List<Check>>,
@@ -127,6 +127,15 @@ pub fn Search.cost(self, layout: Layout) -> Cost {
 // Whether there'd be a path between the area and each bed that has a spot.
 pub fn leaves_paths(spots: Spots, area: Area) -> Bool {
   not spots.any(slot => slot is some(spot) and spot.area.meets(area, gap: plan.path_width))
+}
+
+// Where a lifted bed could be put down, from the most promising place to the least.
+pub fn Search.free_spots(edit self, spots: Spots, which: Size) -> List<Spot> {
+  @work += @places[which].size * spots.size
+  @places[which].filter_map(place => {
+    spot = place.spot(@garden.beds[which])
+    if leaves_paths(spots, spot.area) { spot } else { none }
+  })
 }
 
 // Gives the bed the best of all its places, with the others where they are. Returns false if that's

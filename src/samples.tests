@@ -73,6 +73,16 @@ pub fn fenced_yard(beds: List<Bed>) -> Plan {
   garden
 }
 
+// All four can be sunny, but not by taking each one's first suggestion.
+pub fn four_beds() -> Plan {
+  fenced_yard([
+    may_bed("Lettuce", 2, 2, 4),
+    may_bed("Peppers", 14, 2, 6),
+    may_bed("Beans", 2, 16, 6, :top),
+    may_bed("Tomatoes", 14, 16, 7),
+  ])
+}
+
 // Beans is in the shade of its own trellis, and would shade Kale if it were turned round.
 pub fn kale_and_beans() -> Plan {
   yard_at_42(8, 12, [may_bed("Kale", 0, 0, 8), may_bed("Beans", 0, 8, 6, :bottom)])
