@@ -1,10 +1,12 @@
 // The state of the interface, and what the gardener can do to it. It knows nothing of the screen.
+import ./arrange { Outcome }
 import ./calendar { Day, Months }
 import ./fields { Subject }
 import ./form { Form }
 import ./grid { Area, Cell }
 import ./pick { Pick }
 import ./plan { Plan }
+import ./proposal { Proposal }
 import ./sheet
 import ./suggest { Suggestion }
 import ./sun { Ray, Step }
@@ -13,8 +15,13 @@ import ./tool { Tool }
 // What the map's colors show.
 pub type Lens = season | day | shadows
 
-// What the arrows do.
-pub type Mode = pointing | drawing(tool: Tool, start: Cell) | holding(Pick)
+// What the keys do.
+pub type Mode =
+  | pointing
+  | drawing(tool: Tool, start: Cell)
+  | holding(Pick)
+  | searching
+  | proposing(Proposal)
 
 // Text that's open over the map.
 pub type Page = help | measurements(List<Text>)
@@ -49,7 +56,7 @@ pub fn App.new(take garden: Plan) -> App { App { cursor: garden.yard().middle(),
 
 pub fn App.picked(self) -> Pick? {
   match @mode {
-    :pointing => pick.at(@garden, @cursor)
+    :pointing | :searching | :proposing(_) => pick.at(@garden, @cursor)
     :drawing(_, _) => none
     :holding(held) => held
   }
@@ -222,6 +229,47 @@ pub fn App.suggest_places(edit self) {
 
 pub fn App.take_suggestion(edit self, index: Size) {
   if @mode is :holding(held) and @suggestions.get(index)?.area is some(area) { @slide(held, area) }
+}
+
+pub fn App.is_arranging(self) -> Bool { @mode is :searching | :proposing(_) }
+
+// background.stet sees the mode, and runs the search.
+pub fn App.start_search(edit self) {
+  @let_go()
+  @mode = :searching
+}
+
+pub fn App.stop_arranging(edit self, why: Str) {
+  @let_go()
+  @notice = why
+}
+
+pub fn App.finish_search(edit self, take outcome: Outcome) {
+  claim @garden == old @garden and @past == old @past
+
+  match take outcome {
+    :found(offer) => @mode = :proposing(offer)
+    :nothing_better => @stop_arranging("Found nothing better than this layout.")
+    :no_room =>
+      @stop_arranging("Found no room for them all, with paths and without shading a built bed.")
+    :no_unbuilt_bed => @stop_arranging("There's no bed to move. Only unbuilt beds are arranged.")
+  }
+}
+
+pub fn App.take_proposal(edit self) {
+  // It's one change, from the plan that the proposal was judged against to the one that it showed.
+  claim if (old self).mode is :proposing(shown) {
+    old @garden == shown.before
+      and @garden == shown.after
+      and (@garden == old @garden or @past.last() is some(last) and last.value == old @garden)
+  } else {
+    self == old self
+  }
+
+  :proposing(offer) = @mode else return
+  if offer.before != @garden { panic("the plan can't change under a proposal") }
+  @change(offer.after)
+  @stop_arranging("Took the proposal. Press u to put the beds back.")
 }
 
 pub fn App.turn_picked(edit self) {

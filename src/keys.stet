@@ -25,10 +25,21 @@ pub fn is_for_page(state: App, key: Key) -> Bool {
 }
 
 pub fn press(edit state: App, key: Key, has_shift: Bool) {
-  state.notice.clear()
+  // Nothing but Enter on a proposal changes the plan while the beds are being arranged.
+  claim if (old state).is_arranging()
+      and (old state).form is none
+      and not (key is :enter and (old state).mode is :proposing(_)) {
+    state.garden == (old state).garden and state.past == (old state).past and state.form is none
+  }
+
+  // The notice is kept, since a search may have ended behind the page.
   if state.page is not none {
     state.page = none
-  } else if state.form is not none {
+    return
+  }
+
+  state.notice.clear()
+  if state.form is not none {
     in_form(edit state, key, has_shift)
   } else {
     on_map(edit state, key, has_shift)
@@ -69,12 +80,15 @@ fn on_map(edit state: App, key: Key, has_shift: Bool) {
     return
   }
 
+  if state.is_arranging() { return while_arranging(edit state, key) }
+
   match key {
     :enter | :char(' ') => state.toggle_hold()
     :escape => state.let_go()
     :tab => state.hold_next(if has_shift { -1 } else { 1 })
     :char('s') => state.suggest_places()
     :char(digit) if digit is '1'..='9' => state.take_suggestion(Int(digit) - Int('1'))
+    :char('a') => state.start_search()
     :char('r') => state.turn_picked()
     :char('h') => state.start_drawing(:house)
     :char('f') => state.start_drawing(:fence)
@@ -88,6 +102,22 @@ fn on_map(edit state: App, key: Key, has_shift: Bool) {
     :char('n') => state.turn_north(north_step)
     :char('N') => state.turn_north(-north_step)
     :char('u') => state.undo()
+    :char('m') => state.show_measurements()
+    else => look(edit state, key)
+  }
+}
+
+fn while_arranging(edit state: App, key: Key) {
+  match key {
+    :enter => state.take_proposal()
+    :escape => state.let_go()
+    else => look(edit state, key)
+  }
+}
+
+// The keys that leave the plan alone, and so work even while the beds are being arranged.
+fn look(edit state: App, key: Key) {
+  match key {
     :char('v') => state.next_lens()
     :char('[') => state.change_day(-1)
     :char(']') => state.change_day(1)
@@ -97,7 +127,6 @@ fn on_map(edit state: App, key: Key, has_shift: Bool) {
     :char('>') => state.change_time(sun.steps_per_hour)
     :char('p') => state.toggle_play()
     :char('z') => state.is_zoomed_out = not state.is_zoomed_out
-    :char('m') => state.show_measurements()
     :char('?') => state.page = :help
     :char('q') => state.has_quit = true
     else => {}
@@ -121,11 +150,19 @@ pub fn hints(state: App) -> [Str; 2] {
     ]
     :pointing => [
       "Draw: h house  f fence  t tree  b bed   Enter or Tab pick up  e edit  u undo",
-      "y yard  v view  z zoom  [ ] day  p play  m measurements  ? help  q quit",
+      "a arrange  y yard  v view  z zoom  [ ] day  p play  m measure  ? help  q quit",
     ]
     :holding(_) => [
       "Arrows slide it  Enter put down  Tab next  s suggest  r turn  + - height",
-      "e edit  x remove  u undo  v view  m measurements  ? help  q quit",
+      "e edit  x remove  a arrange  u undo  v view  m measurements  ? help  q quit",
+    ]
+    :searching => [
+      "Searching for a better layout of the unbuilt beds. Esc stops.",
+      "v view  z zoom  [ ] day  p play  ? help  q quit",
+    ]
+    :proposing(_) => [
+      "Enter takes this proposal, and Esc drops it.",
+      "v view  z zoom  [ ] day  p play  ? help  q quit",
     ]
     :drawing(:tree, _) => [
       "Move from the trunk to the edge of the crown, and press Enter.",
@@ -149,6 +186,7 @@ pub const help = """
   r x       Turn it, or remove it.
   + -       Make it taller or shorter. For a bed, that's its trellis.
   s         Suggest bright places for a bed. 1, 2 or 3 moves it there.
+  a         Arrange all the unbuilt beds. Enter takes it, and Esc drops it.
   u         Undo.
   y         Set the yard's latitude, north, units, size and fence.
   n N       Turn north by 5°, one way or the other.

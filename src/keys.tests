@@ -1,3 +1,4 @@
+import ./arrange
 import ./boundary
 import ./calendar { Day, Months }
 import ./grid { Cell }
@@ -7,8 +8,7 @@ import ./verdict
 import ./samples { area, bed, open_yard, tree }
 
 // The arrows stand for their keys.
-fn after_keys(garden: Plan, typed: Str) -> App {
-  var state = App.new(garden)
+fn type_keys(edit state: App, typed: Str) {
   for char in typed.chars {
     key: Key = match char {
       '←' => :left
@@ -23,7 +23,11 @@ fn after_keys(garden: Plan, typed: Str) -> App {
 
     press(edit state, key, false)
   }
+}
 
+fn after_keys(garden: Plan, typed: Str) -> App {
+  var state = App.new(garden)
+  type_keys(edit state, typed)
   state
 }
 
@@ -271,4 +275,67 @@ test "a built bed can be slid, turned and edited, but s only says that it's buil
   held = each("", "\t")
   expect after_keys(garden, held + "s")
     == App { ..after_keys(garden, held), notice: "Beans is already built." }
+}
+
+// Presses a, lets the search end, and then types.
+fn after_arranging(garden: Plan, typed: Str) -> App {
+  var state = after_keys(garden, "a")
+  state.finish_search(arrange.arrange(garden))
+  type_keys(edit state, typed)
+  state
+}
+
+test "Enter takes a proposal as one change, and Esc drops it" {
+  garden = samples.kale_and_beans()
+  :proposing(offer) = after_arranging(garden, "").mode else panic("nothing was proposed")
+  expect after_arranging(garden, "\r").garden == offer.after
+  expect after_arranging(garden, "\ru").garden == garden
+  expect after_arranging(garden, "\ru").past.is_empty()
+  expect after_arranging(garden, "\x1b") == App.new(garden)
+}
+
+test "keys that edit, undo, suggest or measure do nothing during the search or the proposal" {
+  // There's a change to undo, and the cursor is on a bed.
+  var state = after_keys(samples.kale_and_beans(), "n\ta")
+  expect state.mode is :searching
+  if each(false, true) {
+    state.finish_search(arrange.arrange(state.garden))
+    expect state.mode is :proposing(_)
+  }
+
+  before = copy state
+  for key in "hftbexrs123a+=-ynNum ".chars {
+    type_keys(edit state, "{key}")
+    expect state == before
+  }
+
+  press(edit state, :delete, false)
+  if state.mode is :searching { press(edit state, :enter, false) }
+  expect state == before
+}
+
+test "the cursor and the view's keys work during the search and the proposal" {
+  (garden, typed) = (samples.kale_and_beans(), "→↓v]][.>,<zp?→q")
+  for state in [after_keys(garden, "a" + typed), after_arranging(garden, typed)] {
+    expect state.is_arranging() and App { ..state, mode: :pointing } == after_keys(garden, typed)
+  }
+}
+
+test "a search that proposes nothing says why, and changes nothing" {
+  (kale, peas) = (samples.may_bed("Kale", 0, 0, 6), samples.may_bed("Peas", 0, 4, 6))
+  (garden, why): (Plan, Str) = each(
+    (samples.yard_at_42(24, 18, [kale, peas]), "nothing better"),
+    (samples.yard_at_42(9, 8, [kale, peas]), "no room for them all"),
+    (samples.yard_at_42(9, 8, [samples.built(kale)]), "no bed to move"),
+  )
+
+  state = after_arranging(garden, "")
+  expect state.notice.contains(why) and App { ..state, notice: "" } == App.new(garden)
+}
+
+test "a search that ends behind the help still says how it ended" {
+  var state = after_keys(open_yard(), "a?")
+  state.finish_search(:no_room)
+  type_keys(edit state, "\r")
+  expect state.page is none and state.notice.contains("no room")
 }

@@ -5,9 +5,11 @@ import cli
 import file_changes
 import io
 import screen_io { ScreenIo }
+import tasks
 import terminal
 import extra/term_ui as ui
 import ./app { App }
+import ./background { Requests }
 import ./plan { Plan }
 import ./plan_file { PlanFile }
 import ./sheet
@@ -40,21 +42,29 @@ fn autosave(path: Path, edit file: PlanFile, edit state: App) {
   file.save(path, state.garden) catch e { state.save_problem = "{e}" }
 }
 
+fn run_view(path: Path, edit state: State) -> ui.Ending {
+  // With no Alt, Esc and a quick second key are two keys.
+  options = ui.Options { uses_mouse: false, uses_alt: false, redraw_on: background.answered }
+  ui.run(edit state, options, (edit draft, edit provider) => with ui.View = edit provider {
+    background.follow(edit draft.app)
+
+    // A slow key keeps the timer waiting, so earlier changes are saved first.
+    view.show(
+      edit draft.app,
+      before_slow_key: (edit app) => autosave(path, edit draft.file, edit app),
+    )
+    if draft.file.saved != draft.app.garden and ui.every("save", save_interval) {
+      autosave(path, edit draft.file, edit draft.app)
+    }
+  })
+}
+
 // Takes over the terminal, runs the view until it ends, and then puts the terminal back.
 fn run_on_screen(path: Path, edit state: State) -> ui.Ending {
-  // With no Alt, Esc and a quick second key are two keys.
-  options = ui.Options { uses_mouse: false, uses_alt: false }
-  (ending, received) = terminal.full_screen(time_to_stop, screen => with ScreenIo = screen.io() {
-    ui.run(edit state, options, (edit draft, edit provider) => with ui.View = edit provider {
-      // A slow key keeps the timer waiting, so earlier changes are saved first.
-      view.show(
-        edit draft.app,
-        before_slow_key: (edit app) => autosave(path, edit draft.file, edit app),
-      )
-      if draft.file.saved != draft.app.garden and ui.every("save", save_interval) {
-        autosave(path, edit draft.file, edit draft.app)
-      }
-    })
+  (ending, received) = terminal.full_screen(time_to_stop, screen => {
+    with ScreenIo = screen.io(), Requests = background.Request.new() {
+      tasks.cancel_when(() => run_view(path, edit state), () => background.serve())
+    }
   }) catch e {
     fail Failure { message: "can't use the terminal: {e}" }
   }

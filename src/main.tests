@@ -24,12 +24,15 @@ fn is_saved(text: Str) -> Bool {
   becomes_true(1s, () => read_file("yard.json") is some(file) and file.contains(text))
 }
 
-fn with_kale(scene: fn()) {
-  garden = Plan { ..open_yard(), beds: [bed("Kale", area(3, 2, 8, 4))] }
+fn with_plan(garden: Plan, scene: fn()) {
   scenarios.run(main, autostart: false, () => {
     write_file("yard.json", plan_file.encode(garden))
     scene()
   })
+}
+
+fn with_kale(scene: fn()) {
+  with_plan(Plan { ..open_yard(), beds: [bed("Kale", area(3, 2, 8, 4))] }, scene)
 }
 
 fn open() -> HostProcess {
@@ -153,7 +156,7 @@ test "a change is saved before the search for places begins" {
 }
 
 test "no key but an arrow is acted on while an earlier change is unsaved" {
-  key = each("hftbexrs1uynNvzm?p[],.<>+-\r\t ".char_list())
+  key = each("ahftbexrs1uynNvzm?p[],.<>+-\r\t ".char_list())
   with_kale(() => {
     open().type_text("\t\x1b[C{key}")
     _ = tasks.sleep(save_interval / 10)
@@ -233,5 +236,44 @@ test "a plan from before beds could be built has none that are, and the same she
         A trellis 7 ft tall stands along its north side (top on the map).
         It needs 6.0 h a day, May-Sep. Its dimmest cell gets 9.0 h on Jun 21.
       """
+  })
+}
+
+test "a proposal isn't saved, however it's left" {
+  with_plan(samples.kale_and_beans(), () => {
+    program = open()
+    press(program, "a", "Enter takes this proposal")
+    _ = tasks.sleep(2 * save_interval)
+    match each("drop", "quit", "interrupt", "hang up") {
+      "drop" => press(program, "xrusm\x1b\x1bq", "Beans, 8 ft by 4 ft: too shady")
+      "quit" => press(program, "xrusmq", "Beans, 8 ft by 4 ft: too shady")
+      "interrupt" => program.type_text("\x03")
+      else => program.signal(:hup)
+    }
+
+    expect program.wait_for_exit(1s) is not none
+    expect read_file("yard.json") == plan_file.encode(samples.kale_and_beans())
+  })
+}
+
+test "a proposal that's taken is saved, and then there's nothing better" {
+  with_plan(samples.kale_and_beans(), () => {
+    program = open()
+    press(program, "a", "Enter takes this proposal")
+    press(program, "\r", "9.0 h sunny")
+    expect is_saved(`"side": "top"`)
+    press(program, "a", "Found nothing better")
+    press(program, "u", "0.2 h shady")
+    expect is_saved(`"side": "bottom"`)
+  })
+}
+
+test "a search that's stopped proposes nothing, and the next is of the plan as it is then" {
+  with_plan(samples.kale_and_beans(), () => {
+    program = open()
+    program.type_text("a\x1bv")
+    _ = tasks.sleep(1s)
+    expect screen(program).contains("a arrange")
+    press(program, "a\x1b\te\x1b[Ayes\ra", "Found nothing better")
   })
 }

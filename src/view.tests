@@ -218,7 +218,7 @@ test "a screen of any size can be drawn" (columns: u8, rows: u8, is_zoomed_out: 
   _ = render(edit session, edit state)
 }
 
-const any_keys: List<Text> = "h f t b e x r s 1 2 u y n v z m ? p [ > + - 0 7 600 top jun".words()
+const any_keys: List<Text> = "a h f t b e x r s 1 2 u y n v z m ? p [ > + - 0 7 600 top jun".words()
     .map(word => Text(word))
   + ["\r", "\r", "\r\r\r\r\r\r\r", "\t", "\x1b\x1b", "\x7f", left, right, up, far_right, "\x1b[B"]
 
