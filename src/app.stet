@@ -256,6 +256,22 @@ pub fn App.finish_search(edit self, take outcome: Outcome) {
   }
 }
 
+// What the screen shows, which is the proposal's layout while there is one.
+pub fn App.as_shown(self) -> App {
+  claim result
+    == App { ..self, garden: if @mode is :proposing(offer) { offer.after } else { @garden } }
+
+  if @mode is :proposing(offer) { App { ..self, garden: offer.after } } else { self }
+}
+
+// Moves the cursor to the next bed, or the one before for a `count` of -1, and shows its season.
+pub fn App.visit_next_bed(edit self, count: Int) {
+  beds = @as_shown().garden.beds
+  last = beds.get(@season_bed) else return
+  if last.area.has(@cursor) { @season_bed = (@season_bed + count).floor_mod(beds.size) }
+  @cursor = beds[@season_bed].area.middle()
+}
+
 pub fn App.take_proposal(edit self) {
   // It's one change, from the plan that the proposal was judged against to the one that it showed.
   claim if (old self).mode is :proposing(shown) {

@@ -80,7 +80,7 @@ fn on_map(edit state: App, key: Key, has_shift: Bool) {
     return
   }
 
-  if state.is_arranging() { return while_arranging(edit state, key) }
+  if state.is_arranging() { return while_arranging(edit state, key, has_shift) }
 
   match key {
     :enter | :char(' ') => state.toggle_hold()
@@ -107,10 +107,11 @@ fn on_map(edit state: App, key: Key, has_shift: Bool) {
   }
 }
 
-fn while_arranging(edit state: App, key: Key) {
+fn while_arranging(edit state: App, key: Key, has_shift: Bool) {
   match key {
     :enter => state.take_proposal()
     :escape => state.let_go()
+    :tab => state.visit_next_bed(if has_shift { -1 } else { 1 })
     else => look(edit state, key)
   }
 }
@@ -158,11 +159,11 @@ pub fn hints(state: App) -> [Str; 2] {
     ]
     :searching => [
       "Searching for a better layout of the unbuilt beds. Esc stops.",
-      "v view  z zoom  [ ] day  p play  ? help  q quit",
+      "Tab next bed  v view  z zoom  [ ] day  p play  ? help  q quit",
     ]
     :proposing(_) => [
       "Enter takes this proposal, and Esc drops it.",
-      "v view  z zoom  [ ] day  p play  ? help  q quit",
+      "Tab next bed  v view  z zoom  [ ] day  p play  ? help  q quit",
     ]
     :drawing(:tree, _) => [
       "Move from the trunk to the edge of the crown, and press Enter.",

@@ -6,7 +6,7 @@ import ./light { Daylight }
 import ./palette
 import ./plan { Bed, Plan }
 import ./sun
-import ./verdict { Status, judge }
+import ./verdict { Status, Verdict, judge }
 
 pub const width = 25
 
@@ -17,6 +17,7 @@ const strong = Style { bold: true }
 pub fn draw(edit frame: Frame, state: App) {
   compass(edit frame, state)
   spot(edit frame, 6, state)
+  year_chart(edit frame, 7, state)
   beds(edit frame, 12, state)
 }
 
@@ -27,7 +28,7 @@ fn put_on_rim(edit frame: Frame, degrees: F64, mark: Str, style: Style) {
   frame.put(column, row, mark, style)
 }
 
-fn compass(edit frame: Frame, state: App) {
+pub fn compass(edit frame: Frame, state: App) {
   garden = state.garden
   for quarter, letter in ["N", "E", "S", "W"] {
     style = if quarter == 0 { Style { color: :red, bold: true } } else { faint }
@@ -66,11 +67,10 @@ fn year_chart(edit frame: Frame, top: Int, state: App) {
   }
 }
 
-fn spot(edit frame: Frame, top: Int, state: App) {
+pub fn spot(edit frame: Frame, top: Int, state: App) {
   totals = state.days().map(day => (day, Daylight.of(state.garden, day).total(state.cursor)))
   (day, steps) = totals.min_by(each => each.1) else panic("some day is shown")
   frame.put(0, top, "Here: {sun.hours(steps)} on {day.title()}", strong)
-  year_chart(edit frame, top + 1, state)
 }
 
 pub fn status_style(status: Status) -> Style {
@@ -79,20 +79,23 @@ pub fn status_style(status: Status) -> Style {
 
 const built_mark = "■"
 
-fn listed_name(bed: Bed) -> Text {
+pub fn listed_name(bed: Bed) -> Text {
   truncate(if bed.is_built { "{built_mark} {bed.name}" } else { bed.name }, width - 13)
 }
 
-fn bed_row(edit frame: Frame, row: Int, garden: Plan, which: Size, is_picked: Bool) {
-  judged = judge(garden, which)
-  summary = match judged.status {
+pub fn summary(judged: Verdict) -> Text {
+  match judged.status {
     :sunny => "{sun.hours(judged.dimmest.steps)} sunny"
     :too_shady => "{sun.hours(judged.dimmest.steps)} shady"
     :misplaced(_) => "won't fit"
   }
+}
 
+fn bed_row(edit frame: Frame, row: Int, garden: Plan, which: Size, is_picked: Bool) {
+  judged = judge(garden, which)
+  text = summary(judged)
   frame.put(0, row, listed_name(garden.beds[which]), Style { reverse: is_picked })
-  frame.put(width - summary.size, row, summary, status_style(judged.status))
+  frame.put(width - text.size, row, text, status_style(judged.status))
 }
 
 // If they don't all fit, the list scrolls to the one that's picked.

@@ -2,6 +2,7 @@
 import extra/term_ui as ui
 import extra/tui { Run, Style }
 import ./app { App }
+import ./comparison
 import ./dialogs
 import ./keys
 import ./map_view
@@ -33,16 +34,28 @@ pub fn show(edit state: App, before_slow_key: fn(edit App)) {
   if state.is_playing and ui.every("play", step_time) { state.change_time(1) }
 
   ui.row(height: :fixed(1), () => {
+    if state.is_arranging() {
+      banner = if state.mode is :searching { "Searching…" } else { "Proposal:" }
+      ui.label("{banner} ", style: Style { color: :yellow, bold: true }, width: :fit)
+    }
+
     ui.label(title(state), style: Style { bold: true }, width: :fill)
     if state.lens is not :shadows { ui.styled_text(legend(), wraps: false, width: :fit) }
   })
 
   ui.row(gap: 1, () => {
-    ui.canvas((edit frame) => map_view.draw(edit frame, state))
-    ui.canvas(width: :fixed(panel.width), (edit frame) => panel.draw(edit frame, state))
+    ui.canvas((edit frame) => map_view.draw(edit frame, state.as_shown()))
+    if state.mode is :proposing(offer) {
+      ui.canvas(
+        width: :fixed(comparison.width(offer)),
+        (edit frame) => comparison.draw(edit frame, state.as_shown(), offer),
+      )
+    } else {
+      ui.canvas(width: :fixed(panel.width), (edit frame) => panel.draw(edit frame, state))
+    }
   })
 
-  ui.canvas(height: :fixed(1), (edit frame) => status.draw(edit frame, state))
+  ui.canvas(height: :fixed(1), (edit frame) => status.draw(edit frame, state.as_shown()))
   if not state.save_problem.is_empty() {
     ui.label("Not saved: {state.save_problem}", style: Style { color: :red, bold: true })
   }

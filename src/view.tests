@@ -1,4 +1,5 @@
 // A Session runs the view with no terminal.
+import ./arrange
 import ./calendar
 import ./plan { Plan }
 import ./samples { area, bed, fence, house, open_yard, tree }
@@ -228,6 +229,11 @@ fn after_any_keys(garden: Plan, choices: [u8]) -> App {
   for choice in choices {
     session.send_keys(any_keys[choice % any_keys.size], uses_alt: false)
     _ = render(edit session, edit state)
+
+    // A search lasts for a key or two.
+    if state.mode is :searching and choice % 3 != 0 {
+      state.finish_search(arrange.arrange(state.garden))
+    }
   }
 
   state
@@ -289,4 +295,88 @@ test "the list of beds and the sheet mark a built bed, and no other" {
   sheet = screen_after(three_verdicts(), "\te\x1b[Ayes\rm")
   expect sheet.contains("Kale, 4 ft by 1 ft: sunny, already built")
   expect sheet.count("already built") == 1
+}
+
+fn proposing(garden: Plan) -> App {
+  var state = App.new(garden)
+  state.finish_search(arrange.arrange(garden))
+  state
+}
+
+fn screen_from(take state: App, typed: Str, size: (Int, Int) = (80, 24)) -> Text {
+  var shown = state, session = ui.Session.new(size)
+  session.send_keys(typed, uses_alt: false)
+  render(edit session, edit shown).text()
+}
+
+test "the screen says when it's searching, and the hints and the help have the key" {
+  expect screen_after(full_yard(), "a").starts_with("Searching… Hours of sun")
+  expect screen_after(full_yard(), "a").contains("Esc stops.")
+  expect screen_after(full_yard(), "a\x1b\x1b") == screen_after(full_yard(), "")
+  expect screen_after(full_yard(), each("", "\t")).contains("a arrange")
+  expect screen_after(full_yard(), "?").contains("a         Arrange all the unbuilt beds.")
+}
+
+// The map's rows on a screen of 80 by 24, and the row below it.
+fn map_of(screen: Str) -> List<List<Char>> {
+  screen.lines()[1..22].map(line => line.pad_end(54).char_list()[..54])
+}
+
+test "a proposal's map has its own layout, hours and shadows, and says that it's a proposal" {
+  state = proposing(samples.kale_and_beans())
+  view = each("", "v", "vv", "vv>>[", "z", up + up + left)
+  screen = screen_from(state, view)
+  expect screen.starts_with("Proposal: ")
+  expect map_of(screen) == map_of(screen_after(state.as_shown().garden, view))
+  expect map_of(screen) != map_of(screen_after(state.garden, view))
+  expect not screen_from(state, each("\r", "\x1b\x1b")).contains("Proposal")
+}
+
+test "a proposal lists each bed as it is and as it would be, and Enter makes that so" {
+  state = proposing(samples.kale_and_beans())
+  lines = screen_from(state, "").lines().map(line => Text(line))
+  expect lines[9].ends_with("Kale         moves")
+    and lines[10].ends_with("11.7 h sunny→11.7 h sunny")
+  expect lines[11].ends_with("Beans        moves, turns")
+    and lines[12].ends_with(" 0.2 h shady→ 9.0 h sunny")
+  expect screen_from(state, "\rm").contains("Its dimmest cell gets 9.0 h")
+}
+
+// Each bed has a row of its own. The first is outside the yard, the second is built, and the third
+// has a low trellis on its south side.
+fn many_beds(count: Size) -> Plan {
+  june = calendar.Months { first: :jun, last: :jun }
+  var beds = List.filled_by(count, i => plan.Bed {
+    ..bed("Bed {i + 10}", area(0, 3 * i, 3, 1)),
+    season: june,
+  })
+
+  beds[0].area = area(-1, 0, 3, 1)
+  beds[1].is_built = true
+  beds[2].trellis = plan.Trellis { side: :bottom, height: 50, leaves: june }
+  Plan { ..open_yard(), width: 3, depth: 3 * count - 2, beds }
+}
+
+test "all of twelve beds can be read at once on a small terminal, and so can all of eight" {
+  count = each(8, 9, 12)
+  state = App { ..proposing(many_beds(count)), save_problem: each("", "the disk is full") }
+  screen = screen_from(state, "")
+  expect screen.count("h sunny") == 2 * count - 1 and screen.contains("Bed {count + 9}")
+  if count == 12 {
+    expect screen.contains("Bed 10          won't fit→")
+    expect screen.contains("■ Bed 11     ") and screen.contains("h sunny built")
+    expect screen.contains("Bed 21       14.7 h sunny→14.7 h sunny stays")
+  }
+}
+
+test "Tab goes from bed to bed in a proposal, and scrolls a list that's too long" {
+  state = proposing(many_beds(20))
+  expect screen_from(state, "").contains("20 beds")
+    and not screen_from(state, "").contains("Bed 29   ")
+  expect screen_from(state, "\t\t").contains("Bed 11: sunny.")
+  expect screen_from(state, "\t\x1b[Z").contains("Bed 29       14.7 h sunny→")
+}
+
+test "a proposal can be drawn on a screen of any size" (columns: u8, rows: u8, is_long: Bool) {
+  _ = screen_from(proposing(many_beds(if is_long { 9 } else { 3 })), "\t", (columns, rows))
 }
