@@ -33,7 +33,7 @@ const save_interval = 300ms
 
 type Failure { message: LogLine }
 
-type State { app: App, file: PlanFile }
+type State { app: App, file: PlanFile, pictures: view.Pictures = view.Pictures {} }
 
 // The drawing goes on after a failure, and the save is tried again.
 fn autosave(path: Path, edit file: PlanFile, edit state: App) {
@@ -51,6 +51,7 @@ fn run_view(path: Path, edit state: State) -> ui.Ending {
     // A slow key keeps the timer waiting, so earlier changes are saved first.
     view.show(
       edit draft.app,
+      edit draft.pictures,
       before_slow_key: (edit app) => autosave(path, edit draft.file, edit app),
     )
     if draft.file.saved != draft.app.garden and ui.every("save", save_interval) {

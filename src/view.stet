@@ -8,15 +8,18 @@ import ./keys
 import ./map_view
 import ./palette
 import ./panel
+import ./picture { Picture }
 import ./status
 import ./sun
 
 // How long each time step is shown while the shadows move.
 const step_time = 80ms
 
+pub data Pictures { map: Picture = Picture.new(), panel: Picture = Picture.new() }
+
 // This runs several times for each key, so the sun is only worked out inside a canvas, which is
 // painted once. Any key but an arrow counts as slow, since it may take seconds in a large yard.
-pub fn show(edit state: App, before_slow_key: fn(edit App)) {
+pub fn show(edit state: App, edit pictures: Pictures, before_slow_key: fn(edit App)) {
   ui.intercept_keys(event => {
     if event is :paste(text) {
       keys.paste(edit state, text)
@@ -44,14 +47,17 @@ pub fn show(edit state: App, before_slow_key: fn(edit App)) {
   })
 
   ui.row(gap: 1, () => {
-    ui.canvas((edit frame) => map_view.draw(edit frame, state.as_shown()))
+    ui.canvas((edit frame) => pictures.map.paint(edit frame, state, map_view.draw))
     if state.mode is :proposing(offer) {
       ui.canvas(
         width: :fixed(comparison.width(offer)),
         (edit frame) => comparison.draw(edit frame, state.as_shown(), offer),
       )
     } else {
-      ui.canvas(width: :fixed(panel.width), (edit frame) => panel.draw(edit frame, state))
+      ui.canvas(
+        width: :fixed(panel.width),
+        (edit frame) => pictures.panel.paint(edit frame, state, panel.draw),
+      )
     }
   })
 

@@ -10,8 +10,9 @@ const up = "\x1b[A"
 const far_right = "\x1b[1;2C"
 
 fn render(edit session: ui.Session, edit state: App) -> tui.Frame {
+  var pictures = Pictures {}
   session.render((edit provider) => with ui.View = edit provider {
-    show(edit state, (edit _app) => {})
+    show(edit state, edit pictures, (edit _app) => {})
   })
 }
 
