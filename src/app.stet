@@ -11,6 +11,7 @@ import ./sheet
 import ./suggest { Suggestion }
 import ./sun { Ray, Step }
 import ./tool { Tool }
+import ./verdict { is_sunny }
 
 // What the map's colors show.
 pub type Lens = season | day | shadows
@@ -280,6 +281,21 @@ pub fn App.take_proposal(edit self) {
       and (@garden == old @garden or @past.last() is some(last) and last.value == old @garden)
   } else {
     self == old self
+  }
+
+  // No built bed moves or turns, and none that's sunny stops being so.
+  claim every i, bed in (old @garden).beds {
+    if bed.is_built {
+      @garden.beds[i] == bed and (not is_sunny(old @garden, i) or is_sunny(@garden, i))
+    }
+  }
+
+  // It's allowed and better, and the beds get the hours and verdicts that were shown.
+  claim if (old self).mode is :proposing(shown) {
+    proposal.is_allowed(old @garden, @garden)
+      and proposal.are_verdicts_of(shown.now, old @garden)
+      and proposal.are_verdicts_of(shown.proposed, @garden)
+      and proposal.is_better(shown.proposed, shown.now)
   }
 
   :proposing(offer) = @mode else return

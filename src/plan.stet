@@ -72,6 +72,9 @@ pub data Trellis { side: Side, height: Height, leaves: Months }
 
 // After some quarter turns of its bed, clockwise.
 pub fn Trellis.turned(self, quarters: Int) -> Trellis {
+  claim result.side.bearing == (@side.bearing + 90 * quarters).floor_mod(360)
+  claim result.height == @height and result.leaves == @leaves
+
   Trellis { ..self, side: Side.all[(Int(@side) + quarters).floor_mod(Side.all.size)] }
 }
 
@@ -160,6 +163,9 @@ pub fn Plan.size_title(self, area: Area) -> Text {
 pub const path_width = 2
 
 pub fn Plan.is_near_another_bed(self, which: Size, area: Area) -> Bool {
+  claim result
+    == not every index, other in @beds { index == which or not other.area.meets(area, gap: 2) }
+
   for index, other in @beds {
     if index != which and other.area.meets(area, gap: path_width) { return true }
   }

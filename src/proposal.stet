@@ -118,6 +118,22 @@ fn rank(beds: [Judged]) -> (Int, Int, Int, Int) {
   (beds.count(each => each.is_misplaced()), -beds.count(each => each.is_sunny()), short, -total)
 }
 
+fn keeps_the_rules(before: Plan, after: Plan, now: [Judged], proposed: [Judged]) -> Bool {
+  proved require is_rearranged(before, after)
+  proved require are_verdicts_of(now, before) and are_verdicts_of(proposed, after)
+  claim result == is_allowed(before, after)
+
+  for i, bed in after.beds {
+    if bed.is_built {
+      if now[i].is_sunny() and not proposed[i].is_sunny() { return false }
+    } else if proposed[i].is_misplaced() or after.is_near_another_bed(i, bed.area) {
+      return false
+    }
+  }
+
+  true
+}
+
 pub type Proposal {
   pub readonly before: Plan,
   pub readonly after: Plan,
@@ -137,16 +153,7 @@ pub fn Proposal.of(before: Plan, after: Plan) -> Proposal {
   if not only_moves_unbuilt_beds(before, after) { fail Rejection.not_allowed }
 
   (now, proposed) = (judge_all(before), judge_all(after))
-  for i, each in proposed {
-    is_fine = if each.bed.is_built {
-      each.is_sunny() or not now[i].is_sunny()
-    } else {
-      not each.is_misplaced() and not after.is_near_another_bed(i, each.bed.area)
-    }
-
-    if not is_fine { fail Rejection.not_allowed }
-  }
-
+  if not keeps_the_rules(before, after, now, proposed) { fail Rejection.not_allowed }
   if rank(proposed) >= rank(now) { fail Rejection.no_better }
   Proposal { before, after, now, proposed }
 }
