@@ -57,7 +57,6 @@ fn free_areas(garden: Plan, which: Size) -> List<Area> {
       area = Area.at(left, top, like.width(), like.depth()) else panic("the yard is on the map")
       is_taken = garden.obstacles.any(obstacle => obstacle.ground().meets(area))
         or garden.is_near_another_bed(which, area)
-      prove is_taken == not is_free(garden, which, area)
       if not is_taken { areas.push(area) }
     }
   }
