@@ -86,18 +86,13 @@ fn stands_clear(garden: Plan, which: Size) -> Bool {
   verdict.clash(garden.without_unbuilt_beds(), position) is none
 }
 
-fn Search.dimmest(edit self, area: Area, day: Size, spots: Spots) -> Int {
-  @work += area.depth() * (area.width() + 2 * spots.size)
-  @surveys[day].dimmest(area, spots)
-}
-
 pub fn Search.measured(edit self, take spots: Spots) -> Layout {
   var steps = List.filled(spots.size, sun.steps_per_day)
   for which, slot in spots {
     spot = slot else continue
     for day in 0..@surveys.size {
       if @garden.beds[which].season.has(@surveys[day].day.month) {
-        steps[which] = min(steps[which], @dimmest(spot.area, day, spots))
+        steps[which] = min(steps[which], @surveys[day].dimmest(spot.area, spots, edit @work))
       }
     }
   }
@@ -172,7 +167,7 @@ fn Search.stays_below(edit self, edit trial: Layout, moved: Size, limit: Cost) -
   for at in 0..@checks[moved].size {
     check = @checks[moved][at]
     spot = trial.spots[check.which] else continue
-    steps = @dimmest(spot.area, check.day, trial.spots)
+    steps = @surveys[check.day].dimmest(spot.area, trial.spots, edit @work)
     if steps >= trial.steps[check.which] { continue }
 
     trial.steps[check.which] = steps

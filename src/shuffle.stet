@@ -9,7 +9,7 @@ import ./survey { Spots }
 // takes a second or two. Neither depends on the clock, so the same plan always gives the same
 // layout.
 const patience = 400
-const max_work = 300_000_000
+const max_work = 700_000_000
 
 // The layout has to be settled, and it still is afterward.
 pub fn explore(edit search: Search, edit best: Layout) {

@@ -109,15 +109,17 @@ fn count_steps(lit: LitSteps) -> Int {
 pub fn Survey.on_ground(self, x: Size, y: Size) -> Int { count_steps(@ground[y][x]) }
 
 // The steps that the area's dimmest cell gets, with the beds at these spots. It's all in the yard.
-pub fn Survey.dimmest(self, area: Area, spots: Spots) -> Int {
+// `work` goes up by about the number of cells and strips that were looked at.
+pub fn Survey.dimmest(self, area: Area, spots: Spots, edit work: Int) -> Int {
   var lowest = sun.steps_per_day, row = List<LitSteps>()
   for y in area.top..=area.bottom {
+    work += area.width() + spots.size
     row.clear()
     row.extend(@ground[y][area.left..area.right + 1])
     for screen in @screens {
       spot = spots[screen.which] else continue
       strips = screen.facing[spot.quarters][y - spot.area.top + @ground.size]
-      darken(edit row, strips, spot.area.left - area.left)
+      work += darken(edit row, strips, spot.area.left - area.left)
     }
 
     for lit in row { lowest = min(lowest, count_steps(lit)) }
@@ -126,10 +128,14 @@ pub fn Survey.dimmest(self, area: Area, spots: Spots) -> Int {
   lowest
 }
 
-fn darken(edit row: [LitSteps], strips: [Strip], offset: Int) {
+// Returns the work that it took.
+fn darken(edit row: [LitSteps], strips: [Strip], offset: Int) -> Int {
+  var work = strips.size
   for strip in strips {
-    for x in max(offset + strip.low, 0)..min(offset + strip.high + 1, row.size) {
-      row[x][strip.step / 64] &= ~(u64(1) << (strip.step % 64))
-    }
+    (from, to) = (max(offset + strip.low, 0), min(offset + strip.high + 1, row.size))
+    for x in from..to { row[x][strip.step / 64] &= ~(u64(1) << (strip.step % 64)) }
+    work += max(to - from, 0)
   }
+
+  work
 }

@@ -31,10 +31,11 @@ test "wherever the unbuilt beds go, each bed gets the sun that a verdict gives i
   }
 
   days = surveys(garden)
+  var work = 0
   for which, each in after.beds {
     if not garden.yard().holds(each.area) { continue }
     in_season = days.filter(survey => each.season.has(survey.day.month))
-    expect in_season.map(survey => survey.dimmest(each.area, spots)).min()
+    expect in_season.map(survey => survey.dimmest(each.area, spots, edit work)).min()
       == judge(after, which).dimmest.steps
   }
 }
