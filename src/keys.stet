@@ -183,11 +183,11 @@ pub const help = """
   h f t b   Draw a house, a fence, a tree (♣) or a bed.
   Enter     Pick up what's under the cursor, or put it down.
   Tab       Pick up the next thing.
-  e         Edit it: size, height, months, target, trellis (#) and built (■).
+  e         Edit its size, height, months, target, trellis (#) or built.
   r x       Turn it, or remove it.
   + -       Make it taller or shorter. For a bed, that's its trellis.
   s         Suggest bright places for a bed. 1, 2 or 3 moves it there.
-  a         Arrange all the unbuilt beds. Enter takes it, and Esc drops it.
+  a         Arrange all the unbuilt beds. Enter accepts, Esc cancels.
   u         Undo.
   y         Set the yard's latitude, north, units, size and fence.
   n N       Turn north by 5°, one way or the other.
