@@ -277,3 +277,33 @@ test "a search that's stopped proposes nothing, and the next is of the plan as i
     press(program, "a\x1b\te\x1b[Ayes\ra", "Found nothing better")
   })
 }
+
+test "quitting prints her own layout of four beds, unless she has taken the proposal and kept it" {
+  set_time_limit(120s)
+  (typed, is_kept): (Str, Bool) = each(("xrusmq", false), ("\ruq", false), ("\rq", true))
+  with_plan(samples.four_beds(), () => {
+    program = open()
+    press(program, "a", "Proposal:")
+    shown = screen(program)
+      .lines()
+      .filter_map(
+        line => line.cut_text("→").1?.strip_suffix(" sunny").map(hours => Text(hours.trim()))
+      )
+    expect shown.size == 4
+    program.type_text(typed)
+    expect program.wait_for_exit(1s) == 0
+
+    printed = program.terminal_output()
+    expect printed.contains("Tomatoes, 8 ft by 4 ft: too shady") == not is_kept
+    expect (read_file("yard.json") == plan_file.encode(samples.four_beds())) == not is_kept
+
+    hours = printed.split_text("Its dimmest cell gets ")
+      .list()[1..]
+      .map(rest => Text(rest.cut_text(" on").0))
+    if is_kept {
+      expect hours == shown
+    } else {
+      expect hours == ["5.7 h", "6.3 h", "0.0 h", "0.0 h"]
+    }
+  })
+}
