@@ -1,7 +1,11 @@
 # Notes
 
 ## Open questions
-None.
+1. Should Enter take any layout that `k` can make? The ticket says that Enter takes what's shown, but
+   a kept bed can be outside the yard, on top of something or too near another bed, shade a sunny
+   built bed, or leave the layout no better. Rules 8 and 9 forbid taking those, so for now `k` shows
+   them and Enter refuses them. That includes a bed that she herself put within two cells of a built
+   or kept bed, and keeping every bed that would move.
 
 ## Rules that must always hold
 1. A bed is called sunny only if its dimmest cell meets its target on every sampled day of its season.
@@ -14,6 +18,8 @@ None.
 8. Arranging never moves or turns a built bed, or makes a sunny built bed too shady.
 9. A layout that I take is allowed and better than the one I had, and each bed gets the hours and
    verdict that the proposal showed.
+10. A bed that I keep ends up exactly where I had it, facing the same way.
+11. Keeping a bed never moves another, and my plan doesn't change until I press Enter.
 
 ## Other rules
 **The sun**
@@ -62,20 +68,31 @@ None.
   The first of these that differs decides: fewer beds outside the yard or on top of something, more
   sunny beds, fewer hours short of the targets in all, and more hours in all.
 - It proposes only an allowed layout that's better than the present one. Moving and turning just one
-  bed of the proposal, or of the present layout if it proposes none, never gives a better allowed
-  layout. Among equal layouts it leans to the one that moves the beds least. The same plan always
-  gives the same proposal.
+  bed of the proposal while no bed is kept, or of the present layout if it proposes none, never gives
+  a better allowed layout. Among equal layouts it leans to the one that moves the beds least. The
+  same plan always gives the same proposal, with no bed kept.
 - If there's no unbuilt bed, no room for them all or nothing better, it says which and changes
   nothing. No room means that it found no allowed layout, which may be for a built bed's sake.
 - The screen says when it's searching, and Esc stops it within a second. Eight beds, two with
   trellises, in a 100 by 150 ft yard with ten trees take under ten seconds.
 - The map shows the proposal with its own hours and shadows, and says that it's one. The list has
-  each bed's hours and verdict, now and as proposed, and whether it moves or turns. A bed that only
-  turns about its middle, as `r` turns it, isn't said to move. Enter takes the proposal, as one change
-  for `u`, and Esc drops it.
+  each bed's hours and verdict, now and as proposed, and whether it moves, turns or is kept. A bed
+  that only turns about its middle, as `r` turns it, isn't said to move. Enter takes the layout that's
+  shown, as one change for `u`, and Esc drops it.
 - `a` puts down what's held. During the search and the proposal, only the cursor, the keys that
-  change the view, `?`, Esc and `q` work, and Tab moves the cursor from bed to bed. Nothing of the
-  proposal is saved. Quitting drops it, and prints the sheet for her own layout.
+  change the view, `?`, Esc and `q` work, with Enter and `k` in a proposal, and Tab moves the cursor
+  from bed to bed. Nothing of the proposal is saved. Quitting drops it, and prints the sheet for her
+  own layout.
+
+**Keeping a bed**
+- In a proposal, `k` puts the bed under the cursor back as it is in her plan, or returns a kept bed to
+  its proposed place. The cursor goes to its middle, and the map and every bed's hours and verdict are
+  worked out for the layout as it then stands. There's no new search.
+- On a built bed, one that the proposal leaves as it is, or no bed, `k` says that there's nothing to keep.
+- Any beds can be kept, in any order. While the layout that's shown isn't allowed, or isn't better than
+  hers, the screen says why, and Enter changes nothing and leaves the proposal open.
+- Where a proposal's beds overlap, the one that `k` or Tab last went to is on top, so it's the one
+  that's drawn and that `k` acts on.
 
 **Saving**
 - The yard's form opens at the start for as long as the plan is the untouched starting one. Esc
