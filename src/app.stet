@@ -275,10 +275,18 @@ pub fn App.visit_next_bed(edit self, count: Int) {
 
 pub fn App.take_proposal(edit self) {
   // It's one change, from the plan that the proposal was judged against to the one that it showed.
+  // It's refused just if that layout isn't allowed or isn't better, and then the proposal stays
+  // open.
   claim if (old self).mode is :proposing(shown) {
-    old @garden == shown.before
-      and @garden == shown.after
-      and (@garden == old @garden or @past.last() is some(last) and last.value == old @garden)
+    if proposal.is_allowed(shown.before, shown.after)
+        and proposal.is_better(shown.proposed, shown.now) {
+      old @garden == shown.before
+        and @garden == shown.after
+        and @mode is :pointing
+        and (@garden == old @garden or @past.last() is some(last) and last.value == old @garden)
+    } else {
+      self == App { ..old self, notice: @notice }
+    }
   } else {
     self == old self
   }
@@ -290,8 +298,13 @@ pub fn App.take_proposal(edit self) {
     }
   }
 
-  // It's allowed and better, and the beds get the hours and verdicts that were shown.
-  claim if (old self).mode is :proposing(shown) {
+  // A proposal with no bed kept is always taken.
+  claim if (old self).mode is :proposing(shown) and shown.after == shown.found {
+    @mode is :pointing
+  }
+
+  // What's taken is allowed and better, and the beds get the hours and verdicts that were shown.
+  claim if (old self).mode is :proposing(shown) and @mode is :pointing {
     proposal.is_allowed(old @garden, @garden)
       and proposal.are_verdicts_of(shown.now, old @garden)
       and proposal.are_verdicts_of(shown.proposed, @garden)
@@ -300,6 +313,10 @@ pub fn App.take_proposal(edit self) {
 
   :proposing(offer) = @mode else return
   if offer.before != @garden { panic("the plan can't change under a proposal") }
+  if offer.flaw() is not none {
+    return @notice.add("Not taken. Change which beds are kept with k, or drop it with Esc.")
+  }
+
   @change(offer.after)
   @stop_arranging("Took the proposal. Press u to put the beds back.")
 }

@@ -1,7 +1,8 @@
 // The rules for rearranging the beds. A search may offer any layout, but only one that verdict.stet
-// shows to be allowed and better can become a Proposal.
+// shows to be allowed and better can become a Proposal. Keeping a bed can spoil that, so it's
+// judged again before it's taken.
 import ./plan { Bed, Plan }
-import ./verdict { Verdict, is_buildable, is_sunny, judge }
+import ./verdict { Clash, Verdict, is_buildable, is_sunny, judge }
 
 fn is_turned_from(bed: Bed, other: Bed, quarters: Int) -> Bool {
   (width, depth) = (other.area.width(), other.area.depth())
@@ -118,42 +119,84 @@ fn rank(beds: [Judged]) -> (Int, Int, Int, Int) {
   (beds.count(each => each.is_misplaced()), -beds.count(each => each.is_sunny()), short, -total)
 }
 
-fn keeps_the_rules(before: Plan, after: Plan, now: [Judged], proposed: [Judged]) -> Bool {
+// Why a layout can't be taken. Each Text is a bed's name.
+pub type Flaw = wont_fit(Text, Clash) | has_no_path(Text) | spoils_built_bed(Text) | no_gain
+
+pub fn Flaw.title(self) -> Text {
+  match self {
+    :wont_fit(name, :outside_the_yard) => "{name} is outside the yard"
+    :wont_fit(name, :overlaps(other)) => "{name} overlaps {other}"
+    :has_no_path(name) => "{name} is too near another bed for a path"
+    :spoils_built_bed(name) => "{name} is built, and would be too shady"
+    :no_gain => "it's no better than your own layout"
+  }
+}
+
+fn broken_rule(before: Plan, after: Plan, now: [Judged], proposed: [Judged]) -> Flaw? {
   proved require is_rearranged(before, after)
   proved require are_verdicts_of(now, before) and are_verdicts_of(proposed, after)
-  claim result == is_allowed(before, after)
+  claim (result is none) == is_allowed(before, after)
 
   for i, bed in after.beds {
     if bed.is_built {
-      if now[i].is_sunny() and not proposed[i].is_sunny() { return false }
-    } else if proposed[i].is_misplaced() or after.is_near_another_bed(i, bed.area) {
-      return false
+      if now[i].is_sunny() and not proposed[i].is_sunny() { return :spoils_built_bed(bed.name) }
+    } else if proposed[i].verdict.status is :misplaced(clash) {
+      return :wont_fit(bed.name, clash)
+    } else if after.is_near_another_bed(i, bed.area) {
+      return :has_no_path(bed.name)
     }
   }
 
-  true
+  none
 }
 
 pub type Proposal {
   pub readonly before: Plan,
+  // The search's layout.
+  pub readonly found: Plan,
+  // The layout that's shown, which has each kept bed back as it was before.
   pub readonly after: Plan,
-  // The beds in each of those plans.
+  // The beds in `before` and in `after`.
   pub readonly now: List<Judged>,
   pub readonly proposed: List<Judged>,
 }
   claim are_verdicts_of(@now, @before) and are_verdicts_of(@proposed, @after)
-  claim is_allowed(@before, @after) and is_better(@proposed, @now)
+  claim is_allowed(@before, @found) and is_rearranged(@before, @after)
+  claim if @after == @found { is_better(@proposed, @now) }
+  claim every i, bed in @after.beds { bed == @found.beds[i] or bed == @before.beds[i] }
 
 pub type Rejection = not_allowed | no_better
 
 pub fn Proposal.of(before: Plan, after: Plan) -> Proposal {
-  claim if succeeds { result.before == before and result.after == after }
+  claim if succeeds {
+    result.before == before and result.found == after and result.after == after
+  }
+
   claim if is_allowed(before, after) { never fails Rejection.not_allowed }
 
   if not only_moves_unbuilt_beds(before, after) { fail Rejection.not_allowed }
 
   (now, proposed) = (judge_all(before), judge_all(after))
-  if not keeps_the_rules(before, after, now, proposed) { fail Rejection.not_allowed }
+  if broken_rule(before, after, now, proposed) is not none { fail Rejection.not_allowed }
   if rank(proposed) >= rank(now) { fail Rejection.no_better }
-  Proposal { before, after, now, proposed }
+  Proposal { before, found: after, after, now, proposed }
+}
+
+// Whether the search moved or turned this bed.
+pub fn Proposal.can_keep(self, which: Size) -> Bool { @found.beds[which] != @before.beds[which] }
+
+pub fn Proposal.is_kept(self, which: Size) -> Bool { @after.beds[which] != @found.beds[which] }
+
+pub fn Proposal.toggle_kept(edit self, which: Size) {
+  require which < @after.beds.size
+
+  @after.beds[which] = if @is_kept(which) { @found.beds[which] } else { @before.beds[which] }
+  @proposed = judge_all(@after)
+}
+
+pub fn Proposal.flaw(self) -> Flaw? {
+  claim (result is none) == (is_allowed(@before, @after) and is_better(@proposed, @now))
+
+  if broken_rule(@before, @after, @now, @proposed) is some(flaw) { return flaw }
+  if rank(@proposed) < rank(@now) { none } else { :no_gain }
 }

@@ -90,3 +90,50 @@ test "a layout that only adds paths is no better" {
   touching = with_beds([bed("Kale", area(0, 0, 8, 4)), bed("Peas", area(0, 4, 8, 4))])
   expect outcome(touching, [touching.beds[0], bed("Peas", area(0, 6, 8, 4))]) == "no_better"
 }
+
+fn keeping(before: Plan, beds: List<Bed>, kept: [Size]) -> Proposal {
+  var offer = Proposal.of(before, Plan { ..before, beds })
+  for which in kept { offer.toggle_kept(which) }
+  offer
+}
+
+fn why_not(offer: Proposal) -> Text { offer.flaw().map(flaw => flaw.title()) else "" }
+
+test "a kept bed has to fit, and be two cells from the others" {
+  before = with_beds([bed("Herbs", area(0, 0, 4, 2)), bed("Peas", area(-9, 0, 4, 2))])
+  (top, kept, expected): (Int, Size, Str) = each(
+    (1, 0, "Herbs overlaps Peas"),
+    (3, 0, "Herbs is too near another bed for a path"),
+    (4, 0, ""),
+    (4, 1, "Peas is outside the yard"),
+  )
+
+  beds: List<Bed> = [bed("Herbs", area(12, 0, 4, 2)), bed("Peas", area(0, top, 4, 2))]
+  expect why_not(keeping(before, beds, [kept])) == expected
+  expect keeping(before, beds, [kept, kept]) == keeping(before, beds, [])
+}
+
+test "a kept trellis and a moved one mustn't make a built bed too shady between them" {
+  kale = Bed { ..built(bed("Kale", area(10, 8, 2, 2))), target: 60 }
+  before = with_beds([
+    kale,
+    bed("Beans", area(6, 0, 2, 18), :right),
+    bed("Peas", area(-900, 0, 2, 18), :left),
+  ])
+  beds: List<Bed> = [
+    kale,
+    bed("Beans", area(22, 0, 2, 18), :right),
+    bed("Peas", area(14, 0, 2, 18), :left),
+  ]
+  expect why_not(keeping(before, beds, [])) == ""
+  expect why_not(keeping(before, beds, [1])) == "Kale is built, and would be too shady"
+}
+
+test "a layout is no better if the bed that had something to gain is kept" {
+  before = with_beds([bed("Beans", area(0, 0, 8, 2), :bottom), bed("Kale", area(0, 15, 4, 2))])
+  beds: List<Bed> = [bed("Beans", area(0, 0, 8, 2), :top), bed("Kale", area(0, 16, 4, 2))]
+  expect why_not(keeping(before, beds, [1])) == ""
+  expect why_not(keeping(before, beds, [0])) == "it's no better than your own layout"
+  expect keeping(before, beds, [1, 0]).after == before
+  expect keeping(before, beds, [1, 0]).flaw() == :no_gain
+}
