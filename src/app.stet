@@ -273,6 +273,19 @@ pub fn App.visit_next_bed(edit self, count: Int) {
   @cursor = beds[@season_bed].area.middle()
 }
 
+// Puts the proposal's bed at the cursor back as she has it, or a kept one back as it was proposed.
+pub fn App.keep_picked(edit self) {
+  picked = @as_shown().picked()
+  if edit @mode is :proposing(offer) {
+    if picked is some(:bed(which)) and offer.can_keep(which) {
+      offer.toggle_kept(which)
+      @cursor = offer.after.beds[which].area.middle()
+    } else {
+      @notice = "There's nothing to keep. k keeps a bed that the proposal moves or turns."
+    }
+  }
+}
+
 pub fn App.take_proposal(edit self) {
   // It's one change, from the plan that the proposal was judged against to the one that it showed.
   // It's refused just if that layout isn't allowed or isn't better, and then the proposal stays

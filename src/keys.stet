@@ -112,6 +112,7 @@ fn while_arranging(edit state: App, key: Key, has_shift: Bool) {
     :enter => state.take_proposal()
     :escape => state.let_go()
     :tab => state.visit_next_bed(if has_shift { -1 } else { 1 })
+    :char('k') => state.keep_picked()
     else => look(edit state, key)
   }
 }

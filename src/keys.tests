@@ -339,3 +339,99 @@ test "a search that ends behind the help still says how it ended" {
   type_keys(edit state, "\r")
   expect state.page is none and state.notice.contains("no room")
 }
+
+// Puts the cursor on each of these beds in turn, and presses k.
+fn keep(edit state: App, beds: [Size]) {
+  for which in beds {
+    place = state.as_shown().garden.beds[which].area
+    state.cursor = Cell { x: place.left, y: place.top }
+    type_keys(edit state, "k")
+  }
+}
+
+fn steps_of(garden: Plan) -> List<Int> {
+  List.filled_by(garden.beds.size, i => verdict.judge(garden, i).dimmest.steps)
+}
+
+test "Enter takes the rest of a proposal as one change, with the hours worked out for it" {
+  (kept, steps): (List<Size>, List<Int>) = each(
+    ([], [87, 87, 87, 62]),
+    ([0], [53, 87, 87, 62]),
+    ([1], [73, 59, 87, 62]),
+    ([0, 1], [54, 59, 87, 62]),
+    ([1, 0], [54, 59, 87, 62]),
+  )
+
+  garden = samples.herbs_by_the_door()
+  var state = after_arranging(garden, "")
+  keep(edit state, kept)
+  expect state.garden == garden and state.past.is_empty()
+  expect state.mode is :proposing(offer)
+    and offer.now.map(judged => judged.verdict.dimmest.steps) == [54, 59, 0, 62]
+    and offer.proposed.map(judged => judged.verdict.dimmest.steps) == steps
+
+  type_keys(edit state, "\r")
+  expect steps_of(state.garden) == steps
+  for i, place in [area(15, 1, 8, 4), area(17, 12, 8, 4), area(15, 19, 8, 4), area(2, 18, 8, 4)] {
+    own = garden.beds[i]
+    expect state.garden.beds[i] == if kept.has(i) { own } else { plan.Bed { ..own, area: place } }
+  }
+
+  type_keys(edit state, "u")
+  expect state.garden == garden and state.past.is_empty()
+}
+
+test "a second k brings back the proposal as it was, and the cursor goes with the bed" {
+  var state = after_arranging(samples.herbs_by_the_door(), "")
+  proposed = copy state.mode
+  keep(edit state, [1])
+  expect state.cursor == Cell { x: 33, y: 11 } and state.mode != proposed
+  type_keys(edit state, "k")
+  expect state.cursor == Cell { x: 20, y: 13 } and state.mode == proposed
+}
+
+// The proposal leaves Herbs alone, and both moves and turns Beans.
+fn sideways_beans() -> Plan {
+  var garden = samples.herbs_by_the_door()
+  garden.beds[0].area = area(15, 1, 8, 4)
+  garden.beds[1] = plan.Bed { ..samples.may_bed("Beans", 0, 0, 4, :right), area: area(34, 8, 4, 8) }
+  garden
+}
+
+test "a kept bed faces as it did, trellis and all" {
+  var state = after_arranging(sideways_beans(), "")
+  expect state.as_shown().garden.beds[1] == samples.may_bed("Beans", 17, 12, 4, :top)
+  keep(edit state, [1])
+  type_keys(edit state, "\r")
+  expect state.garden.beds[..2] == sideways_beans().beds[..2]
+  expect state.garden.beds[2].area == area(15, 19, 8, 4)
+  expect steps_of(state.garden) == [83, 52, 87, 62]
+}
+
+test "there's nothing to keep on a bed that stays, a built bed, bare ground or a fence" {
+  proposed = after_arranging(sideways_beans(), "")
+  for (x, y) in [(15, 1), (2, 18), (35, 9), (-1, 5)] {
+    before = App { ..proposed, cursor: Cell { x, y } }
+    var state = copy before
+    type_keys(edit state, "k")
+    expect state.notice.contains("nothing to keep") and App { ..state, notice: "" } == before
+  }
+}
+
+test "k does nothing without a proposal: on a bed, with it held, or during the search" {
+  typed = each("", "\t", "a")
+  expect after_keys(with_beans(), typed).picked() == :bed(0)
+  expect after_keys(with_beans(), typed + "k") == after_keys(with_beans(), typed)
+}
+
+test "Enter refuses a layout that keeping has spoiled, until the bed is let go again" {
+  garden = samples.kale_and_beans()
+  var state = after_arranging(garden, "")
+  whole = state.as_shown().garden
+  keep(edit state, [1])
+  before = copy state
+  type_keys(edit state, "\r")
+  expect state.notice.starts_with("Not taken.") and App { ..state, notice: "" } == before
+  type_keys(edit state, "k\r")
+  expect state.garden == whole
+}

@@ -156,7 +156,7 @@ test "a change is saved before the search for places begins" {
 }
 
 test "no key but an arrow is acted on while an earlier change is unsaved" {
-  key = each("ahftbexrs1uynNvzm?p[],.<>+-\r\t ".char_list())
+  key = each("akhftbexrs1uynNvzm?p[],.<>+-\r\t ".char_list())
   with_kale(() => {
     open().type_text("\t\x1b[C{key}")
     _ = tasks.sleep(save_interval / 10)

@@ -66,9 +66,9 @@ pub fn yard_at_42(width: Int, depth: Int, beds: List<Bed>) -> Plan {
   Plan { site: Site { latitude: 4200, north: 0 }, width, depth, beds }
 }
 
-// It's 26 ft by 24, with a 6 ft fence all round.
-pub fn fenced_yard(beds: List<Bed>) -> Plan {
-  var garden = yard_at_42(26, 24, beds)
+// It has a 6 ft fence all round.
+pub fn fenced_yard(beds: List<Bed>, width: Int = 26, depth: Int = 24) -> Plan {
+  var garden = yard_at_42(width, depth, beds)
   boundary.rebuild(edit garden, 600)
   garden
 }
@@ -86,6 +86,18 @@ pub fn four_beds() -> Plan {
 // Beans is in the shade of its own trellis, and would shade Kale if it were turned round.
 pub fn kale_and_beans() -> Plan {
   yard_at_42(8, 12, [may_bed("Kale", 0, 0, 8), may_bed("Beans", 0, 8, 6, :bottom)])
+}
+
+// Only Tomatoes is too shady, but Herbs and Beans could gain some sun too.
+pub fn herbs_by_the_door() -> Plan {
+  beds: List<Bed> = [
+    may_bed("Herbs", 1, 1, 4),
+    may_bed("Beans", 30, 10, 5, :top),
+    may_bed("Tomatoes", 4, 25, 7),
+    built(may_bed("Kale", 2, 18, 4)),
+  ]
+
+  fenced_yard(beds, width: 40, depth: 30)
 }
 
 fn random_months(edit rng: random.Rng) -> Months {

@@ -220,9 +220,9 @@ test "a screen of any size can be drawn" (columns: u8, rows: u8, is_zoomed_out: 
   _ = render(edit session, edit state)
 }
 
-const any_keys: List<Text> = "a h f t b e x r s 1 2 u y n v z m ? p [ > + - 0 7 600 top jun".words()
-    .map(word => Text(word))
-  + ["\r", "\r", "\r\r\r\r\r\r\r", "\t", "\x1b\x1b", "\x7f", left, right, up, far_right, "\x1b[B"]
+const any_keys: List<Text> =
+  "a k h f t b e x r s 1 2 u y n v z m ? p [ > + - 0 7 600 top jun".words().map(word => Text(word))
+    + ["\r", "\r", "\r\r\r\r\r\r\r", "\t", "\x1b\x1b", "\x7f", left, right, up, far_right, "\x1b[B"]
 
 // Returns the state after these keys, having drawn the screen after each.
 fn after_any_keys(garden: Plan, choices: [u8]) -> App {
