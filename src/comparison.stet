@@ -61,7 +61,8 @@ pub fn draw(edit frame: Frame, state: App, offer: Proposal) {
     (now, proposed) = (offer.now[which], offer.proposed[which])
     row = heading + 1 + height * (which - first)
     frame.put(0, row, panel.listed_name(now.bed), Style { reverse: which == picked })
-    frame.put(width(offer) - column_width, row, change(now.bed, proposed.bed), Style {})
+    fate: Text = if offer.is_kept(which) { "kept" } else { change(now.bed, proposed.bed) }
+    frame.put(width(offer) - column_width, row, fate, Style {})
 
     last_row = row + height - 1
     put_verdict(edit frame, left, last_row, now.verdict)

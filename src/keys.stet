@@ -136,7 +136,7 @@ fn look(edit state: App, key: Key) {
 }
 
 // The keys that are most useful now, in two rows.
-pub fn hints(state: App) -> [Str; 2] {
+pub fn hints(state: App) -> [Text; 2] {
   if state.page is not none { return ["↑ ↓ scroll. Any other key closes this.", ""] }
   if state.form is not none {
     return [
@@ -162,8 +162,12 @@ pub fn hints(state: App) -> [Str; 2] {
       "Searching for a better layout of the unbuilt beds. Esc stops.",
       "Tab next bed  v view  z zoom  [ ] day  p play  ? help  q quit",
     ]
+    :proposing(offer) if offer.flaw() is some(flaw) => [
+      "This can't be taken: {flaw.title()}.",
+      "k keep  Esc drop  Tab next bed  v view  z zoom  [ ] day  p play  ? help  q quit",
+    ]
     :proposing(_) => [
-      "Enter takes this proposal, and Esc drops it.",
+      "Enter takes this proposal, and Esc drops it. k keeps a bed where you have it.",
       "Tab next bed  v view  z zoom  [ ] day  p play  ? help  q quit",
     ]
     :drawing(:tree, _) => [
@@ -189,6 +193,7 @@ pub const help = """
   + -       Make it taller or shorter. For a bed, that's its trellis.
   s         Suggest bright places for a bed. 1, 2 or 3 moves it there.
   a         Arrange all the unbuilt beds. Enter accepts, Esc cancels.
+  k         In a proposal, keep a bed where you have it, or let it move.
   u         Undo.
   y         Set the yard's latitude, north, units, size and fence.
   n N       Turn north by 5°, one way or the other.

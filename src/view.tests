@@ -1,6 +1,7 @@
 // A Session runs the view with no terminal.
 import ./arrange
 import ./calendar
+import ./grid
 import ./plan { Plan }
 import ./samples { area, bed, fence, house, open_yard, tree }
 
@@ -380,4 +381,67 @@ test "Tab goes from bed to bed in a proposal, and scrolls a list that's too long
 
 test "a proposal can be drawn on a screen of any size" (columns: u8, rows: u8, is_long: Bool) {
   _ = screen_from(proposing(many_beds(if is_long { 9 } else { 3 })), "\t", (columns, rows))
+}
+
+test "the hints name k during a proposal, and the help explains it" {
+  expect screen_from(proposing(samples.kale_and_beans()), "")
+    .contains("k keeps a bed where you have it.")
+  expect not screen_after(full_yard(), each("", "\t", "a")).contains("k keep")
+  expect screen_after(full_yard(), "?")
+    .contains("k         In a proposal, keep a bed where you have it, or let it move.")
+}
+
+test "the list says that a bed is kept, and has every bed's hours for the layout as it stands" {
+  state = proposing(samples.herbs_by_the_door())
+  herbs = screen_from(state, "\tk").lines().map(line => Text(line))
+  expect herbs[9].ends_with("Herbs        kept") and herbs[10].ends_with("5.4 h sunny→ 5.3 h sunny")
+  expect herbs[11].ends_with("Beans        moves") and herbs[12].ends_with("→ 8.7 h sunny")
+  expect herbs[21].starts_with("Herbs: sunny. Dimmest cell 5.3 h")
+
+  beans = screen_from(state, "\t\tk").lines().map(line => Text(line))
+  expect beans[9].ends_with("Herbs        moves") and beans[10].ends_with("→ 7.3 h sunny")
+  expect beans[11].ends_with("Beans        kept") and beans[12].ends_with("→ 5.9 h sunny")
+  expect screen_from(state, "\t\tkk") == screen_from(state, "\t\t")
+}
+
+test "the map has a kept bed in its own place, and the shade of its trellis" {
+  state = proposing(samples.herbs_by_the_door())
+  var drawn = App { ..App.new(state.as_shown().garden), cursor: grid.Cell { x: 33, y: 11 } }
+  drawn.garden.beds[1].area = area(30, 10, 8, 4)
+  for view in ["", "v", "vv<<", "z"] {
+    expect map_of(screen_from(state, "\t\tk" + view)) == map_of(screen_from(drawn, view))
+  }
+
+  // This is the third row of Herbs, whose cells had over 8 h.
+  expect screen_from(state, "\t\tk").lines()[3][2..18] == " 7".repeat(8)
+}
+
+test "all of twelve beds are listed when the last is kept, and the map goes to it" {
+  set_time_limit(120s)
+  beds =
+    List.filled_by(12, i => samples.may_bed("Bed {i + 1}", 1 + 10 * (i % 6), 26 + 8 * (i / 6), 6))
+  var state = proposing(samples.fenced_yard(beds, width: 60, depth: 40))
+  state.cursor = state.as_shown().garden.beds[11].area.middle()
+  var session = ui.Session.new((80, 24))
+  session.send_keys("k")
+  screen = render(edit session, edit state).text()
+  lines = screen.lines()
+  for i in 0..11 {
+    expect lines[9 + i].contains("Bed {i + 1} ")
+      and lines[9 + i].cut_text("→").1?.contains("h sunny") == true
+  }
+
+  expect lines[20].ends_with("Bed 12        0.0 h shady→ 0.0 h shady kept")
+  expect state.as_shown().garden.beds[11].area == area(51, 34, 8, 4)
+  expect state.cursor == grid.Cell { x: 54, y: 35 } and screen.contains("[]")
+  expect lines[21].starts_with("Bed 12: too shady.")
+}
+
+test "the screen says why a layout can't be taken, for as long as it can't" {
+  state = proposing(many_beds(3))
+  spoiled = screen_from(state, "\tk" + each("", "\r", "\r\t"))
+  expect spoiled.starts_with("Proposal: ") and spoiled.contains("won't fit→   won't fit")
+  expect spoiled.contains("This can't be taken: Bed 10 is outside the yard.")
+  expect spoiled.contains("k keep  Esc drop") and not spoiled.contains("Enter takes")
+  expect screen_from(state, "\tk\rk") == screen_from(state, "\t")
 }
