@@ -35,6 +35,8 @@ pub data App {
   is_sliding: Bool = false,
   // The bed whose season the map shows, which is the last one that was held or edited.
   season_bed: Size = 0,
+  // The bed that k or Tab last went to in a proposal. A kept bed can be under another, or cover it.
+  top_bed: Size? = none,
   // Places for the bed that's held. Any change but taking one of them clears them.
   suggestions: List<Suggestion> = [],
   page: Page? = none,
@@ -55,7 +57,17 @@ pub data App {
 
 pub fn App.new(take garden: Plan) -> App { App { cursor: garden.yard().middle(), garden } }
 
+// The thing that's over any others in its place.
+pub fn App.lifted(self) -> Pick? {
+  match @mode {
+    :holding(held) => held
+    :proposing(_) => :bed(try @top_bed)
+    :pointing | :drawing(_, _) | :searching => none
+  }
+}
+
 pub fn App.picked(self) -> Pick? {
+  if @lifted() is some(top) and top.stands_on(@garden, @cursor) { return top }
   match @mode {
     :pointing | :searching | :proposing(_) => pick.at(@garden, @cursor)
     :drawing(_, _) => none
@@ -194,6 +206,7 @@ fn App.hold(edit self, held: Pick) {
 
 pub fn App.let_go(edit self) {
   @mode = :pointing
+  @top_bed = none
   @is_sliding = false
   @suggestions.clear()
 }
@@ -271,6 +284,7 @@ pub fn App.visit_next_bed(edit self, count: Int) {
   last = beds.get(@season_bed) else return
   if last.area.has(@cursor) { @season_bed = (@season_bed + count).floor_mod(beds.size) }
   @cursor = beds[@season_bed].area.middle()
+  if @mode is :proposing(_) { @top_bed = @season_bed }
 }
 
 // Puts the proposal's bed at the cursor back as she has it, or a kept one back as it was proposed.
@@ -280,6 +294,7 @@ pub fn App.keep_picked(edit self) {
     if picked is some(:bed(which)) and offer.can_keep(which) {
       offer.toggle_kept(which)
       @cursor = offer.after.beds[which].area.middle()
+      @top_bed = which
     } else {
       @notice = "There's nothing to keep. k keeps a bed that the proposal moves or turns."
     }

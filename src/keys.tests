@@ -4,6 +4,7 @@ import ./calendar { Day, Months }
 import ./grid { Cell }
 import ./light { Daylight }
 import ./plan { Plan }
+import ./proposal
 import ./verdict
 import ./samples { area, bed, open_yard, tree }
 
@@ -434,4 +435,45 @@ test "Enter refuses a layout that keeping has spoiled, until the bed is let go a
   expect state.notice.starts_with("Not taken.") and App { ..state, notice: "" } == before
   type_keys(edit state, "k\r")
   expect state.garden == whole
+}
+
+test "a bed that's kept under another is still the one that k acts on, and Tab reaches the other" {
+  // The yard has just two places, and the proposal swaps the beds.
+  beds = [samples.may_bed("Kale", 0, 0, 8), samples.may_bed("Beans", 0, 6, 6, :bottom)]
+  garden = samples.yard_at_42(8, 10, beds)
+  kept = after_arranging(garden, "\tk")
+  expect kept.as_shown().garden.beds.all(each => each.area.has(kept.cursor))
+  expect after_arranging(garden, "\tkk") == after_arranging(garden, "\t")
+  expect after_arranging(garden, "\tk→k") == after_arranging(garden, "\t")
+  expect after_arranging(garden, "\tk\tk").as_shown().garden == garden
+}
+
+type Presses = List<Bool> where it.size <= 16
+
+test "whichever beds are kept, they're where she had them and the rest are as proposed" (
+  seed: u64,
+  presses: Presses,
+) {
+  set_time_limit(120s)
+  garden = samples.crowded_yard(seed)
+  var state = after_arranging(garden, "\t")
+  if state.mode is not :proposing(_) { return }
+  found = state.as_shown().garden
+  var expected = copy found, which = state.season_bed
+  for is_k in presses {
+    if is_k {
+      is_home = expected.beds[which] == garden.beds[which]
+      expected.beds[which] = if is_home { found.beds[which] } else { garden.beds[which] }
+    } else {
+      which = (which + 1) % garden.beds.size
+    }
+
+    type_keys(edit state, if is_k { "k" } else { "\t" })
+    expect state.as_shown().garden == expected and state.garden == garden
+    expect state.cursor == expected.beds[which].area.middle()
+  }
+
+  can_be_taken = (proposal.Proposal.of(garden, expected).after == expected) catch _ { false }
+  type_keys(edit state, "\r")
+  expect state.garden == if can_be_taken { expected } else { garden }
 }

@@ -116,9 +116,8 @@ fn tile(state: App, cell: Cell, lit: Lighting) -> Tile {
 
   if state.sketch() is some(area) and area.has(cell) { return Tile.solid("··", palette.sketch) }
 
-  // What's held is lifted over the rest.
-  shown = if held is some(thing) and thing.stands_on(state.garden, cell) {
-    held
+  shown = if state.lifted() is some(thing) and thing.stands_on(state.garden, cell) {
+    some(thing)
   } else {
     pick.standing_at(state.garden, cell)
   }

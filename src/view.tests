@@ -445,3 +445,10 @@ test "the screen says why a layout can't be taken, for as long as it can't" {
   expect spoiled.contains("k keep  Esc drop") and not spoiled.contains("Enter takes")
   expect screen_from(state, "\tk\rk") == screen_from(state, "\t")
 }
+
+test "of two beds in one place, the one that k or Tab went to is drawn and described" {
+  state = proposing(samples.kale_and_beans())
+  (beans, kale) = (screen_from(state, "\t\tk"), screen_from(state, "\t\tk\t"))
+  expect kale.contains("Kale: overlaps Beans.") and not kale.contains("#")
+  expect beans.contains("Beans: overlaps Kale.") and beans.count("#") == 8
+}
