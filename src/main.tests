@@ -278,6 +278,10 @@ test "a search that's stopped proposes nothing, and the next is of the plan as i
   })
 }
 
+fn hours_on_sheet(printed: Str) -> List<Text> {
+  printed.split_text("Its dimmest cell gets ").list()[1..].map(rest => Text(rest.cut_text(" on").0))
+}
+
 test "quitting prints her own layout of four beds, unless she has taken the proposal and kept it" {
   set_time_limit(120s)
   (typed, is_kept): (Str, Bool) = each(("xrusmq", false), ("\ruq", false), ("\rq", true))
@@ -297,13 +301,59 @@ test "quitting prints her own layout of four beds, unless she has taken the prop
     expect printed.contains("Tomatoes, 8 ft by 4 ft: too shady") == not is_kept
     expect (read_file("yard.json") == plan_file.encode(samples.four_beds())) == not is_kept
 
-    hours = printed.split_text("Its dimmest cell gets ")
-      .list()[1..]
-      .map(rest => Text(rest.cut_text(" on").0))
+    hours = hours_on_sheet(printed)
     if is_kept {
       expect hours == shown
     } else {
       expect hours == ["5.7 h", "6.3 h", "0.0 h", "0.0 h"]
     }
+  })
+}
+
+// Opens the plan, and has the beds arranged.
+fn with_herbs_proposal(scene: fn(HostProcess)) {
+  with_plan(samples.herbs_by_the_door(), () => {
+    program = open()
+    press(program, "a", "Enter takes this proposal")
+    scene(program)
+  })
+}
+
+test "the sheet has a kept bed where she had it, and the hours that the list showed" {
+  set_time_limit(120s)
+  (typed, hours): (Str, List<Text>) = each(
+    ("\tk", ["5.3 h", "8.7 h", "8.7 h", "6.2 h"]),
+    ("\tk\tk", ["5.4 h", "5.9 h", "8.7 h", "6.2 h"]),
+  )
+
+  with_herbs_proposal(program => {
+    program.type_text(typed + "\rq")
+    expect program.wait_for_exit(1s) == 0
+
+    printed = run_command("yard.json --print").stdout
+    herbs = printed.cut_text("Beans").0
+    expect herbs.contains("is 1 ft from Left fence.") and herbs.contains("is 1 ft from Top fence.")
+    expect hours_on_sheet(printed) == hours
+  })
+}
+
+test "keeping isn't saved, and lasts for one proposal" {
+  set_time_limit(120s)
+  with_herbs_proposal(program => {
+    press(program, "\t", "Herbs: sunny. Dimmest cell 8.7 h")
+    proposed = screen(program)
+    press(program, "k", "Herbs        kept")
+    _ = tasks.sleep(2 * save_interval)
+    if each(false, true) {
+      press(program, "\x1b\x1b", "a arrange")
+      press(program, "a", "Enter takes this proposal")
+      press(program, "\t", proposed)
+    }
+
+    program.type_text("q")
+    expect program.wait_for_exit(1s) == 0
+    expect program.terminal_output().contains("Tomatoes, 8 ft by 4 ft: too shady")
+    expect hours_on_sheet(program.terminal_output()) == ["5.4 h", "5.9 h", "0.0 h", "6.2 h"]
+    expect read_file("yard.json") == plan_file.encode(samples.herbs_by_the_door())
   })
 }

@@ -36,6 +36,8 @@ with Program(plan, rows=60, columns=200) as program:
         assert program.press(b"\x1b", b"u undo") < 1, "Esc has to stop the search within a second"
 
     program.press(b"a", b"Proposal")
+    program.press(b"\t", b"Dimmest")
+    program.press(b"k", b"kept")
     program.press(b"\ru", b"u undo")
     program.press(b"\t", b"Dimmest")
     program.press(b"s", b"number")
