@@ -289,6 +289,33 @@ pub fn App.visit_next_bed(edit self, count: Int) {
 
 // Puts the proposal's bed at the cursor back as she has it, or a kept one back as it was proposed.
 pub fn App.keep_picked(edit self) {
+  claim @garden == old @garden and @past == old @past
+  claim if (old self).mode is not :proposing(_) { self == old self }
+
+  // The picked bed goes to the other of its two places, and every other bed stays as it's shown.
+  claim if (old self).mode is :proposing(was) {
+    @mode is :proposing(shown)
+      and shown.before == was.before
+      and shown.found == was.found
+      and every i, bed in shown.after.beds {
+        if (old self).as_shown().picked() != :bed(i) {
+          bed == was.after.beds[i]
+        } else if was.after.beds[i] == was.before.beds[i] {
+          bed == was.found.beds[i]
+        } else {
+          bed == was.before.beds[i]
+        }
+      }
+  }
+
+  // No bed moves unless the cursor was on it, and the cursor goes along.
+  claim if (old self).mode is :proposing(was) and @mode is :proposing(shown) {
+    every i, bed in was.after.beds {
+      shown.after.beds[i] == bed
+        or (bed.area.has(old @cursor) and @cursor == shown.after.beds[i].area.middle())
+    }
+  }
+
   picked = @as_shown().picked()
   if edit @mode is :proposing(offer) {
     if picked is some(:bed(which)) and offer.can_keep(which) {

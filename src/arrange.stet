@@ -11,7 +11,7 @@ pub type Outcome = found(Proposal) | nothing_better | no_room | no_unbuilt_bed
 
 pub fn arrange(garden: Plan) -> Outcome {
   claim (result is :no_unbuilt_bed) == garden.beds.all(bed => bed.is_built)
-  claim if result is :found(offer) { offer.before == garden }
+  claim if result is :found(offer) { offer.before == garden and offer.after == offer.found }
 
   if garden.beds.all(bed => bed.is_built) { return :no_unbuilt_bed }
   var (search, bare) = Search.start(garden)

@@ -156,13 +156,16 @@ pub type Proposal {
   pub readonly found: Plan,
   // The layout that's shown, which has each kept bed back as it was before.
   pub readonly after: Plan,
-  // The beds in `before` and in `after`.
+  // The beds in each of those plans.
   pub readonly now: List<Judged>,
+  as_found: List<Judged>,
   pub readonly proposed: List<Judged>,
 }
   claim are_verdicts_of(@now, @before) and are_verdicts_of(@proposed, @after)
-  claim is_allowed(@before, @found) and is_rearranged(@before, @after)
-  claim if @after == @found { is_better(@proposed, @now) }
+  claim are_verdicts_of(@as_found, @found)
+  claim is_allowed(@before, @found) and is_better(@as_found, @now)
+  claim is_rearranged(@before, @after)
+  claim if @after == @found { @proposed == @as_found }
   claim every i, bed in @after.beds { bed == @found.beds[i] or bed == @before.beds[i] }
 
 pub type Rejection = not_allowed | no_better
@@ -179,19 +182,29 @@ pub fn Proposal.of(before: Plan, after: Plan) -> Proposal {
   (now, proposed) = (judge_all(before), judge_all(after))
   if broken_rule(before, after, now, proposed) is not none { fail Rejection.not_allowed }
   if rank(proposed) >= rank(now) { fail Rejection.no_better }
-  Proposal { before, found: after, after, now, proposed }
+  Proposal { before, found: after, after, now, as_found: proposed, proposed }
 }
 
 // Whether the search moved or turned this bed.
 pub fn Proposal.can_keep(self, which: Size) -> Bool { @found.beds[which] != @before.beds[which] }
 
-pub fn Proposal.is_kept(self, which: Size) -> Bool { @after.beds[which] != @found.beds[which] }
+pub fn Proposal.is_kept(self, which: Size) -> Bool {
+  require which < @after.beds.size
+
+  // A bed that's called kept is exactly as she had it, and any other is as the search proposed.
+  claim @after.beds[which] == if result { @before.beds[which] } else { @found.beds[which] }
+
+  @after.beds[which] != @found.beds[which]
+}
 
 pub fn Proposal.toggle_kept(edit self, which: Size) {
   require which < @after.beds.size
+  claim @before == old @before and @found == old @found
+  claim if @can_keep(which) { @is_kept(which) != (old self).is_kept(which) }
+  claim every i, bed in @after.beds { i == which or bed == (old @after).beds[i] }
 
   @after.beds[which] = if @is_kept(which) { @found.beds[which] } else { @before.beds[which] }
-  @proposed = judge_all(@after)
+  @proposed = if @after == @found { @as_found } else { judge_all(@after) }
 }
 
 pub fn Proposal.flaw(self) -> Flaw? {
