@@ -37,7 +37,8 @@ proof fn sideways_has(shape: Footprint, ray: Ray, x: Int, y: Int, scale: Int, of
   (a, b) = (shape.left * ray.down, shape.right * ray.down)
   (c, d) = (shape.top * ray.right, shape.bottom * ray.right)
 
-  // How far the point is from each corner, along the axis.
+  // How far the point is from each corner, along the axis. Here and below, both corners are spelled
+  // out for the reader, though the prover needs less.
   prove near_x * p == x * ray.down - min(a, b) * scale
   prove far_x * p == max(a, b) * scale - x * ray.down
   prove near_y * q == max(c, d) * scale - y * ray.right
