@@ -1,12 +1,5 @@
 # Notes
 
-## Open questions
-1. Should Enter take any layout that `k` can make? The ticket says that Enter takes what's shown, but
-   a kept bed can be outside the yard, on top of something or too near another bed, shade a sunny
-   built bed, or leave the layout no better. Rules 8 and 9 forbid taking those, so for now `k` shows
-   them and Enter refuses them. That includes a bed that she herself put within two cells of a built
-   or kept bed, and keeping every bed that would move.
-
 ## Rules that must always hold
 1. A bed is called sunny only if its dimmest cell meets its target on every sampled day of its season.
 2. Where shadows overlap, I lose each time step only once.
@@ -90,7 +83,8 @@
   worked out for the layout as it then stands. There's no new search.
 - On a built bed, one that the proposal leaves as it is, or no bed, `k` says that there's nothing to keep.
 - Any beds can be kept, in any order. While the layout that's shown isn't allowed, or isn't better than
-  hers, the screen says why, and Enter changes nothing and leaves the proposal open.
+  hers, the screen says why, and Enter changes nothing and leaves the proposal open. That holds even
+  where she put the kept bed there herself.
 - Where a proposal's beds overlap, the one that `k` or Tab last went to is on top, so it's the one
   that's drawn and that `k` acts on.
 
