@@ -5,6 +5,7 @@ import ./grid { Cell }
 import ./light { Daylight }
 import ./plan { Plan }
 import ./proposal
+import ./sheet
 import ./verdict
 import ./samples { area, bed, open_yard, tree }
 
@@ -476,4 +477,72 @@ test "whichever beds are kept, they're where she had them and the rest are as pr
   can_be_taken = (proposal.Proposal.of(garden, expected).after == expected) catch _ { false }
   type_keys(edit state, "\r")
   expect state.garden == if can_be_taken { expected } else { garden }
+}
+
+fn sheet_of(garden: Plan) -> Text { sheet.lines(garden).join("\n") }
+
+fn heights_of(garden: Plan) -> List<Int> { garden.obstacles.map(each => Int(each.height)) }
+
+// What the open form shows in its current row.
+fn shown_value(state: App) -> Text {
+  form = state.form else panic("no form is open")
+  form.fields()[form.row].value(form.draft)
+}
+
+// A fenced yard 40 ft wide, with Tomatoes at (left, top), and Bottom fence shortened with e.
+fn gated_yard(depth: Int, left: Int, top: Int, length: Int) -> Plan {
+  garden = samples.fenced_yard([samples.may_bed("Tomatoes", left, top, 6)], 40, depth)
+  after_keys(garden, "\t\t\t\te↓{length}\r\r\r").garden
+}
+
+test "a fence that was shortened for a gate moves with its edge, and one u brings it back" {
+  garden = gated_yard(40, 16, 25, length: 38)
+  after = after_keys(garden, "y↑↑30\r\r").garden
+  expect after.obstacles[2].area == area(-1, 30, 38, 1)
+  for text in ["too shady", "gets 0.0 h", "is 1 ft from Bottom fence"] {
+    expect sheet_of(after).contains(text)
+  }
+
+  expect after_keys(garden, "y↑↑30\r\ru").garden == garden
+}
+
+test "a typed height goes to a fence that was shortened, and leaves its gate open" {
+  garden = gated_yard(30, 16, 22, length: 38)
+  after = after_keys(garden, "y↑3\r").garden
+  expect heights_of(after) == [300, 300, 300, 300]
+  expect after.obstacles[2].area == area(-1, 30, 38, 1)
+  expect sheet_of(after).contains(": sunny") and sheet_of(after).contains("gets 10.1 h")
+  expect after_keys(garden, "y↑0\r").garden.obstacles.is_empty()
+}
+
+test "the yard's form counts the height of a fence that was shortened" {
+  garden = gated_yard(30, 16, 22, length: 38)
+  expect shown_value(after_keys(garden, "y↑")) == "6 ft"
+
+  uneven = after_keys(garden, "\t\t\t\te↑8\r").garden
+  expect shown_value(after_keys(uneven, "y↑")) == "varies"
+  expect after_keys(uneven, "y↑7\r").form is some(form)
+    and form.problem.starts_with("That lowers the 8 ft")
+    and form.draft == uneven
+}
+
+test "the yard's form takes in the pieces on both sides of a gate, but not a neighbor's fence" {
+  var garden = gated_yard(30, 28, 22, length: 19)
+  for (name, place) in [("Gate side", area(22, 30, 19, 1)), ("Neighbor", area(0, 33, 20, 1))] {
+    garden.obstacles.push(plan.Obstacle { ..samples.fence(place, 6), name })
+  }
+
+  after = after_keys(garden, "y↑↑↑50\r27\r\r").garden
+  expect [2, 4, 5].map(i => after.obstacles[i].area)
+    == [area(-1, 27, 19, 1), area(22, 27, 29, 1), area(0, 33, 20, 1)]
+  for text in ["gets 0.0 h", "is 14 ft from Right fence", "is 1 ft from Gate side"] {
+    expect sheet_of(after).contains(text)
+  }
+
+  for before in [garden, after] {
+    expect after_keys(before, "y↑↑↑20\r").form is some(form)
+      and form.problem == "That leaves no room for Gate side along the yard."
+      and form.draft == before
+    expect heights_of(after_keys(before, "y↑4\r").garden) == [400, 400, 400, 400, 400, 600]
+  }
 }
