@@ -1,0 +1,129 @@
+// These tests draw a fence in random pieces, and then type in the yard's form.
+import random
+import ./fields { Field }
+import ./samples { area }
+
+// It runs along its side from cell `from` to cell `to`.
+data Drawn { side: Side, from: Int, to: Int, thickness: Int = 1, feet: Int }
+
+fn edge_length(garden: Plan, side: Side) -> Int {
+  if side is :top | :bottom { garden.width } else { garden.depth }
+}
+
+// With `gap` cells between it and the yard.
+fn Drawn.beside(self, garden: Plan, gap: Int = 0) -> Obstacle {
+  length = @to - @from + 1
+  place = match @side {
+    :top => area(@from, -gap - @thickness, length, @thickness)
+    :bottom => area(@from, garden.depth + gap, length, @thickness)
+    :left => area(-gap - @thickness, @from, @thickness, length)
+    :right => area(garden.width + gap, @from, @thickness, length)
+  }
+
+  Obstacle { ..samples.fence(place, @feet), name: "{@side.name} from {@from}" }
+}
+
+// It may stop short of a corner, end in it or run past it, and it may be a thick wall or a post.
+fn random_piece(edit rng: random.Rng, garden: Plan, side: Side) -> Drawn {
+  corner = edge_length(garden, side)
+  from = rng.below(corner + 3) - 3
+  to = if rng.below(3) == 0 { corner } else { max(from, 0) + rng.below(8) }
+  thickness = min(rng.below(3) + 1, to - from + 1)
+  Drawn { side, from, to, thickness, feet: if rng.below(6) == 0 { rng.below(8) } else { 4 } }
+}
+
+// Returns a yard with things that are nearly pieces of its fence, and some pieces to add to it.
+fn random_drawing(seed: u64) -> (Plan, List<Drawn>) {
+  var rng = random.new(seed), pieces = List<Drawn>()
+  var garden = samples.yard_at_42(rng.below(9) + 2, rng.below(9) + 2, [])
+  for side in Side.all {
+    pieces += List.filled_by(rng.below(4), _ => random_piece(edit rng, garden, side))
+
+    corner = edge_length(garden, side)
+    whole = Drawn { side, from: -1, to: corner, feet: 9 }
+    garden.obstacles += [
+      whole.beside(garden, gap: 1),
+      whole.beside(garden, gap: -1),
+      Obstacle { ..whole.beside(garden), kind: :house },
+      Drawn { ..whole, from: 0, to: 0, thickness: 2 }.beside(garden),
+      Drawn { ..whole, from: -4, to: -1 }.beside(garden),
+      Drawn { ..whole, from: corner, to: corner + 3 }.beside(garden),
+    ]
+  }
+
+  rng.shuffle(edit pieces)
+  (garden, pieces)
+}
+
+fn fenced(garden: Plan, pieces: [Drawn]) -> Plan {
+  Plan { ..garden, obstacles: garden.obstacles + pieces.map(piece => piece.beside(garden)) }
+}
+
+test "resizing the yard takes every piece of its fence along, and nothing else" (
+  seed: u64,
+  is_width: Bool,
+) {
+  (bare, pieces) = random_drawing(seed)
+  for size in 1..=12 {
+    resized = if is_width { Plan { ..bare, width: size } } else { Plan { ..bare, depth: size } }
+    expected = pieces.map(piece => if piece.to == edge_length(bare, piece.side) {
+      Drawn { ..piece, to: edge_length(resized, piece.side) }
+    } else {
+      piece
+    })
+
+    lost = expected.first_where(piece => {
+      piece.from >= edge_length(resized, piece.side) or piece.to - piece.from + 1 < piece.thickness
+    })
+
+    field = Field.yard(if is_width { :width } else { :depth })
+    var garden = fenced(bare, pieces)
+    if lost is some(piece) {
+      field.set(edit garden, "{size}") catch refusal {
+        expect refusal.message.contains(" {piece.side.name} from {piece.from} ")
+      }
+
+      expect garden == fenced(bare, pieces)
+    } else {
+      field.set(edit garden, "{size}")
+      expect garden == fenced(resized, expected)
+    }
+  }
+}
+
+test "a typed height goes to every piece of the fence, and builds only a bare side" (seed: u64) {
+  (bare, pieces) = random_drawing(seed)
+  for feet in 0..=8 {
+    var garden = fenced(bare, pieces)
+    if pieces.any(piece => piece.feet < feet) and pieces.any(piece => piece.feet > feet) {
+      expect Field.yard(:fence).set(edit garden, "{feet}") fails _
+      continue
+    }
+
+    built = Side.all
+      .filter(side => not pieces.any(piece => piece.side == side))
+      .map(side => Drawn { side, from: -1, to: edge_length(bare, side), feet })
+    standing = pieces.map(piece => Drawn { ..piece, feet }) + built
+    expected = if feet == 0 { bare } else { fenced(bare, standing) }
+    Field.yard(:fence).set(edit garden, "{feet}")
+    expect garden.obstacles.map(each => (each.area, each.height))
+      == expected.obstacles.map(each => (each.area, each.height))
+  }
+}
+
+test "the form shows a height only if every side has a piece, and all are that tall" (seed: u64) {
+  (bare, drawn) = random_drawing(seed)
+  for count in 0..=drawn.size {
+    pieces = drawn[..count]
+    is_all_round = Side.all.all(side => pieces.any(piece => piece.side == side))
+    expected: Text = if count == 0 {
+      "none"
+    } else if is_all_round and pieces.all(piece => piece.feet == pieces[0].feet) {
+      "{pieces[0].feet} ft"
+    } else {
+      "varies"
+    }
+
+    expect Field.yard(:fence).value(fenced(bare, pieces)) == expected
+  }
+}
