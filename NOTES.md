@@ -13,6 +13,8 @@
    verdict that the proposal showed.
 10. A bed that I keep ends up exactly where I had it, facing the same way.
 11. Keeping a bed never moves another, and my plan doesn't change until I press Enter.
+12. The yard's form treats every piece of my fence alike, and never leaves one behind or builds a
+    second along it.
 
 ## Other rules
 **The sun**
@@ -32,9 +34,17 @@
   them down to the ground.
 - A trellis is part of its bed, and slides and turns with it. It's a solid screen in the months when
   it's in leaf, and casts no shade in the others.
-- The yard's form builds a fence just outside each edge, and those fences follow the edges when the
-  yard is resized. A height typed there goes to all four, and builds any that's missing. It's
-  refused if it would raise one side and lower another.
+- README.md says which fences are pieces of the yard's fence. When an edge moves, its pieces go with it.
+  When it gets longer or shorter, an end that's in a corner goes with that corner, and other ends stay.
+  A corner is the cell diagonally outside the yard's, where the form ends the sides that it builds.
+- A size that would leave a piece with nothing beside the yard is refused, naming that piece. So is one
+  that would make a piece shorter than it's thick, as it would stop being a piece and be left behind.
+- A height typed in the yard's form goes to every piece, and 0 removes them all. It builds only a side
+  that has no piece. It's refused if it would raise one piece and lower another.
+- The form shows a height only if every side has a piece and all are that tall. It shows "none" if there
+  are no pieces, and otherwise "varies".
+- Each value in a form takes effect as its row is left. So a fence that a new size brings against the
+  edge is a piece from then on, and an end that it brings into a corner follows that corner.
 
 **Beds**
 - A bed can slide anywhere, but while it's outside the yard or on a house, a fence, a trunk or another

@@ -1,7 +1,8 @@
-// The fences that run all the way along the yard's sides, just outside its edges.
+// The fence round the yard. Each side of it may be in several pieces, as it is around a gate.
 import ./grid { Area }
 import ./plan { Obstacle, Plan, Side, YardSide }
 import ./shadow { Height }
+import ./typed { Refusal }
 
 table fence_name(side: Side) -> Str {
   :top    => "Top fence"
@@ -10,20 +11,36 @@ table fence_name(side: Side) -> Str {
   :left   => "Left fence"
 }
 
+// A whole side as the form builds it, which takes in the corner cell at each end.
 fn strip(garden: Plan, side: Side) -> Area {
   side.of(Area { left: -1, top: -1, right: garden.width, bottom: garden.depth })
 }
 
+// A piece is any fence that lies outside the yard with a long side against its edge.
 fn side_of(garden: Plan, obstacle: Obstacle) -> Side? {
   if obstacle.kind is not :fence { return none }
-  Side.all.first_where(side => strip(garden, side) == obstacle.area)
+
+  area = obstacle.area
+  runs_across = area.width() >= area.depth() and area.left < garden.width and area.right >= 0
+  runs_down = area.depth() >= area.width() and area.top < garden.depth and area.bottom >= 0
+  if runs_across and area.bottom == -1 { return :top }
+  if runs_down and area.left == garden.width { return :right }
+  if runs_across and area.top == garden.depth { return :bottom }
+  if runs_down and area.right == -1 { return :left }
+  none
 }
+
+fn has_piece(garden: Plan, side: Side) -> Bool {
+  garden.obstacles.any(each => side_of(garden, each) == side)
+}
+
+pub fn has_every_side(garden: Plan) -> Bool { Side.all.all(side => has_piece(garden, side)) }
 
 pub fn heights(garden: Plan) -> List<Height> {
   garden.obstacles.filter_map(each => side_of(garden, each).map(_ => each.height))
 }
 
-// Gives them all this height, and builds any that are missing. A height of 0 removes them.
+// Gives every piece this height, and builds any side that has none. A height of 0 removes them all.
 pub fn rebuild(edit garden: Plan, height: Height) {
   claim if height > 0 and (every lower in heights(old garden) { lower <= height }) {
     garden.is_raised_from(old garden)
@@ -33,6 +50,17 @@ pub fn rebuild(edit garden: Plan, height: Height) {
   claim if height > 0 {
     every before in (old garden).obstacles {
       any after in garden.obstacles { after.name == before.name and after.area == before.area }
+    }
+  }
+
+  // No piece is passed over, and nothing is built along a side that had one.
+  claim every each in garden.obstacles {
+    if side_of(garden, each) is not none { height > 0 and each.height == height }
+  }
+
+  claim every i, each in garden.obstacles {
+    if i >= (old garden).obstacles.size {
+      side_of(garden, each) is some(side) and not has_piece(old garden, side)
     }
   }
 
@@ -59,11 +87,46 @@ pub fn rebuild(edit garden: Plan, height: Height) {
   }
 }
 
-// Resizes the yard, and keeps these fences on its edges.
-pub fn resize(edit garden: Plan, width: YardSide, depth: YardSide) {
-  sides = garden.obstacles.map(each => side_of(garden, each))
-  (garden.width, garden.depth) = (width, depth)
-  for i, found in sides {
-    if found is some(side) { garden.obstacles[i].area = strip(garden, side) }
+// Where a piece goes when the yard gets this size. It moves with its edge, and an end that's in a
+// corner moves with that. Only the right and bottom edges ever move.
+fn refitted(garden: Plan, piece: Area, side: Side, width: YardSide, depth: YardSide) -> Area? {
+  (wider, deeper) = (width - garden.width, depth - garden.depth)
+  across = piece.width() + if piece.right == garden.width { wider } else { 0 }
+  down = piece.depth() + if piece.bottom == garden.depth { deeper } else { 0 }
+  match side {
+    :top => Area.at(piece.left, piece.top, across, piece.depth())
+    :bottom => Area.at(piece.left, depth, across, piece.depth())
+    :left => Area.at(piece.left, piece.top, piece.width(), down)
+    :right => Area.at(width, piece.top, piece.width(), down)
   }
+}
+
+// Resizes the yard, and keeps every piece on its edge.
+pub fn resize(edit garden: Plan, width: YardSide, depth: YardSide) {
+  claim if fails { garden == old garden }
+  claim if succeeds {
+    garden == Plan { ..old garden, width, depth, obstacles: garden.obstacles }
+      and garden.obstacles.size == (old garden).obstacles.size
+  }
+
+  // No piece is left behind, and nothing else moves.
+  claim if succeeds {
+    every i, before in (old garden).obstacles {
+      if side_of(old garden, before) is some(side) {
+        side_of(garden, garden.obstacles[i]) == side
+      } else {
+        garden.obstacles[i] == before
+      }
+    }
+  }
+
+  var after = Plan { ..garden, width, depth }
+  for i, piece in garden.obstacles {
+    side = side_of(garden, piece) else continue
+    refusal = Refusal { message: "That leaves no room for {piece.name} along the yard." }
+    after.obstacles[i].area = refitted(garden, piece.area, side, width, depth) else fail refusal
+    if side_of(after, after.obstacles[i]) != side { fail refusal }
+  }
+
+  garden = after
 }

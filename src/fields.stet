@@ -24,20 +24,24 @@ fn YardField.value(self, garden: Plan) -> Text {
     :units => garden.units.name
     :width => garden.units.length(garden.width)
     :depth => garden.units.length(garden.depth)
-    :fence => match boundary.heights(garden) {
-      [] => "none"
-      [a, b, c, d] if a == b and b == c and c == d => garden.units.height(a)
-      else => "varies"
-    }
+    :fence => fence_value(garden)
   }
 }
 
-// A height that would raise one side and lower another is refused. She'd expect more shade from it,
-// and could get less.
+fn fence_value(garden: Plan) -> Text {
+  pieces = boundary.heights(garden)
+  first = pieces.first() else return "none"
+  is_even = boundary.has_every_side(garden) and pieces.all(piece => piece == first)
+  if is_even { garden.units.height(first) } else { "varies" }
+}
+
+// A height that would raise one piece and lower another is refused. She'd expect more shade from
+// it, and could get less.
 fn set_fence(edit garden: Plan, text: Str) {
   height = if typed.means_none(text) { 0 } else { typed.height(text, garden.units) }
-  sides = boundary.heights(garden)
-  if sides.any(side => side < height) and sides.first_where(side => side > height) is some(taller) {
+  pieces = boundary.heights(garden)
+  if pieces.any(piece => piece < height)
+      and pieces.first_where(piece => piece > height) is some(taller) {
     fail Refusal {
       message: "That lowers the {garden.units.height(taller)} side. Edit each side with e.",
     }
@@ -228,7 +232,7 @@ pub fn Field.value(self, garden: Plan) -> Text {
 }
 
 // Whether this field is a height, and the text is one at least as great. For the yard's fence, it
-// has to reach the tallest side.
+// has to reach the tallest piece.
 spec fn Field.is_raised_by(self, garden: Plan, text: Str) -> Bool {
   height = garden.units.parse_height(text) else return false
   match self {
@@ -248,7 +252,7 @@ pub fn Field.set(self, edit garden: Plan, text: Str) {
   // A greater height is accepted, and `light.taller_never_adds_sun` applies to it.
   claim if @is_raised_by(old garden, text) { succeeds and garden.is_raised_from(old garden) }
 
-  // A height that's accepted, and raises any side of the yard's fence, lowers nothing.
+  // A height that's accepted, and raises any piece of the yard's fence, lowers nothing.
   claim if succeeds and self is :yard(:fence) and not typed.means_none(text) {
     if (old garden).units.parse_height(text) is some(height)
         and any lower in boundary.heights(old garden) { lower < height } {

@@ -61,7 +61,12 @@ test "a value can be typed back as it's shown, and text that's refused changes n
   for subject in [Subject.thing(:obstacle(0)), Subject.thing(:bed(0)), Subject.yard] {
     for field in subject.fields(garden) {
       var retyped = copy garden, spoiled = copy garden
-      field.set(edit retyped, field.value(garden))
+      if field is :yard(:fence) and field.value(garden) == "varies" {
+        expect field.set(edit retyped, "varies") fails Refusal { .. }
+      } else {
+        field.set(edit retyped, field.value(garden))
+      }
+
       expect field.value(retyped) == field.value(garden)
       field.set(edit spoiled, junk) catch _ { expect spoiled == garden }
     }
