@@ -546,3 +546,31 @@ test "the yard's form takes in the pieces on both sides of a gate, but not a nei
     expect heights_of(after_keys(before, "y↑4\r").garden) == [400, 400, 400, 400, 400, 600]
   }
 }
+
+// Draws Beans at (16, 10) for Apr-Sep, with a trellis on the bottom and these months typed for it.
+fn trellised_beans(months: Str) -> Plan {
+  typed = "←←←↑↑↑↑b\rBeans\r8\r4\r\r\rbottom\r\r{months}\r\r"
+  after_keys(samples.yard_at_42(40, 30, []), typed).garden
+}
+
+const to_winter = "\te↓↓↓Oct-Mar\r\r\r\r"
+const trellis_line = "A trellis 7 ft tall stands along its south side (bottom on the map)"
+
+test "a trellis's months follow its bed's season, and one u brings back both" {
+  garden = trellised_beans("")
+  expect garden.beds[0].area == area(16, 10, 8, 4) and sheet_of(garden).contains("gets 0.2 h")
+  expect shown_value(after_keys(garden, to_winter)) == "Oct-Mar"
+
+  printed = sheet_of(after_keys(garden, to_winter + "\r\r").garden)
+  for text in ["too shady", "gets 0.0 h", "{trellis_line}."] { expect printed.contains(text) }
+  expect after_keys(garden, to_winter + "\r\ru").garden == garden
+}
+
+test "a trellis keeps months of its own, and the sheet gives them" {
+  garden = trellised_beans("Jun-Aug")
+  expect shown_value(after_keys(garden, to_winter)) == "Jun-Aug"
+
+  printed = sheet_of(after_keys(garden, to_winter + "\r\r").garden)
+  expect printed.contains(": sunny") and printed.contains("gets 8.9 h")
+  expect printed.contains("{trellis_line}, in leaf Jun-Aug.")
+}
