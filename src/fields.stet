@@ -1,5 +1,6 @@
 // The values in a plan that a form shows and changes.
 import ./boundary
+import ./calendar { Month }
 import ./grid { Area }
 import ./pick { Pick }
 import ./plan { Bed, Crown, Obstacle, Plan, Trellis }
@@ -245,6 +246,17 @@ spec fn Field.is_raised_by(self, garden: Plan, text: Str) -> Bool {
   }
 }
 
+// Whether a trellis that was in leaf for just its bed's season still is, and any other has the
+// months that it had.
+spec fn keeps_its_leaves(before: Bed, after: Bed) -> Bool {
+  was = before.trellis else return true
+  now = after.trellis else return true
+  was_in_step = every month: Month { was.leaves.has(month) == before.season.has(month) }
+  every month: Month {
+    now.leaves.has(month) == if was_in_step { after.season.has(month) } else { was.leaves.has(month) }
+  }
+}
+
 pub fn Field.set(self, edit garden: Plan, text: Str) {
   // If the text is refused, the plan is left as it was.
   claim if fails { garden == old garden }
@@ -258,6 +270,11 @@ pub fn Field.set(self, edit garden: Plan, text: Str) {
         and any lower in boundary.heights(old garden) { lower < height } {
       garden.is_raised_from(old garden)
     }
+  }
+
+  // Only typing a trellis's months can part them from its bed's season.
+  claim every i, before in (old garden).beds {
+    self == :bed(i, :trellis_leaves) or keeps_its_leaves(before, garden.beds[i])
   }
 
   match self {

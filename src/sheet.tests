@@ -1,4 +1,5 @@
 import ./boundary
+import ./calendar { Months }
 import ./units
 import ./samples { area, bed, fence, house, open_yard }
 
@@ -144,4 +145,17 @@ test "a neighbor's house isn't measured to, and nor is a fence behind it" {
   obstacles = [house(area(26, 0, 30, 18), 14), fence(area(80, 0, 1, 18), 4)]
   sheet = lines(Plan { ..open_yard(), obstacles, beds: [bed("Kale", area(15, 2, 8, 4))] })
   expect sheet[4] == "  Its 4 ft east side (right on the map) is 1 ft from the yard's edge."
+}
+
+test "the sheet gives a trellis's months just where they differ from its bed's season" (
+  season: Months,
+  other: Months,
+) {
+  for leaves in [season, other, Months { first: :jan, last: :dec }] {
+    trellis = plan.Trellis { side: :top, height: 700, leaves }
+    beans = Bed { ..bed("Beans", area(3, 2, 2, 1)), season, trellis }
+    months: Text = if leaves.days() == season.days() { "" } else { ", in leaf {leaves.title()}" }
+    expect lines(Plan { ..open_yard(), beds: [beans] })[6]
+      == "  A trellis 7 ft tall stands along its north side (top on the map){months}."
+  }
 }
