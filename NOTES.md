@@ -34,6 +34,9 @@
   them down to the ground.
 - A trellis is part of its bed, and slides and turns with it. It's a solid screen in the months when
   it's in leaf, and casts no shade in the others.
+- When a bed's season changes, a trellis whose months were the same as the old season takes the new one.
+  Any other keeps its own. The sheet gives a trellis's months where they differ from the season. Two
+  whole years, such as Jan-Dec and Apr-Mar, are the same months.
 - README.md says which fences are pieces of the yard's fence. When an edge moves, its pieces go with it.
   When it gets longer or shorter, an end that's in a corner goes with that corner, and other ends stay.
   A corner is the cell diagonally outside the yard's, where the form ends the sides that it builds.

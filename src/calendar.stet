@@ -30,6 +30,13 @@ pub fn Months.has(self, month: Month) -> Bool {
   }
 }
 
+// A whole year has the same months whichever one it starts with.
+pub fn Months.is_same_as(self, other: Months) -> Bool {
+  claim result == every month: Month { @has(month) == other.has(month) }
+
+  Month.all.all(month => @has(month) == other.has(month))
+}
+
 pub fn Months.title(self) -> Text {
   if @first == @last { @first.title } else { "{@first.title}-{@last.title}" }
 }

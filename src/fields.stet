@@ -163,7 +163,14 @@ fn BedField.set(self, edit bed: Bed, system: Units, text: Str) {
     :name => bed.name = typed.name(text)
     :width => bed.area = resized(bed.area, typed.length(text, system), bed.area.depth())
     :depth => bed.area = resized(bed.area, bed.area.width(), typed.length(text, system))
-    :season => bed.season = typed.months(text)
+    :season => {
+      season = typed.months(text)
+      if edit bed.trellis is some(found) and found.leaves.is_same_as(bed.season) {
+        found.leaves = season
+      }
+
+      bed.season = season
+    }
     :target => bed.target = typed.target(text)
     :trellis => {
       before = bed.trellis
@@ -253,7 +260,8 @@ spec fn keeps_its_leaves(before: Bed, after: Bed) -> Bool {
   now = after.trellis else return true
   was_in_step = every month: Month { was.leaves.has(month) == before.season.has(month) }
   every month: Month {
-    now.leaves.has(month) == if was_in_step { after.season.has(month) } else { was.leaves.has(month) }
+    now.leaves.has(month)
+      == if was_in_step { after.season.has(month) } else { was.leaves.has(month) }
   }
 }
 

@@ -80,6 +80,8 @@ fn furnished_yard() -> Plan {
     beds: [bed("Kale", area(0, 8, 2, 2)), bed("Beans", area(16, 0, 8, 4), trellis: :left)],
   }
 
+  // With months of its own, the trellis doesn't follow the season.
+  Field.bed(1, :trellis_leaves).set(edit garden, "Jun-Aug")
   boundary.rebuild(edit garden, 400)
   garden
 }
@@ -139,4 +141,13 @@ test "a side that's missing is built again, and a height between two sides' is r
 
   YardField.fence.set(edit garden, each("4", "8"))
   expect garden.obstacles.size == 4 and YardField.fence.value(garden) != "varies"
+}
+
+test "a trellis that's in leaf all year follows a whole year's season, whenever that starts" {
+  var garden = Plan { ..open_yard(), beds: [bed("Beans", area(0, 0, 8, 4), trellis: :top)] }
+  Field.bed(0, :trellis_leaves).set(edit garden, "all")
+  Field.bed(0, :season).set(edit garden, "Apr-Mar")
+  expect Field.bed(0, :trellis_leaves).value(garden) == "Jan-Dec"
+  Field.bed(0, :season).set(edit garden, "May-Sep")
+  expect Field.bed(0, :trellis_leaves).value(garden) == "May-Sep"
 }

@@ -158,7 +158,9 @@ fn bed_lines(garden: Plan, bed: Bed, judged: Verdict) -> List<Text> {
 
   if bed.trellis is some(trellis) {
     height = garden.units.height(trellis.height)
-    lines.push("A trellis {height} tall stands along its {side_title(garden, trellis.side)}.")
+    var line = "A trellis {height} tall stands along its {side_title(garden, trellis.side)}"
+    if not trellis.leaves.is_same_as(bed.season) { line.add(", in leaf {trellis.leaves.title()}") }
+    lines.push("{line}.")
   }
 
   needs = "It needs {sun.hours(bed.target)} a day, {bed.season.title()}."
