@@ -159,3 +159,12 @@ test "the sheet gives a trellis's months just where they differ from its bed's s
       == "  A trellis 7 ft tall stands along its north side (top on the map){months}."
   }
 }
+
+test "a fence that's as near as a house's wall isn't behind it, even if it was drawn later" {
+  (top, tape): (Int, Str) = each((-20, "3 ft from Top fence."), (-19, "53 ft from Bottom fence."))
+  var garden = samples.yard_at_42(40, 60, [samples.may_bed("Kale", 4, 3, 6)])
+  garden.obstacles.push(house(area(10, top, 20, 20), 20))
+  boundary.rebuild(edit garden, 600)
+  expect lines(garden)[4].ends_with(" is 4 ft from Left fence.")
+  expect lines(garden)[5].ends_with(" is {tape}")
+}
