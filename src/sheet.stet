@@ -54,6 +54,13 @@ spec fn Tape.can_be_laid(self, garden: Plan, bed: Area) -> Bool {
     and (every other in garden.obstacles { not is_wall_within(other, bed, @side, @cells - 1) })
 }
 
+// Whether a fence is this far straight out from this side, with no fence or house that's nearer.
+spec fn reaches_fence(garden: Plan, bed: Area, side: Side, cells: Int) -> Bool {
+  (any wall in garden.obstacles {
+    wall.kind is :fence and is_wall_within(wall, bed, side, cells)
+  }) and (every other in garden.obstacles { not is_wall_within(other, bed, side, cells - 1) })
+}
+
 // The cells between this side of the bed and the wall, if a tape that's square to the side meets
 // it.
 fn gap(bed: Area, side: Side, wall: Area) -> Size? {
@@ -106,12 +113,26 @@ fn tape_from(garden: Plan, bed: Area, side: Side) -> Tape {
 
 // The shorter tape from either side, except that one to a fence is used if there is one.
 fn measure(garden: Plan, bed: Area, sides: [Side; 2]) -> Tape {
+  // No fence that a tape could reach is passed over, but for one that's as near or nearer.
+  claim every side in sides {
+    every cells: Size {
+      if reaches_fence(garden, bed, side, cells) { result.is_to_fence() and result.cells <= cells }
+    }
+  }
+
   (first, second) = (tape_from(garden, bed, sides[0]), tape_from(garden, bed, sides[1]))
   if (not second.is_to_fence(), second.cells) < (not first.is_to_fence(), first.cells) {
     second
   } else {
     first
   }
+}
+
+// The order in which things were drawn never changes a distance, or the side that it's taken from.
+pub proof fn order_is_ignored(one: Plan, other: Plan, bed: Area, sides: [Side; 2]) {
+  require one.yard() == other.yard(), is_permutation(one.obstacles, other.obstacles)
+  claim measure(one, bed, sides).side == measure(other, bed, sides).side
+  claim measure(one, bed, sides).cells == measure(other, bed, sides).cells
 }
 
 // The two tapes that place a bed, across the map and down it.
