@@ -62,6 +62,9 @@
 - A bed is measured once across the map and once down it, to the nearest fence that's straight out
   from it and not behind a house. If there's none, it's measured to the nearest house in the yard or
   edge of the yard. A tape may cross another bed, or pass a trunk.
+- A fence that's exactly as near as a house's wall isn't behind that house. The order in which things
+  were drawn never changes a distance, or the side that it's taken from. Of two fences that are equally
+  near on one side, the sheet names the one that was drawn first.
 - A bed isn't built until its form says so, and nor is one in an older plan. The list of beds and the
   sheet mark a built bed. It can still be slid, turned and edited, but `s` only says that it's built.
 

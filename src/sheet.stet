@@ -89,11 +89,18 @@ fn gap_to_edge(bed: Area, side: Side, yard: Area) -> Int {
 fn tape_from(garden: Plan, bed: Area, side: Side) -> Tape {
   claim result.side == side and result.ends_at(garden, bed)
   claim if garden.yard().holds(bed) { result.can_be_laid(garden, bed) }
+  claim result.is_to_fence() or result.cells <= gap_to_edge(bed, side, garden.yard())
+  claim every cells: Size {
+    if reaches_fence(garden, bed, side, cells) { result.is_to_fence() and result.cells == cells }
+  }
 
   to_edge = Tape { side, cells: gap_to_edge(bed, side, garden.yard()), wall: none }
   var tape = to_edge
   for at, obstacle in garden.obstacles {
     invariant tape.side == side and tape.ends_at(garden, bed)
+    invariant if tape.wall is some(wall) {
+      garden.obstacles.has(wall) and is_wall_within(wall, bed, side, tape.cells)
+    }
 
     invariant if tape.wall is none {
       every passed in garden.obstacles[..at] {
@@ -101,9 +108,20 @@ fn tape_from(garden: Plan, bed: Area, side: Side) -> Tape {
       }
     }
 
-    if obstacle.kind is not :tree(_)
-        and gap(bed, side, obstacle.area) is some(cells)
-        and (tape.wall is none or cells < tape.cells) {
+    invariant every passed in garden.obstacles[..at] {
+      not is_wall_within(passed, bed, side, tape.cells - 1)
+    }
+
+    invariant tape.is_to_fence() or every passed in garden.obstacles[..at] {
+      passed.kind is not :fence or not is_wall_within(passed, bed, side, tape.cells)
+    }
+
+    if obstacle.kind is :tree(_) { continue }
+    cells = gap(bed, side, obstacle.area) else continue
+
+    // A fence that's exactly as near as a house's wall isn't behind that house.
+    if tape.wall is none
+        or (cells, obstacle.kind is not :fence) < (tape.cells, not tape.is_to_fence()) {
       tape = Tape { side, cells, wall: obstacle }
     }
   }
@@ -130,9 +148,25 @@ fn measure(garden: Plan, bed: Area, sides: [Side; 2]) -> Tape {
 
 // The order in which things were drawn never changes a distance, or the side that it's taken from.
 pub proof fn order_is_ignored(one: Plan, other: Plan, bed: Area, sides: [Side; 2]) {
-  require one.yard() == other.yard(), is_permutation(one.obstacles, other.obstacles)
+  require one.yard() == other.yard(), one.yard().holds(bed)
+  require is_permutation(one.obstacles, other.obstacles)
   claim measure(one, bed, sides).side == measure(other, bed, sides).side
   claim measure(one, bed, sides).cells == measure(other, bed, sides).cells
+
+  same_tape(one, other, bed, sides[0])
+  same_tape(one, other, bed, sides[1])
+}
+
+proof fn same_tape(one: Plan, other: Plan, bed: Area, side: Side) {
+  require one.yard() == other.yard(), one.yard().holds(bed)
+  require is_permutation(one.obstacles, other.obstacles)
+
+  spec first = tape_from(one, bed, side)
+  spec second = tape_from(other, bed, side)
+  claim first.is_to_fence() == second.is_to_fence() and first.cells == second.cells
+
+  prove if first.is_to_fence() { reaches_fence(other, bed, side, first.cells) }
+  prove if second.is_to_fence() { reaches_fence(one, bed, side, second.cells) }
 }
 
 // The two tapes that place a bed, across the map and down it.
