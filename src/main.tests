@@ -357,3 +357,11 @@ test "keeping isn't saved, and lasts for one proposal" {
     expect read_file("yard.json") == plan_file.encode(samples.herbs_by_the_door())
   })
 }
+
+test "both kinds of Backspace correct a fence's height" {
+  backspace = each("\x7f", "\x08")
+  scenarios.run(main, autostart: false, () => {
+    open().type_text("\r\r\r\r\r5{backspace}6\r")
+    expect is_saved(`"height": 600`)
+  })
+}
