@@ -452,3 +452,12 @@ test "of two beds in one place, the one that k or Tab went to is drawn and descr
   expect kale.contains("Kale: overlaps Beans.") and not kale.contains("#")
   expect beans.contains("Beans: overlaps Kale.") and beans.count("#") == 8
 }
+
+test "whatever was pressed before, Ctrl-H does just what the other Backspace does" (
+  choices: Choices,
+) {
+  set_time_limit(120s)
+  start = each("", "e", "\t", "h", "?", "a", "y5", "\tePeas", "\t\te5", "\t\t\t\te5", "b\r5")
+  typed = start + choices.first_items(3).map(choice => any_keys[choice % any_keys.size]).join("")
+  expect state_after(typed + "\x08") == state_after(typed + "\x7f")
+}
