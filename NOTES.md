@@ -27,6 +27,7 @@
 - A typed length is at most 500 cells and a height 1,000. The map ends 1,000 cells from the yard's corner.
 - Months are names or numbers, and a run of them needs a dash or "to". A latitude is in decimal
   degrees. Anything else is refused, and never partly read.
+- Ctrl-H is Backspace everywhere. In a form, either erases the last character that was typed.
 - Everything lines up with the map's grid, and the ground is flat. North can point any way.
 - A house or a fence is a solid block with a flat top, and a fence is drawn one cell thick.
 - A tree is a trunk one cell thick, and an eight-sided crown from its lowest branches to its top.

@@ -1,6 +1,6 @@
 // Lays out the screen.
 import extra/term_ui as ui
-import extra/tui { Run, Style }
+import extra/tui { Event, Run, Style }
 import ./app { App }
 import ./comparison
 import ./dialogs
@@ -17,6 +17,11 @@ const step_time = 80ms
 
 pub data Pictures { map: Picture = Picture.new(), panel: Picture = Picture.new() }
 
+// Some terminals send Ctrl-H for Backspace.
+fn with_one_backspace(event: Event) -> Event {
+  if event is :key(:char('h'), :ctrl) { :key(:backspace, :plain) } else { event }
+}
+
 // This runs several times for each key, so the sun is only worked out inside a canvas, which is
 // painted once. Any key but an arrow counts as slow, since it may take seconds in a large yard.
 pub fn show(edit state: App, edit pictures: Pictures, before_slow_key: fn(edit App)) {
@@ -26,7 +31,7 @@ pub fn show(edit state: App, edit pictures: Pictures, before_slow_key: fn(edit A
       return true
     }
 
-    :key(key, mods) = event else return false
+    :key(key, mods) = with_one_backspace(event) else return false
     if mods.has_ctrl or keys.is_for_page(state, key) { return false }
     if not keys.is_arrow(key) { before_slow_key(edit state) }
     keys.press(edit state, key, mods.has_shift)
