@@ -32,14 +32,15 @@ class Program:
         self.process.kill()
         os.close(self.keyboard)
 
-    def press(self, keys, expected):
+    def press(self, keys, expected, patience=300):
         """Returns the seconds that it took for the screen to show what's expected."""
         start, screen = time.monotonic(), b""
 
         # Ctrl-L redraws the whole screen, where a key alone sends only the cells that change.
         os.write(self.keyboard, keys + b"\x0c")
         while expected not in screen:
-            assert select.select([self.keyboard], [], [], 300)[0], f"{keys} didn't show {expected}"
+            is_ready = select.select([self.keyboard], [], [], patience)[0]
+            assert is_ready, f"{keys} didn't show {expected}"
             screen += os.read(self.keyboard, 65536)
 
         seconds = time.monotonic() - start
