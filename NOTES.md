@@ -5,7 +5,8 @@
 2. Where shadows overlap, I lose each time step only once.
 3. Making something taller never adds sun anywhere.
 4. Shadows fall where the real sun would put them, for my latitude and my north.
-5. A suggested place is free to build on, and has the sun that it promises, with my trellis counted.
+5. A suggested place is free to build on, and has the sun that it promises, with my trellis counted, in
+   my plan as it then stands.
 6. If I measure from the fence as the sheet says, the bed ends up where it is on the map.
 7. My drawing is never lost or overwritten without a word.
 8. Arranging never moves or turns a built bed, or makes a sunny built bed too shady.
@@ -60,6 +61,9 @@
   worst day, and then by how near they are to the bed. They keep the bed turned as it is, leave two
   cells to walk on between beds, and may be too shady if nowhere is bright enough. A place is passed
   over if its trellis would make another bed too shady, even one that it's shading already.
+- Keys that follow `s` wait up to half a second for its places. After that the screen says that it's
+  searching, and only the keys that change the view, `?`, Esc, `q` and Ctrl-C work. The last three take
+  under a second. A stopped search changes nothing, so a bed that was held still is.
 - A bed is measured once across the map and once down it, to the nearest fence that's straight out
   from it and not behind a house. If there's none, it's measured to the nearest house in the yard or
   edge of the yard. A tape may cross another bed, or pass a trunk.

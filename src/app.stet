@@ -37,6 +37,8 @@ pub data App {
   season_bed: Size = 0,
   // The bed that k or Tab last went to in a proposal. A kept bed can be under another, or cover it.
   top_bed: Size? = none,
+  // The bed whose places are being searched for. Nothing else changes until they're found.
+  suggesting_for: Size? = none,
   // Places for the bed that's held. Any change but taking one of them clears them.
   suggestions: List<Suggestion> = [],
   page: Page? = none,
@@ -229,13 +231,25 @@ pub fn App.hold_next(edit self, count: Int) {
   @hold(things[next.floor_mod(things.size)])
 }
 
+pub fn App.is_suggesting(self) -> Bool { @suggesting_for is not none }
+
+// background.stet sees which bed it is, and runs the search.
 pub fn App.suggest_places(edit self) {
   some(:bed(which)) =
     @picked() else return @notice.add("Pick up a bed first, with Tab, or draw one with b.")
   bed = @garden.beds[which]
   if bed.is_built { return @notice.add("{bed.name} is already built.") }
+  @suggesting_for = which
+}
+
+pub fn App.stop_suggesting(edit self) { @suggesting_for = none }
+
+pub fn App.finish_suggesting(edit self, take places: List<Suggestion>) {
+  claim @garden == old @garden and @past == old @past
+
+  which = @suggesting_for.take() else panic("places are only found while they're wanted")
   @hold(:bed(which))
-  @suggestions = suggest.suggest(@garden, which)
+  @suggestions = places
   if @suggestions.is_empty() {
     @notice = "No place has room for it and a path, without shading another bed."
   }
@@ -268,6 +282,12 @@ pub fn App.finish_search(edit self, take outcome: Outcome) {
       @stop_arranging("Found no room for them all, with paths and without shading a built bed.")
     :no_unbuilt_bed => @stop_arranging("There's no bed to move. Only unbuilt beds are arranged.")
   }
+}
+
+// After a panic in either search.
+pub fn App.abandon_search(edit self) {
+  if @is_suggesting() { @stop_suggesting() } else { @let_go() }
+  @notice = "The search failed, and nothing was changed."
 }
 
 // What the screen shows, which is the proposal's layout while there is one.

@@ -1,67 +1,93 @@
-// Runs the search for a layout on another thread, so that the screen keeps answering keys.
+// Runs the searches on another thread, so that the screen keeps answering keys.
 import cores
 import tasks { Notify }
 import ./app { App }
 import ./arrange { Outcome }
 import ./plan { Plan }
+import ./suggest { Suggestion }
 
 // The view has to be drawn again when this is woken.
 pub const answered = Notify.new()
 
 const asked = Notify.new()
 
-pub type Progress = running | ended(Outcome) | crashed
+// The screen waits this long for a bed's places, so a key that's typed straight after s usually has
+// them to act on. It leaves time to say that it's searching, or to stop, within a second.
+const patience = 500ms
 
-// The plan that the screen is waiting to have arranged.
-pub type Request { garden: Plan? = none, progress: Progress = :running }
+pub type Question = layout(Plan) | places(Plan, which: Size)
 
-pub shared port Requests = Request { ask, unanswered, answer }
+pub type Progress = running | arranged(Outcome) | suggested(List<Suggestion>) | crashed
+
+// What the screen is waiting for.
+pub type Request { question: Question? = none, latest: Progress = :running }
+
+pub shared port Requests = Request { ask, progress, unanswered, answer }
 
 pub fn Request.new() -> Request { Request {} }
 
-// Asking for another plan, or for none, stops the search that's running.
-fn Request.ask(edit self, garden: Plan?) -> Progress {
-  if garden != @garden {
-    self = Request { garden }
-    asked.wake_all()
-  }
-
-  @progress
+// Asking another question, or none, stops the search that's running. Returns false if it's the
+// same.
+fn Request.ask(edit self, question: Question?) -> Bool {
+  if question == @question { return false }
+  self = Request { question }
+  asked.wake_all()
+  true
 }
 
-fn Request.unanswered(self) -> Plan? {
-  if @progress is :running { @garden } else { none }
+fn Request.progress(self) -> Progress { @latest }
+
+fn Request.unanswered(self) -> Question? {
+  if @latest is :running { @question } else { none }
 }
 
-fn Request.answer(edit self, garden: Plan, progress: Progress) {
-  if @garden == garden {
-    @progress = progress
+fn Request.answer(edit self, question: Question, progress: Progress) {
+  if @question == question {
+    @latest = progress
     answered.wake_all()
   }
 }
 
-// Starts or stops the search to match the screen, and hands over its outcome once there is one.
+fn question_of(state: App) -> Question? {
+  if state.mode is :searching { return :layout(state.garden) }
+  which = try state.suggesting_for
+  :places(state.garden, which)
+}
+
+// Starts or stops a search to match the screen, and hands over its outcome once there is one.
 pub fn follow(edit state: App) {
-  match Requests.ask(if state.mode is :searching { some(state.garden) } else { none }) {
+  if Requests.ask(question_of(state)) and state.is_suggesting() {
+    _ = answered.wait_until(patience, () => Requests.progress() is not :running)
+  }
+
+  match Requests.progress() {
     :running => {}
-    :ended(outcome) => state.finish_search(outcome)
-    :crashed => state.stop_arranging("The search failed, and nothing was changed.")
+    :arranged(outcome) => state.finish_search(outcome)
+    :suggested(places) => state.finish_suggesting(places)
+    :crashed => state.abandon_search()
+  }
+}
+
+fn work_out(question: Question) -> Progress {
+  match question {
+    :layout(garden) => :arranged(arrange.arrange(garden))
+    :places(garden, which) => :suggested(suggest.suggest(garden, which))
   }
 }
 
 // It's still `running` if it was canceled. A panic ends only the search, as it does only a key.
-fn search(garden: Plan) -> Progress {
-  outcome = tasks.isolated(() => cores.compute(() => arrange.arrange(garden))) catch _ {
+fn search(question: Question) -> Progress {
+  ended = tasks.isolated(() => cores.compute(() => work_out(question))) catch _ {
     return if tasks.is_canceled() { :running } else { :crashed }
   }
 
-  :ended(outcome else return :running)
+  ended else :running
 }
 
 // Answers requests until it's canceled.
 pub fn serve() {
   while not tasks.is_canceled() {
-    :ok(garden) = asked.wait_for_item(() => Requests.unanswered()) else continue
-    Requests.answer(garden, tasks.cancel_on_wake(asked, () => search(garden)))
+    :ok(question) = asked.wait_for_item(() => Requests.unanswered()) else continue
+    Requests.answer(question, tasks.cancel_on_wake(asked, () => search(question)))
   }
 }

@@ -32,6 +32,14 @@ pub fn press(edit state: App, key: Key, has_shift: Bool) {
     state.garden == (old state).garden and state.past == (old state).past and state.form is none
   }
 
+  // No key changes the plan, or what's held, while a bed's places are being searched for.
+  claim if (old state).is_suggesting() and (old state).form is none {
+    state.garden == (old state).garden
+      and state.past == (old state).past
+      and state.mode == (old state).mode
+      and state.form is none
+  }
+
   // The notice is kept, since a search may have ended behind the page.
   if state.page is not none {
     state.page = none
@@ -41,6 +49,8 @@ pub fn press(edit state: App, key: Key, has_shift: Bool) {
   state.notice.clear()
   if state.form is not none {
     in_form(edit state, key, has_shift)
+  } else if state.is_suggesting() {
+    if key is :escape { state.stop_suggesting() } else { look(edit state, key) }
   } else {
     on_map(edit state, key, has_shift)
   }
@@ -117,7 +127,7 @@ fn while_arranging(edit state: App, key: Key, has_shift: Bool) {
   }
 }
 
-// The keys that leave the plan alone, and so work even while the beds are being arranged.
+// The keys that leave the plan alone, and so work even during a search or a proposal.
 fn look(edit state: App, key: Key) {
   match key {
     :char('v') => state.next_lens()
@@ -142,6 +152,13 @@ pub fn hints(state: App) -> [Text; 2] {
     return [
       "Type to replace a value. Enter goes on, and saves after the last.",
       "↑ ↓ other values  Esc cancel",
+    ]
+  }
+
+  if state.is_suggesting() {
+    return [
+      "Searching for bright places for this bed. Esc stops.",
+      "v view  z zoom  [ ] day  p play  ? help  q quit",
     ]
   }
 

@@ -8,6 +8,7 @@ import ./proposal
 import ./sheet
 import ./verdict
 import ./samples { area, bed, open_yard, tree }
+import ./searches
 
 // The arrows stand for their keys.
 fn type_keys(edit state: App, typed: Str) {
@@ -24,6 +25,7 @@ fn type_keys(edit state: App, typed: Str) {
     }
 
     press(edit state, key, false)
+    searches.find_places(edit state)
   }
 }
 
@@ -573,4 +575,17 @@ test "a trellis keeps months of its own, and the sheet gives them" {
   printed = sheet_of(after_keys(garden, to_winter + "\r\r").garden)
   expect printed.contains(": sunny") and printed.contains("gets 8.9 h")
   expect printed.contains("{trellis_line}, in leaf Jun-Aug.")
+}
+
+test "only the view's keys work while s is searching, and Esc leaves everything as it was" {
+  // There's a change to undo, and the bed is under the cursor, held or at a suggested place.
+  before = after_keys(with_beans(), each("n", "n\t", "\ts2"))
+  var state = copy before, expected = copy before
+  for char in "shftbexrs123ak+=-ynNum v].zp".chars { press(edit state, :char(char), false) }
+  for key in [Key.left, :down, :tab, :enter, :delete] { press(edit state, key, false) }
+
+  type_keys(edit expected, "v].zp")
+  expect state == App { ..expected, suggesting_for: 0 }
+  press(edit state, :escape, false)
+  expect state == expected
 }

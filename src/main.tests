@@ -365,3 +365,18 @@ test "both kinds of Backspace correct a fence's height" {
     expect is_saved(`"height": 600`)
   })
 }
+
+test "keys that are typed straight after s act on the places, in the plan as it then stands" {
+  (typed, left, top): (Str, Int, Int) =
+    each(("\ts2", 2, 2), ("\ts\x1b[Cs1", 9, 2), ("\ts\x1bs1", 8, 2), ("\ta\x1bs3", 14, 2))
+
+  obstacles = [samples.house(area(-10, 18, 44, 10), 12)]
+  garden = Plan { ..open_yard(), obstacles, beds: [bed("Kale", area(8, 13, 6, 4))] }
+  with_plan(garden, () => {
+    program = open()
+    program.type_text(typed + "q")
+    expect program.wait_for_exit(1s) == 0
+    expect read_file("yard.json")
+      == plan_file.encode(Plan { ..garden, beds: [bed("Kale", area(left, top, 6, 4))] })
+  })
+}

@@ -3,6 +3,7 @@ import ./calendar { Day }
 import ./light { Daylight }
 import ./plan { Plan }
 import ./samples { area, bed, open_yard }
+import ./searches
 
 // One column of the screen.
 data Glyph { char: Char, style: Style }
@@ -156,6 +157,7 @@ test "a suggestion's number is drawn on the place that its key moves the bed to"
   state.garden.beds[0].area = area(4, 4, 3, 3)
   state.hold_next(1)
   state.suggest_places()
+  searches.find_places(edit state)
   expect state.suggestions.size == 3
 
   // The map is centered, so the places keep their distances from the first.

@@ -15,6 +15,7 @@ fn scene_of(state: App) -> App {
     ..state.as_shown(),
     past: [],
     notice: "",
+    suggesting_for: none,
     mode: if state.mode is :searching { :pointing } else { state.mode },
   }
 }

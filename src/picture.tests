@@ -3,16 +3,17 @@ import ./samples
 test "a picture is painted again if the scene or its size changes, but not for a search" {
   var picture = Picture.new(), state = App.new(samples.kale_and_beans()), paintings = 0
   var seen = List<Text>()
-  for event in ["open", "search", "stop", "move", "resize", "turn north"] {
+  for event in ["open", "search", "stop", "suggest", "move", "resize", "turn north"] {
     match event {
       "search" => state.start_search()
       "stop" => state.stop_arranging("Stopped.")
+      "suggest" => state.suggesting_for = 0
       "move" => state.move(1, 0)
       "turn north" => state.turn_north(5)
       else => {}
     }
 
-    var frame = Frame.new((if seen.size < 4 { 5 } else { 6 }, 1))
+    var frame = Frame.new((if seen.size < 5 { 5 } else { 6 }, 1))
     picture.paint(edit frame, state, (edit blank, _scene) => {
       paintings += 1
       blank.put(0, 0, "{paintings}", tui.Style {})
@@ -21,5 +22,5 @@ test "a picture is painted again if the scene or its size changes, but not for a
     seen.push(frame.text().trim())
   }
 
-  expect seen == ["1", "1", "1", "2", "3", "4"]
+  expect seen == ["1", "1", "1", "1", "2", "3", "4"]
 }

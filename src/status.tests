@@ -1,4 +1,5 @@
 import ./samples { area, bed, house, open_yard }
+import ./searches
 
 // The words of the row that are in this color.
 fn words_in(color: tui.Color, state: App) -> List<Text> {
@@ -24,6 +25,7 @@ fn strip_of_yard(target: plan.Target) -> App {
 test "each suggested place is called what its own verdict says" {
   var state = strip_of_yard(60)
   state.suggest_places()
+  searches.find_places(edit state)
   expect words_in(:green, state) == ["11.5 h sunny"]
   expect words_in(:red, state) == ["0.4 h too shady", "0.0 h too shady"]
   expect words_in(palette.suggestion.color(), state) == ["1", "2", "3"]
@@ -32,6 +34,7 @@ test "each suggested place is called what its own verdict says" {
 test "the brightest place isn't called sunny if it's one step short" {
   var state = strip_of_yard(116)
   state.suggest_places()
+  searches.find_places(edit state)
   expect words_in(:green, state).is_empty()
   expect words_in(:red, state)[0] == "11.5 h too shady"
 }

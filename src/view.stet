@@ -42,8 +42,8 @@ pub fn show(edit state: App, edit pictures: Pictures, before_slow_key: fn(edit A
   if state.is_playing and ui.every("play", step_time) { state.change_time(1) }
 
   ui.row(height: :fixed(1), () => {
-    if state.is_arranging() {
-      banner = if state.mode is :searching { "Searching…" } else { "Proposal:" }
+    if state.is_arranging() or state.is_suggesting() {
+      banner = if state.mode is :proposing(_) { "Proposal:" } else { "Searching…" }
       ui.label("{banner} ", style: Style { color: :yellow, bold: true }, width: :fit)
     }
 

@@ -4,6 +4,7 @@ import ./calendar
 import ./grid
 import ./plan { Plan }
 import ./samples { area, bed, fence, house, open_yard, tree }
+import ./searches
 
 const right = "\x1b[C"
 const left = "\x1b[D"
@@ -13,6 +14,7 @@ const far_right = "\x1b[1;2C"
 fn render(edit session: ui.Session, edit state: App) -> tui.Frame {
   var pictures = Pictures {}
   session.render((edit provider) => with ui.View = edit provider {
+    searches.find_places(edit state)
     show(edit state, edit pictures, (edit _app) => {})
   })
 }
@@ -460,4 +462,15 @@ test "whatever was pressed before, Ctrl-H does just what the other Backspace doe
   start = each("", "e", "\t", "h", "?", "a", "y5", "\tePeas", "\t\te5", "\t\t\t\te5", "b\r5")
   typed = start + choices.first_items(3).map(choice => any_keys[choice % any_keys.size]).join("")
   expect state_after(typed + "\x08") == state_after(typed + "\x7f")
+}
+
+test "the screen says that s is searching, for as long as it is" {
+  var state = App.new(full_yard()), session = ui.Session.new((80, 24)), pictures = Pictures {}
+  session.send_keys("\ts")
+  frame = session.render((edit provider) => with ui.View = edit provider {
+    show(edit state, edit pictures, (edit _app) => {})
+  })
+
+  expect frame.text().starts_with("Searching… Hours of sun") and frame.text().contains("Esc stops.")
+  expect not render(edit session, edit state).text().contains("Searching")
 }
