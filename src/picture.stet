@@ -9,13 +9,14 @@ pub type Picture { last: Frozen<Painted>? = none }
 
 pub fn Picture.new() -> Picture { Picture {} }
 
-// The state without the parts that look the same on the map and beside it.
+// The state without the parts that look the same on the map, beside it and below it.
 fn scene_of(state: App) -> App {
   App {
     ..state.as_shown(),
     past: [],
     notice: "",
     suggesting_for: none,
+    has_quit: false,
     mode: if state.mode is :searching { :pointing } else { state.mode },
   }
 }

@@ -15,7 +15,11 @@ import ./sun
 // How long each time step is shown while the shadows move.
 const step_time = 80ms
 
-pub data Pictures { map: Picture = Picture.new(), panel: Picture = Picture.new() }
+pub data Pictures {
+  map: Picture = Picture.new(),
+  panel: Picture = Picture.new(),
+  status: Picture = Picture.new(),
+}
 
 // Some terminals send Ctrl-H for Backspace.
 fn with_one_backspace(event: Event) -> Event {
@@ -66,7 +70,15 @@ pub fn show(edit state: App, edit pictures: Pictures, before_slow_key: fn(edit A
     }
   })
 
-  ui.canvas(height: :fixed(1), (edit frame) => status.draw(edit frame, state.as_shown()))
+  ui.canvas(height: :fixed(1), (edit frame) => {
+    // A notice isn't part of a picture's scene.
+    if state.notice.is_empty() {
+      pictures.status.paint(edit frame, state, status.draw)
+    } else {
+      status.draw(edit frame, state)
+    }
+  })
+
   if not state.save_problem.is_empty() {
     ui.label("Not saved: {state.save_problem}", style: Style { color: :red, bold: true })
   }

@@ -17,7 +17,8 @@ def tree(i):
 
 def slow_plan(bed_side, trees, other_beds):
     """The cursor starts on the first bed."""
-    places = [area(245, 245, bed_side, bed_side)]
+    corner = 250 - bed_side // 2
+    places = [area(corner, corner, bed_side, bed_side)]
     places += [area(20 * i, 50, 8, 4) for i in range(other_beds)]
     trellis = {"side": "top", "height": 700, "leaves": YEAR}
     bed = {"name": "Bed", "season": YEAR, "target": 40, "trellis": trellis}
@@ -30,7 +31,7 @@ def slow_plan(bed_side, trees, other_beds):
     }
 
 
-plans = [slow_plan(100, 20, 0), slow_plan(8, 200, 0), slow_plan(20, 50, 19)]
+plans = [slow_plan(400, 50, 0), slow_plan(8, 200, 0), slow_plan(20, 50, 19)]
 for plan, key, (last, code) in itertools.product(plans, [b"s", b"a"], [(b"q", 0), (b"\x03", 130)]):
     with Program(plan) as program:
         program.press(b"", b"Dimmest")
