@@ -130,21 +130,42 @@ spec fn spoils_no_bed(garden: Plan, which: Size) -> Bool {
   }
 }
 
-fn is_harmless(garden: Plan, which: Size) -> Bool {
+// A cell of another bed, and a day on which the trellis left it short of that bed's target.
+data WeakCell { bed: Size, cell: Cell, day: Day }
+
+// Whether it's a cell and a day of another bed, which is sunny without this one's trellis.
+spec fn WeakCell.matters_in(self, garden: Plan, which: Size) -> Bool {
   require which < garden.beds.size
-  claim result == spoils_no_bed(garden, which)
+
+  @bed != which
+    and @bed < garden.beds.size
+    and garden.beds[@bed].area.has(@cell)
+    and garden.beds[@bed].season.has(@day.month)
+    and is_sunny(without_trellis(garden, which), @bed)
+}
+
+// It looks at one cell on one day, so it's much quicker than judging the beds.
+fn WeakCell.is_short_in(self, garden: Plan) -> Bool {
+  Daylight.of(garden, @day).total(@cell) < garden.beds[@bed].target
+}
+
+// The dimmest cell of a bed that would be sunny but for this one's trellis.
+fn spoiled_cell(garden: Plan, which: Size) -> WeakCell? {
+  require which < garden.beds.size
+  claim (result is none) == spoils_no_bed(garden, which)
+  claim if result is some(weak) { weak.matters_in(garden, which) }
 
   bare = without_trellis(garden, which)
-  if bare == garden { return true }
+  if bare == garden { return none }
   for other in 0..garden.beds.size {
-    if other != which
-        and judge(garden, other).status is not :sunny
-        and judge(bare, other).status is :sunny {
-      return false
+    if other == which { continue }
+    judged = judge(garden, other)
+    if judged.status is not :sunny and judge(bare, other).status is :sunny {
+      return WeakCell { bed: other, cell: judged.dimmest.cell, day: judged.dimmest.day }
     }
   }
 
-  true
+  none
 }
 
 // Whether the other beds that are sunny with this one at `from` are still sunny with it at `to`.
@@ -191,7 +212,7 @@ pub fn suggest(garden: Plan, which: Size) -> List<Suggestion> {
   }
 
   places = ranked_places(garden, which)
-  var chosen = List<Suggestion>()
+  var chosen = List<Suggestion>(), weak_cells = List<WeakCell>()
   for at, place in places {
     invariant every each in chosen {
       every elsewhere: Area { keeps_sunny(garden, which, elsewhere, each.area) }
@@ -203,20 +224,56 @@ pub fn suggest(garden: Plan, which: Size) -> List<Suggestion> {
       }
     }
 
+    invariant every weak in weak_cells {
+      every area: Area {
+        if is_free(garden, which, area) { weak.matters_in(moved(garden, which, area), which) }
+      }
+    }
+
     if chosen.size == max_suggestions { break }
     if chosen.any(better => better.area.meets(place.area)) { continue }
 
+    // A cell that's spoiled from one place is usually spoiled from many.
     trial = moved(garden, which, place.area)
-    if is_harmless(trial, which) {
-      prove every elsewhere: Area { keeps_sunny(garden, which, elsewhere, place.area) } by {
-        no_place_is_kinder(garden, which, elsewhere, place.area)
+    if weak_cells.first_where(each => each.is_short_in(trial)) is some(short) {
+      proof short_cell_spoils(trial, which, short)
+      continue
+    }
+
+    if spoiled_cell(trial, which) is some(weak) {
+      prove every area: Area {
+        if is_free(garden, which, area) { weak.matters_in(moved(garden, which, area), which) }
+      } by {
+        matters_from_anywhere(garden, which, weak, place.area, area)
       }
 
-      chosen.push(Suggestion { area: place.area, verdict: judge(trial, which) })
+      weak_cells.push(weak)
+      continue
     }
+
+    prove every elsewhere: Area { keeps_sunny(garden, which, elsewhere, place.area) } by {
+      no_place_is_kinder(garden, which, elsewhere, place.area)
+    }
+
+    chosen.push(Suggestion { area: place.area, verdict: judge(trial, which) })
   }
 
   chosen
+}
+
+proof fn short_cell_spoils(garden: Plan, which: Size, weak: WeakCell) {
+  require which < garden.beds.size, weak.matters_in(garden, which)
+  require sun_steps(garden, weak.day, weak.cell) < garden.beds[weak.bed].target
+  claim not spoils_no_bed(garden, which)
+}
+
+proof fn matters_from_anywhere(garden: Plan, which: Size, weak: WeakCell, from: Area, to: Area) {
+  require which < garden.beds.size, is_free(garden, which, to)
+  require weak.matters_in(moved(garden, which, from), which)
+  claim weak.matters_in(moved(garden, which, to), which)
+
+  before = without_trellis(moved(garden, which, from), which)
+  bare_bed_spoils_nothing(before, without_trellis(moved(garden, which, to), which), which, to)
 }
 
 proof fn no_place_is_kinder(garden: Plan, which: Size, elsewhere: Area, area: Area) {

@@ -107,3 +107,16 @@ test "it's the bed that was asked about that gets the places" (seed: u64) {
   reversed = Plan { ..garden, beds: garden.beds.reversed() }
   expect suggest(reversed, garden.beds.size - 1) == suggest(garden, 0)
 }
+
+test "no harmless place is passed over when the other beds have no sun to spare" (seed: u64) {
+  set_time_limit(120s)
+  var garden = samples.crowded_yard(seed)
+  for edit each in garden.beds { each.season.last = each.season.first }
+
+  garden.beds[0].trellis = plan.Trellis { side: :top, height: 300, leaves: samples.summer }
+  for other in 1..garden.beds.size {
+    garden.beds[other].target = max(judge(without_trellis(garden, 0), other).dimmest.steps, 1)
+  }
+
+  expect suggest(garden, 0).map(each => each.area) == plain_suggestions(garden)
+}
