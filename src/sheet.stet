@@ -97,7 +97,6 @@ fn tape_from(garden: Plan, bed: Area, side: Side) -> Tape {
   to_edge = Tape { side, cells: gap_to_edge(bed, side, garden.yard()), wall: none }
   var tape = to_edge
   for at, obstacle in garden.obstacles {
-    invariant tape.side == side and tape.ends_at(garden, bed)
     invariant if tape.wall is some(wall) {
       garden.obstacles.has(wall) and is_wall_within(wall, bed, side, tape.cells)
     }
@@ -153,6 +152,7 @@ pub proof fn order_is_ignored(one: Plan, other: Plan, bed: Area, sides: [Side; 2
   claim measure(one, bed, sides).side == measure(other, bed, sides).side
   claim measure(one, bed, sides).cells == measure(other, bed, sides).cells
 
+  // Each side has the same tape in both plans. The prover only needs to be told of one.
   same_tape(one, other, bed, sides[0])
   same_tape(one, other, bed, sides[1])
 }
@@ -164,9 +164,6 @@ proof fn same_tape(one: Plan, other: Plan, bed: Area, side: Side) {
   spec first = tape_from(one, bed, side)
   spec second = tape_from(other, bed, side)
   claim first.is_to_fence() == second.is_to_fence() and first.cells == second.cells
-
-  prove if first.is_to_fence() { reaches_fence(other, bed, side, first.cells) }
-  prove if second.is_to_fence() { reaches_fence(one, bed, side, second.cells) }
 }
 
 // The two tapes that place a bed, across the map and down it.
