@@ -64,7 +64,8 @@
 - Keys that follow `s` wait up to half a second for its places. After that the screen says that it's
   searching, and only the keys that change the view, `?`, Esc, `q` and Ctrl-C work. The last three take
   under a second. A stopped search changes nothing, so a bed that was held still is.
-- `s` takes under ten seconds in the largest yard with twenty beds and fifty trees, as in test/suggesting.py.
+- `s` takes under ten seconds for twenty 20 by 4 ft beds, one with a trellis, in the largest yard with a
+  row of fifty trees.
 - A bed is measured once across the map and once down it, to the nearest fence that's straight out
   from it and not behind a house. If there's none, it's measured to the nearest house in the yard or
   edge of the yard. A tape may cross another bed, or pass a trunk.

@@ -1,4 +1,6 @@
 # Reviews
+Each describes the program as it was then. Bugs 1 and 2 of both have since been fixed, and a trellis's
+months now follow its season. The owner chose to keep the rest as it behaves.
 
 ## 2027-01-07, at 279a9df
 Unless a case says otherwise, it's in feet at 42° N with north at the top, and a bed is 8 wide and 4
