@@ -1,5 +1,6 @@
 import ./pick { Pick }
 import ./plan { Bed }
+import ./readings { steps_of }
 import ./verdict { judge }
 import ./samples { area, built, may_bed, yard_at_42 }
 
@@ -8,14 +9,10 @@ fn proposed(garden: Plan) -> Plan {
   offer.after
 }
 
-fn steps(garden: Plan) -> List<Int> {
-  List.filled_by(garden.beds.size, i => judge(garden, i).dimmest.steps)
-}
-
 test "a bed in the shade of its own trellis is turned round, and then nothing is better" {
   garden = samples.fenced_yard([may_bed("Beans", 9, 10, 6, :bottom)])
   after = proposed(garden)
-  expect steps(garden) == [0] and steps(after) == [73]
+  expect steps_of(garden) == [0] and steps_of(after) == [73]
   expect after.beds[0].trellis?.side == :top and after.beds[0].area.left == 9
   expect arrange(after) is :nothing_better
 }
@@ -32,7 +29,7 @@ test "a trellis isn't turned if that would make a built bed too shady" {
 
 test "beds that touch are left touching, if no layout with paths is better" {
   garden = yard_at_42(24, 18, [may_bed("Kale", 0, 0, 6), may_bed("Peas", 0, 4, 6)])
-  expect steps(garden) == [117, 117] and arrange(garden) is :nothing_better
+  expect steps_of(garden) == [117, 117] and arrange(garden) is :nothing_better
 }
 
 test "a bed that has nothing to gain stays put, and the other goes no further than it must" {
@@ -48,13 +45,13 @@ test "a built bed that's misplaced doesn't stop the others from being arranged" 
 test "four beds that crowd each other are all made sunny" {
   set_time_limit(120s)
   after = proposed(samples.four_beds())
-  expect steps(samples.four_beds()) == [57, 63, 0, 0]
+  expect steps_of(samples.four_beds()) == [57, 63, 0, 0]
   for which in 0..4 { expect judge(after, which).status is :sunny }
 }
 
 test "two beds swap places, so that a trellis can face north" {
   after = proposed(samples.kale_and_beans())
-  expect steps(samples.kale_and_beans()) == [117, 2] and steps(after) == [117, 90]
+  expect steps_of(samples.kale_and_beans()) == [117, 2] and steps_of(after) == [117, 90]
   expect after.beds[1].area.top < after.beds[0].area.top and after.beds[1].trellis?.side == :top
 }
 
@@ -62,7 +59,7 @@ test "beds that overlap are both turned to fit, unless there's no room even then
   beds = [may_bed("Kale", 0, 0, 6), may_bed("Peas", 0, 2, 6)]
   after = proposed(yard_at_42(10, 8, beds))
   expect Set.of(after.beds.map(bed => bed.area)) == Set.of([area(0, 0, 4, 8), area(6, 0, 4, 8)])
-  expect steps(after) == [117, 117]
+  expect steps_of(after) == [117, 117]
   expect arrange(yard_at_42(each(9, 3), 8, beds)) is :no_room
 }
 
@@ -82,7 +79,8 @@ test "the same plan gives the same proposal" (seed: u64) {
   expect arrange(samples.crowded_yard(seed)) == arrange(samples.crowded_yard(seed))
 }
 
-// The rules once more, from the ticket's words. A better layout has a lower standing.
+// A model of NOTES.md's rules for comparing and allowing layouts, which shares nothing with
+// proposal.stet. A better layout has a lower standing.
 fn standing(garden: Plan) -> (Int, Int, Int, Int) {
   var misplaced = 0, sunny = 0, short = 0, total = 0
   for which, bed in garden.beds {

@@ -1,6 +1,4 @@
-fn area(left: Int, top: Int, width: Int, depth: Int) -> Area {
-  Area.at(left, top, width, depth) else panic("it's off the map")
-}
+import ./samples { area }
 
 test "an area can be drawn from any corner" {
   expect Area.between(Cell { x: 5, y: 1 }, Cell { x: 2, y: 3 }) == area(2, 1, 4, 3)

@@ -2,38 +2,13 @@ import ./arrange
 import ./boundary
 import ./calendar { Day, Months }
 import ./grid { Cell }
+import ./keyboard { after_keys, shown_value, type_keys }
 import ./light { Daylight }
 import ./plan { Plan }
 import ./proposal
-import ./sheet
+import ./readings { sheet_of, steps_of }
 import ./verdict
 import ./samples { area, bed, open_yard, tree }
-import ./searches
-
-// The arrows stand for their keys.
-fn type_keys(edit state: App, typed: Str) {
-  for char in typed.chars {
-    key: Key = match char {
-      '←' => :left
-      '→' => :right
-      '↑' => :up
-      '↓' => :down
-      '\r' => :enter
-      '\t' => :tab
-      '\x1b' => :escape
-      else => :char(char)
-    }
-
-    press(edit state, key, false)
-    searches.find_places(edit state)
-  }
-}
-
-fn after_keys(garden: Plan, typed: Str) -> App {
-  var state = App.new(garden)
-  type_keys(edit state, typed)
-  state
-}
 
 // The cursor starts at (11, 8).
 fn drawn(typed: Str) -> Plan { after_keys(open_yard(), typed).garden }
@@ -353,10 +328,6 @@ fn keep(edit state: App, beds: [Size]) {
   }
 }
 
-fn steps_of(garden: Plan) -> List<Int> {
-  List.filled_by(garden.beds.size, i => verdict.judge(garden, i).dimmest.steps)
-}
-
 test "Enter takes the rest of a proposal as one change, with the hours worked out for it" {
   (kept, steps): (List<Size>, List<Int>) = each(
     ([], [87, 87, 87, 62]),
@@ -481,15 +452,7 @@ test "whichever beds are kept, they're where she had them and the rest are as pr
   expect state.garden == if can_be_taken { expected } else { garden }
 }
 
-fn sheet_of(garden: Plan) -> Text { sheet.lines(garden).join("\n") }
-
 fn heights_of(garden: Plan) -> List<Int> { garden.obstacles.map(each => Int(each.height)) }
-
-// What the open form shows in its current row.
-fn shown_value(state: App) -> Text {
-  form = state.form else panic("no form is open")
-  form.fields()[form.row].value(form.draft)
-}
 
 // A fenced yard 40 ft wide, with Tomatoes at (left, top), and Bottom fence shortened with e.
 fn gated_yard(depth: Int, left: Int, top: Int, length: Int) -> Plan {

@@ -282,9 +282,9 @@ fn hours_on_sheet(printed: Str) -> List<Text> {
   printed.split_text("Its dimmest cell gets ").list()[1..].map(rest => Text(rest.cut_text(" on").0))
 }
 
-test "quitting prints her own layout of four beds, unless she has taken the proposal and kept it" {
+test "quitting prints her own layout of four beds, unless she took the proposal and didn't undo it" {
   set_time_limit(120s)
-  (typed, is_kept): (Str, Bool) = each(("xrusmq", false), ("\ruq", false), ("\rq", true))
+  (typed, is_taken): (Str, Bool) = each(("xrusmq", false), ("\ruq", false), ("\rq", true))
   with_plan(samples.four_beds(), () => {
     program = open()
     press(program, "a", "Proposal:")
@@ -298,11 +298,11 @@ test "quitting prints her own layout of four beds, unless she has taken the prop
     expect program.wait_for_exit(1s) == 0
 
     printed = program.terminal_output()
-    expect printed.contains("Tomatoes, 8 ft by 4 ft: too shady") == not is_kept
-    expect (read_file("yard.json") == plan_file.encode(samples.four_beds())) == not is_kept
+    expect printed.contains("Tomatoes, 8 ft by 4 ft: too shady") == not is_taken
+    expect (read_file("yard.json") == plan_file.encode(samples.four_beds())) == not is_taken
 
     hours = hours_on_sheet(printed)
-    if is_kept {
+    if is_taken {
       expect hours == shown
     } else {
       expect hours == ["5.7 h", "6.3 h", "0.0 h", "0.0 h"]

@@ -1,8 +1,5 @@
 import random
-
-fn area(left: Int, top: Int, width: Int, depth: Int) -> Area {
-  Area.at(left, top, width, depth) else panic("it's off the map")
-}
+import ./samples { area }
 
 // Draws the cells from (0, 0) to (6, 6).
 fn picture(solid: Solid, right: sun.Run, down: sun.Run) -> Text {

@@ -3,7 +3,7 @@ import ./calendar { Months }
 import ./units
 import ./samples { area, bed, fence, house, open_yard }
 
-fn fenced_yard() -> Plan {
+fn fenced_on_two_sides() -> Plan {
   Plan {
     ..open_yard(),
     obstacles: [
@@ -15,7 +15,7 @@ fn fenced_yard() -> Plan {
 }
 
 test "a bed is measured from the fences, even where a bare edge is nearer" {
-  expect lines(fenced_yard()).join("\n") == """
+  expect lines(fenced_on_two_sides()).join("\n") == """
     A yard of 24 ft by 18 ft at 40° N. The top of the map faces north.
     Measure to the near face of a fence.
 
@@ -28,7 +28,12 @@ test "a bed is measured from the fences, even where a bare edge is nearer" {
 }
 
 test "sides are named by the compass, and lengths are in the plan's units" {
-  garden = Plan { ..fenced_yard(), units: :meters, site: sun.Site { latitude: -3387, north: 45 } }
+  garden = Plan {
+    ..fenced_on_two_sides(),
+    units: :meters,
+    site: sun.Site { latitude: -3387, north: 45 },
+  }
+
   sheet = lines(garden)
   expect sheet[0] == "A yard of 7.2 m by 5.4 m at 33.87° S. The top of the map faces northwest."
   expect sheet[4] == "  Its 1.2 m northeast side (right on the map) is 3.9 m from Side fence."
@@ -116,7 +121,7 @@ test "following the printed sheet puts each bed where it is on the map" (
 
 test "of two fences that are straight out from a bed, it's measured to the nearer" {
   near = Obstacle { ..fence(area(13, 5, 1, 1), 4), name: "Post" }
-  garden = fenced_yard()
+  garden = fenced_on_two_sides()
   expect lines(Plan { ..garden, obstacles: garden.obstacles + [near] })[4]
     == "  Its 4 ft east side (right on the map) is 2 ft from Post."
 }

@@ -1,5 +1,5 @@
-const june_21 = Day { month: :jun, part: :middle }
-const december_21 = Day { month: :dec, part: :middle }
+import ./samples { december_21, june_21 }
+
 const noon = 120
 
 fn ray_at(latitude: Latitude, north: Bearing, day: Day, step: Step) -> Ray {

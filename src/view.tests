@@ -1,30 +1,9 @@
-// A Session runs the view with no terminal.
 import ./arrange
 import ./calendar
+import ./display { Display, down, far_right, left, right, screen_after, up }
 import ./grid
 import ./plan { Plan }
 import ./samples { area, bed, fence, house, open_yard, tree }
-import ./searches
-
-const right = "\x1b[C"
-const left = "\x1b[D"
-const up = "\x1b[A"
-const far_right = "\x1b[1;2C"
-
-fn render(edit session: ui.Session, edit state: App) -> tui.Frame {
-  var pictures = Pictures {}
-  session.render((edit provider) => with ui.View = edit provider {
-    searches.find_places(edit state)
-    show(edit state, edit pictures, (edit _app) => {})
-  })
-}
-
-// Returns the text on the screen after these keys are typed.
-fn screen_after(garden: Plan, typed: Str) -> Text {
-  var state = App.new(garden), session = ui.Session.new((80, 24))
-  session.send_keys(typed, uses_alt: false)
-  render(edit session, edit state).text()
-}
 
 fn full_yard() -> Plan {
   Plan {
@@ -109,22 +88,16 @@ test "what's under the cursor is described" {
 }
 
 test "a shadow swings from the west to the east as the day plays" {
-  var state = App.new(Plan { ..open_yard(), obstacles: [house(area(11, 3, 2, 2), 6)] })
-  var session = ui.Session.new((80, 24))
-  session.send_keys("p")
-  morning = render(edit session, edit state).text()
+  garden = Plan { ..open_yard(), obstacles: [house(area(11, 3, 2, 2), 6)] }
+  var screen = Display(App.new(garden), "p")
+  morning = screen.text()
   expect morning.contains("Jun 21 at 9:00 solar time. The sun is 49° high.")
   expect morning.contains(" : :░░░░   ") and morning.contains("☼")
 
-  for _ in 0..60 {
-    session.advance(step_time)
-    _ = render(edit session, edit state)
-  }
-
-  session.send_keys("p")
-  _ = render(edit session, edit state)
-  session.advance(1s)
-  afternoon = render(edit session, edit state).text()
+  for _ in 0..60 { screen.wait(step_time) }
+  screen.press("p")
+  screen.wait(1s)
+  afternoon = screen.text()
   expect afternoon.contains("at 15:00") and afternoon.contains("   ░░░░ : :")
 }
 
@@ -186,7 +159,7 @@ test "m shows the measurements until the next key, which does nothing else" {
 
 test "the help scrolls" {
   expect not screen_after(open_yard(), "?").contains("Quit")
-  expect screen_after(open_yard(), "?" + "\x1b[B".repeat(12)).contains("Quit")
+  expect screen_after(open_yard(), "?" + down.repeat(12)).contains("Quit")
 }
 
 test "a bed shows its name until it's picked, and a tree is bare out of season" {
@@ -199,11 +172,8 @@ test "a bed shows its name until it's picked, and a tree is bare out of season" 
 
 // The colors of the top halves of the screen's cells.
 fn upper_colors(typed: Str) -> Set<Text> {
-  var state =
-    App.new(Plan { ..open_yard(), width: 50, depth: 38, obstacles: [house(area(46, 0, 4, 4), 9)] })
-  var session = ui.Session.new((80, 24))
-  session.send_keys(typed)
-  runs = render(edit session, edit state).runs().flatten()
+  garden = Plan { ..open_yard(), width: 50, depth: 38, obstacles: [house(area(46, 0, 4, 4), 9)] }
+  runs = Display(App.new(garden), typed).frame.runs().flatten()
   Set.of(runs.filter(run => run.text.contains("▀")).map(run => "{run.style.color}"))
 }
 
@@ -218,29 +188,26 @@ test "the map scrolls to keep the cursor in sight, to the end of the world" {
 }
 
 test "a screen of any size can be drawn" (columns: u8, rows: u8, is_zoomed_out: Bool) {
-  var state = App { ..App.new(full_yard()), is_zoomed_out }
-  var session = ui.Session.new((Int(columns), Int(rows)))
-  _ = render(edit session, edit state)
+  _ = Display(App { ..App.new(full_yard()), is_zoomed_out }, "", (columns, rows))
 }
 
 const any_keys: List<Text> =
   "a k h f t b e x r s 1 2 u y n v z m ? p [ > + - 0 7 600 top jun".words().map(word => Text(word))
-    + ["\r", "\r", "\r\r\r\r\r\r\r", "\t", "\x1b\x1b", "\x7f", left, right, up, far_right, "\x1b[B"]
+    + ["\r", "\r", "\r\r\r\r\r\r\r", "\t", "\x1b\x1b", "\x7f", left, right, up, far_right, down]
 
 // Returns the state after these keys, having drawn the screen after each.
 fn after_any_keys(garden: Plan, choices: [u8]) -> App {
-  var state = App.new(garden), session = ui.Session.new((40, 16))
+  var screen = Display(App.new(garden), "", (40, 16))
   for choice in choices {
-    session.send_keys(any_keys[choice % any_keys.size], uses_alt: false)
-    _ = render(edit session, edit state)
+    screen.press(any_keys[choice % any_keys.size])
 
     // A search lasts for a key or two.
-    if state.mode is :searching and choice % 3 != 0 {
-      state.finish_search(arrange.arrange(state.garden))
+    if screen.state.mode is :searching and choice % 3 != 0 {
+      screen.state.finish_search(arrange.arrange(screen.state.garden))
     }
   }
 
-  state
+  screen.state
 }
 
 type Choices = List<u8> where it.size <= 25
@@ -262,12 +229,8 @@ test "a latitude can be pasted from an online map" {
   expect screen_after(open_yard(), "y" + pasted("51.5074\n") + "\r".repeat(6)).contains("51.51° N")
 }
 
-fn state_after(typed: Str) -> App {
-  var state = App.new(full_yard()), session = ui.Session.new((1, 1))
-  session.send_keys(typed, uses_alt: false)
-  _ = render(edit session, edit state)
-  state
-}
+// The smallest screen is the quickest to draw.
+fn state_after(typed: Str) -> App { Display(App.new(full_yard()), typed, (1, 1)).state }
 
 // Each key that's typed draws the screen, so long text is only pasted, in the next test.
 type Short = Text where it.size <= 12
@@ -275,7 +238,7 @@ type Short = Text where it.size <= 12
 test "in any row of any form, pasting some text does what typing it does" (row: u8, text: Short) {
   set_time_limit(120s)
   plain = text.chars.filter(char => not char.is_unsafe_to_print()).map(char => "{char}").join("")
-  form = each("y", "\te", "\t\te", "\t\t\t\te") + "\x1b[B".repeat(row % 9) + "1"
+  form = each("y", "\te", "\t\te", "\t\t\t\te") + down.repeat(row % 9) + "1"
   expect state_after(form + pasted(plain)) == state_after(form + plain)
 }
 
@@ -307,12 +270,6 @@ fn proposing(garden: Plan) -> App {
   state
 }
 
-fn screen_from(take state: App, typed: Str, size: (Int, Int) = (80, 24)) -> Text {
-  var shown = state, session = ui.Session.new(size)
-  session.send_keys(typed, uses_alt: false)
-  render(edit session, edit shown).text()
-}
-
 test "the screen says when it's searching, and the hints and the help have the key" {
   expect screen_after(full_yard(), "a").starts_with("Searching… Hours of sun")
   expect screen_after(full_yard(), "a").contains("Esc stops.")
@@ -329,21 +286,21 @@ fn map_of(screen: Str) -> List<List<Char>> {
 test "a proposal's map has its own layout, hours and shadows, and says that it's a proposal" {
   state = proposing(samples.kale_and_beans())
   view = each("", "v", "vv", "vv>>[", "z", up + up + left)
-  screen = screen_from(state, view)
+  screen = Display(state, view).text()
   expect screen.starts_with("Proposal: ")
   expect map_of(screen) == map_of(screen_after(state.as_shown().garden, view))
   expect map_of(screen) != map_of(screen_after(state.garden, view))
-  expect not screen_from(state, each("\r", "\x1b\x1b")).contains("Proposal")
+  expect not Display(state, each("\r", "\x1b\x1b")).text().contains("Proposal")
 }
 
 test "a proposal lists each bed as it is and as it would be, and Enter makes that so" {
   state = proposing(samples.kale_and_beans())
-  lines = screen_from(state, "").lines().map(line => Text(line))
+  lines = Display(state, "").text().lines().map(line => Text(line))
   expect lines[9].ends_with("Kale         moves")
     and lines[10].ends_with("11.7 h sunny→11.7 h sunny")
   expect lines[11].ends_with("Beans        moves, turns")
     and lines[12].ends_with(" 0.2 h shady→ 9.0 h sunny")
-  expect screen_from(state, "\rm").contains("Its dimmest cell gets 9.0 h")
+  expect Display(state, "\rm").text().contains("Its dimmest cell gets 9.0 h")
 }
 
 // Each bed has a row of its own. The first is outside the yard, the second is built, and the third
@@ -364,7 +321,7 @@ fn many_beds(count: Size) -> Plan {
 test "all of twelve beds can be read at once on a small terminal, and so can all of eight" {
   count = each(8, 9, 12)
   state = App { ..proposing(many_beds(count)), save_problem: each("", "the disk is full") }
-  screen = screen_from(state, "")
+  screen = Display(state, "").text()
   expect screen.count("h sunny") == 2 * count - 1 and screen.contains("Bed {count + 9}")
   if count == 12 {
     expect screen.contains("Bed 10          won't fit→")
@@ -375,18 +332,19 @@ test "all of twelve beds can be read at once on a small terminal, and so can all
 
 test "Tab goes from bed to bed in a proposal, and scrolls a list that's too long" {
   state = proposing(many_beds(20))
-  expect screen_from(state, "").contains("20 beds")
-    and not screen_from(state, "").contains("Bed 29   ")
-  expect screen_from(state, "\t\t").contains("Bed 11: sunny.")
-  expect screen_from(state, "\t\x1b[Z").contains("Bed 29       14.7 h sunny→")
+  expect Display(state, "").text().contains("20 beds")
+    and not Display(state, "").text().contains("Bed 29   ")
+  expect Display(state, "\t\t").text().contains("Bed 11: sunny.")
+  expect Display(state, "\t\x1b[Z").text().contains("Bed 29       14.7 h sunny→")
 }
 
 test "a proposal can be drawn on a screen of any size" (columns: u8, rows: u8, is_long: Bool) {
-  _ = screen_from(proposing(many_beds(if is_long { 9 } else { 3 })), "\t", (columns, rows))
+  _ = Display(proposing(many_beds(if is_long { 9 } else { 3 })), "\t", (columns, rows))
 }
 
 test "the hints name k during a proposal, and the help explains it" {
-  expect screen_from(proposing(samples.kale_and_beans()), "")
+  expect Display(proposing(samples.kale_and_beans()), "")
+    .text()
     .contains("k keeps a bed where you have it.")
   expect not screen_after(full_yard(), each("", "\t", "a")).contains("k keep")
   expect screen_after(full_yard(), "?")
@@ -395,15 +353,15 @@ test "the hints name k during a proposal, and the help explains it" {
 
 test "the list says that a bed is kept, and has every bed's hours for the layout as it stands" {
   state = proposing(samples.herbs_by_the_door())
-  herbs = screen_from(state, "\tk").lines().map(line => Text(line))
+  herbs = Display(state, "\tk").text().lines().map(line => Text(line))
   expect herbs[9].ends_with("Herbs        kept") and herbs[10].ends_with("5.4 h sunny→ 5.3 h sunny")
   expect herbs[11].ends_with("Beans        moves") and herbs[12].ends_with("→ 8.7 h sunny")
   expect herbs[21].starts_with("Herbs: sunny. Dimmest cell 5.3 h")
 
-  beans = screen_from(state, "\t\tk").lines().map(line => Text(line))
+  beans = Display(state, "\t\tk").text().lines().map(line => Text(line))
   expect beans[9].ends_with("Herbs        moves") and beans[10].ends_with("→ 7.3 h sunny")
   expect beans[11].ends_with("Beans        kept") and beans[12].ends_with("→ 5.9 h sunny")
-  expect screen_from(state, "\t\tkk") == screen_from(state, "\t\t")
+  expect Display(state, "\t\tkk").text() == Display(state, "\t\t").text()
 }
 
 test "the map has a kept bed in its own place, and the shade of its trellis" {
@@ -411,11 +369,11 @@ test "the map has a kept bed in its own place, and the shade of its trellis" {
   var drawn = App { ..App.new(state.as_shown().garden), cursor: grid.Cell { x: 33, y: 11 } }
   drawn.garden.beds[1].area = area(30, 10, 8, 4)
   for view in ["", "v", "vv<<", "z"] {
-    expect map_of(screen_from(state, "\t\tk" + view)) == map_of(screen_from(drawn, view))
+    expect map_of(Display(state, "\t\tk" + view).text()) == map_of(Display(drawn, view).text())
   }
 
   // This is the third row of Herbs, whose cells had over 8 h.
-  expect screen_from(state, "\t\tk").lines()[3][2..18] == " 7".repeat(8)
+  expect Display(state, "\t\tk").text().lines()[3][2..18] == " 7".repeat(8)
 }
 
 test "all of twelve beds are listed when the last is kept, and the map goes to it" {
@@ -424,9 +382,8 @@ test "all of twelve beds are listed when the last is kept, and the map goes to i
     List.filled_by(12, i => samples.may_bed("Bed {i + 1}", 1 + 10 * (i % 6), 26 + 8 * (i / 6), 6))
   var state = proposing(samples.fenced_yard(beds, width: 60, depth: 40))
   state.cursor = state.as_shown().garden.beds[11].area.middle()
-  var session = ui.Session.new((80, 24))
-  session.send_keys("k")
-  screen = render(edit session, edit state).text()
+  kept = Display(state, "k")
+  screen = kept.text()
   lines = screen.lines()
   for i in 0..11 {
     expect lines[9 + i].contains("Bed {i + 1} ")
@@ -434,23 +391,23 @@ test "all of twelve beds are listed when the last is kept, and the map goes to i
   }
 
   expect lines[20].ends_with("Bed 12        0.0 h shady→ 0.0 h shady kept")
-  expect state.as_shown().garden.beds[11].area == area(51, 34, 8, 4)
-  expect state.cursor == grid.Cell { x: 54, y: 35 } and screen.contains("[]")
+  expect kept.state.as_shown().garden.beds[11].area == area(51, 34, 8, 4)
+  expect kept.state.cursor == grid.Cell { x: 54, y: 35 } and screen.contains("[]")
   expect lines[21].starts_with("Bed 12: too shady.")
 }
 
 test "the screen says why a layout can't be taken, for as long as it can't" {
   state = proposing(many_beds(3))
-  spoiled = screen_from(state, "\tk" + each("", "\r", "\r\t"))
+  spoiled = Display(state, "\tk" + each("", "\r", "\r\t")).text()
   expect spoiled.starts_with("Proposal: ") and spoiled.contains("won't fit→   won't fit")
   expect spoiled.contains("This can't be taken: Bed 10 is outside the yard.")
   expect spoiled.contains("k keep  Esc drop") and not spoiled.contains("Enter takes")
-  expect screen_from(state, "\tk\rk") == screen_from(state, "\t")
+  expect Display(state, "\tk\rk").text() == Display(state, "\t").text()
 }
 
 test "of two beds in one place, the one that k or Tab went to is drawn and described" {
   state = proposing(samples.kale_and_beans())
-  (beans, kale) = (screen_from(state, "\t\tk"), screen_from(state, "\t\tk\t"))
+  (beans, kale) = (Display(state, "\t\tk").text(), Display(state, "\t\tk\t").text())
   expect kale.contains("Kale: overlaps Beans.") and not kale.contains("#")
   expect beans.contains("Beans: overlaps Kale.") and beans.count("#") == 8
 }
@@ -472,5 +429,5 @@ test "the screen says that s is searching, for as long as it is" {
   })
 
   expect frame.text().starts_with("Searching… Hours of sun") and frame.text().contains("Esc stops.")
-  expect not render(edit session, edit state).text().contains("Searching")
+  expect not Display(state, "").text().contains("Searching")
 }
