@@ -1,6 +1,7 @@
 // These tests draw a fence in random pieces, and then type in the yard's form.
 import random
 import ./fields { Field }
+import ./keyboard { after_keys, shown_value, type_keys }
 import ./samples { area }
 
 // It runs along its side from cell `from` to cell `to`.
@@ -126,4 +127,28 @@ test "the form shows a height only if every side has a piece, and all are that t
 
     expect Field.yard(:fence).value(fenced(bare, pieces)) == expected
   }
+}
+
+test "a side that was removed makes the height vary, and a height builds it again" {
+  var state = after_keys(samples.kale_in_the_corner(), "⇤⌦")
+  expect state.notice == "Removed Left fence. Press u to bring it back."
+  type_keys(edit state, "y⇤")
+  expect state.form is some(form) and form.fields()[form.row].label() == "Fence height"
+  expect shown_value(state) == "varies"
+  type_keys(edit state, "6\r")
+  expect state.garden.obstacles.size == 4
+  expect state.garden.obstacles[3] == samples.fence(area(-1, -1, 1, 32), 6, "Left fence")
+}
+
+test "an end that a new size brings into a corner follows that corner" {
+  var state = after_keys(samples.fenced_yard([], 40, 30), "\t\t\te↓38\r\r\r" + "y↑↑↑36\r\r\r")
+  expect state.garden.obstacles[2] == samples.fence(area(-1, 30, 38, 1), 6, "Bottom fence")
+  type_keys(edit state, "y↑↑↑40\r\r\r")
+  expect state.garden.obstacles[2].area == area(-1, 30, 42, 1)
+}
+
+test "a fence that a new size brings against the edge is a piece from then on" {
+  var garden = samples.fenced_yard([], 40, 30)
+  garden.obstacles.push(samples.fence(area(0, 33, 20, 1), 6, "Neighbor"))
+  expect after_keys(garden, "y↑↑33\r\ry↑↑30\r\r").garden.obstacles[4].area == area(0, 30, 20, 1)
 }

@@ -118,6 +118,18 @@ test "a bed slides while it's held, and one undo takes back the whole slide" {
   expect after_keys(with_beans(), "\r→→↓u").garden == with_beans()
 }
 
+test "Shift slides a bed by five cells, and Space puts it down" {
+  garden = samples.kale_in_the_corner()
+  var state = after_keys(garden, "\t⇒⇒⇓ →")
+  expect state.garden.beds[0].area == area(14, 8, 8, 4)
+  for text in [": sunny", "gets 8.6 h", "is 14 ft from Left fence", "is 8 ft from Top fence"] {
+    expect sheet_of(state.garden).contains(text)
+  }
+
+  type_keys(edit state, "u")
+  expect state.garden == garden
+}
+
 test "Tab picks up each thing in turn" {
   expect after_keys(with_beans(), "\t\t↓").garden.beds[1].area == area(0, 1, 2, 2)
   expect after_keys(with_beans(), "\t\t\t").mode == :holding(:bed(0))
@@ -186,6 +198,27 @@ test "s says why it has nothing to suggest" {
   expect after_keys(behind_the_house(), "s").notice.starts_with("Pick up a bed")
   expect after_keys(Plan { ..behind_the_house(), width: 5 }, "\ts").notice
     .starts_with("No place has room")
+}
+
+test "a bed that has no place as it's turned has three after r" {
+  garden = samples.yard_at_42(6, 30, [samples.may_bed("Kale", 0, 10, 6)])
+  expect after_keys(garden, "\ts").notice
+    == "No place has room for it and a path, without shading another bed."
+
+  offered = after_keys(garden, "\tsrs").suggestions
+  expect offered.map(place => (place.area.left, place.area.top)) == [(2, 8), (2, 0), (2, 16)]
+  expect offered.all(place => place.verdict.status is :sunny and place.verdict.dimmest.steps == 117)
+}
+
+test "places that are found behind the help wait until it's closed" {
+  var state = after_keys(behind_the_house(), "\t")
+  press(edit state, :char('s'), false)
+  type_keys(edit state, "?")
+  expect state.page == :help and state.suggestions.size == 3
+  type_keys(edit state, "1")
+  expect state.page is none and state.garden == behind_the_house()
+  type_keys(edit state, "1")
+  expect state.garden.beds[0].area == area(8, 2, 6, 4)
 }
 
 fn three_seasons() -> Plan {
@@ -317,6 +350,11 @@ test "a search that ends behind the help still says how it ended" {
   state.finish_search(:no_room)
   type_keys(edit state, "\r")
   expect state.page is none and state.notice.contains("no room")
+}
+
+test "a puts down what's held, even if its search is stopped" {
+  state = after_keys(with_beans(), "\ta\x1b→")
+  expect state.mode is :pointing and state.garden == with_beans()
 }
 
 // Puts the cursor on each of these beds in turn, and presses k.

@@ -142,6 +142,15 @@ test "it says so if there's no terminal, or nothing to print" {
   })
 }
 
+test "a wrong option or no file name exits with 2, and writes nothing" {
+  scenarios.run(main, autostart: false, () => {
+    wrong = run_command("yard.json --draw")
+    expect wrong.exit_code == 2 and wrong.stderr == "sunfall: unknown option --draw (see --help)\n"
+    expect run_command("").exit_code == 2
+    expect read_file("yard.json") is none
+  })
+}
+
 // Time stands still here while the program computes, so the save's timer never gets a turn, just as
 // when a key keeps the real one busy.
 test "a change is saved before the search for places begins" {

@@ -23,8 +23,8 @@ pub fn house(place: Area, feet: Int) -> Obstacle {
   Obstacle { name: "House", kind: :house, area: place, height: feet * 100 }
 }
 
-pub fn fence(place: Area, feet: Int) -> Obstacle {
-  Obstacle { name: "Fence", kind: :fence, area: place, height: feet * 100 }
+pub fn fence(place: Area, feet: Int, name: Str = "Fence") -> Obstacle {
+  Obstacle { name, kind: :fence, area: place, height: feet * 100 }
 }
 
 pub fn tree(place: Area, feet: Int, leaves: Months = summer) -> Obstacle {
@@ -71,6 +71,11 @@ pub fn fenced_yard(beds: List<Bed>, width: Int = 26, depth: Int = 24) -> Plan {
   var garden = yard_at_42(width, depth, beds)
   boundary.rebuild(edit garden, 600)
   garden
+}
+
+// A fenced yard with one sunny bed.
+pub fn kale_in_the_corner() -> Plan {
+  fenced_yard([may_bed("Kale", 4, 3, 6)], width: 40, depth: 30)
 }
 
 // All four can be sunny, but not by taking each one's first suggestion.

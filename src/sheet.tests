@@ -1,5 +1,7 @@
 import ./boundary
 import ./calendar { Months }
+import ./keyboard { after_keys }
+import ./readings { sheet_of }
 import ./units
 import ./samples { area, bed, fence, house, open_yard }
 
@@ -37,6 +39,24 @@ test "sides are named by the compass, and lengths are in the plan's units" {
   sheet = lines(garden)
   expect sheet[0] == "A yard of 7.2 m by 5.4 m at 33.87° S. The top of the map faces northwest."
   expect sheet[4] == "  Its 1.2 m northeast side (right on the map) is 3.9 m from Side fence."
+}
+
+test "changing the units and changing them back keeps a bed's cells and its hours" {
+  metric = after_keys(samples.kale_in_the_corner(), "y↓↓meters\r\r\r\r").garden
+  for text in [
+    "A yard of 12 m by 9 m",
+    "Kale, 2.4 m by 1.2 m",
+    "is 1.2 m from Left fence",
+    "is 0.9 m from Top fence",
+    "gets 6.9 h",
+  ] {
+    expect sheet_of(metric).contains(text)
+  }
+
+  in_feet = after_keys(metric, "y↓↓feet\r\r\r\r").garden
+  for text in ["is 4 ft from Left fence", "is 3 ft from Top fence", "gets 6.9 h"] {
+    expect sheet_of(in_feet).contains(text)
+  }
 }
 
 test "with no fence straight across from it, a bed is measured from the nearer edge or house" {
@@ -124,6 +144,16 @@ test "of two fences that are straight out from a bed, it's measured to the neare
   garden = fenced_on_two_sides()
   expect lines(Plan { ..garden, obstacles: garden.obstacles + [near] })[4]
     == "  Its 4 ft east side (right on the map) is 2 ft from Post."
+}
+
+test "of two fences that are equally near, the first drawn is named, even across another bed" {
+  west = fence(area(-1, -1, 19, 1), 6, "West piece")
+  east = fence(area(22, -1, 19, 1), 6, "East piece")
+  beds = [samples.may_bed("Kale", 16, 10, 6), samples.may_bed("Peas", 16, 3, 6)]
+  (first, second) = each((west, east), (east, west))
+  sheet = lines(Plan { ..samples.yard_at_42(40, 30, beds), obstacles: [first, second] })
+  expect sheet[4].ends_with(" is 16 ft from the yard's edge.")
+  expect sheet[5].ends_with(" is 10 ft from {first.name}.")
 }
 
 test "the sheet puts a trellis on its own side" {

@@ -4,7 +4,8 @@ import itertools
 import os
 import subprocess
 
-from driver import Program, area
+from driver import Program
+from plans import area, tree
 
 SEASON = {"first": "may", "last": "sep"}
 
@@ -14,12 +15,6 @@ def bed(name, left, top, hours, side=None):
     if side:
         drawn["trellis"] = {"side": side, "height": 700, "leaves": SEASON}
     return drawn
-
-
-def tree(i):
-    crown = {"clearance": 600, "leaves": SEASON}
-    place = area(i * 37 % 85, i * 14, 15, 15)
-    return {"name": f"Tree {i}", "kind": {"tree": crown}, "area": place, "height": 2000 + 200 * i}
 
 
 def fenced_yard(width, depth, beds, trees=()):
@@ -61,5 +56,6 @@ for order in itertools.permutations(four):
     assert arrange(fenced_yard(26, 24, order))[1] == 4, [each["name"] for each in order]
 
 eight = [bed(f"Bed {i}", 11 * i, 146, 6, "bottom" if i < 2 else None) for i in range(8)]
-seconds, sunny = arrange(fenced_yard(100, 150, eight, map(tree, range(10))))
+trees = [tree(i * 37 % 85, i * 14, 15, 20 + 2 * i, SEASON) for i in range(10)]
+seconds, sunny = arrange(fenced_yard(100, 150, eight, trees))
 assert seconds < 10 and sunny == 8, (seconds, sunny)

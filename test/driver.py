@@ -10,10 +10,6 @@ import termios
 import time
 
 
-def area(left, top, width, depth):
-    return {"left": left, "top": top, "right": left + width - 1, "bottom": top + depth - 1}
-
-
 class Program:
     def __init__(self, plan, rows=24, columns=80):
         with open("yard.json", "w") as file:

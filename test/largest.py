@@ -2,15 +2,8 @@
 """Runs $PROGRAM on the largest yard, full of trees and beds, in a large terminal."""
 import time
 
-from driver import Program, area
-
-YEAR = {"first": "jan", "last": "dec"}
-
-
-def tree(i):
-    crown = {"clearance": 600, "leaves": YEAR}
-    place = area(i % 10 * 50, 100 + i // 10 * 80, 21, 21)
-    return {"name": f"Tree {i}", "kind": {"tree": crown}, "area": place, "height": 4000}
+from driver import Program
+from plans import YEAR, area, tree
 
 
 def bed(i):
@@ -23,7 +16,7 @@ plan = {
     "site": {"latitude": 4000, "north": 30},
     "width": 500,
     "depth": 500,
-    "obstacles": [tree(i) for i in range(50)],
+    "obstacles": [tree(i % 10 * 50, 100 + i // 10 * 80, 21, 40, YEAR) for i in range(50)],
     "beds": [bed(i) for i in range(20)],
 }
 

@@ -13,6 +13,8 @@ import random
 import re
 import subprocess
 
+from plans import area
+
 MONTHS = "jan feb mar apr may jun jul aug sep oct nov dec".split()
 
 
@@ -56,10 +58,6 @@ def is_hit(solid, x, y, right, down, slope):
         ranges.append(between(from_x + from_y, right + down, -reach, reach))
         ranges.append(between(from_x - from_y, right - down, -reach, reach))
     return max(low for low, _ in ranges) <= min(high for _, high in ranges)
-
-
-def area(left, top, width, depth):
-    return {"left": left, "top": top, "right": left + width - 1, "bottom": top + depth - 1}
 
 
 def check(rng):

@@ -4,15 +4,8 @@ import itertools
 import json
 import time
 
-from driver import Program, area
-
-YEAR = {"first": "jan", "last": "dec"}
-
-
-def tree(i):
-    crown = {"clearance": 600, "leaves": YEAR}
-    place = area(i * 137 % 480, 150 + i * 61 % 330, 21, 21)
-    return {"name": f"Tree {i}", "kind": {"tree": crown}, "area": place, "height": 4000}
+from driver import Program
+from plans import YEAR, area, tree
 
 
 def slow_plan(bed_side, trees, other_beds):
@@ -26,7 +19,7 @@ def slow_plan(bed_side, trees, other_beds):
         "site": {"latitude": 4800, "north": 0},
         "width": 500,
         "depth": 500,
-        "obstacles": [tree(i) for i in range(trees)],
+        "obstacles": [tree(i * 137 % 480, 150 + i * 61 % 330, 21, 40, YEAR) for i in range(trees)],
         "beds": [{**bed, "area": place} for place in places],
     }
 

@@ -2,15 +2,10 @@
 """Times $PROGRAM's suggestions for a bed whose trellis would spoil another from many places."""
 import json
 
-from driver import Program, area
+from driver import Program
+from plans import YEAR, area, tree
 
-YEAR = {"first": "jan", "last": "dec"}
-
-
-def tree(i):
-    crown = {"clearance": 600, "leaves": {"first": "apr", "last": "oct"}}
-    place = area(10 * i - 50, -40, 21, 21)
-    return {"name": f"Tree {i}", "kind": {"tree": crown}, "area": place, "height": 3000}
+IN_LEAF = {"first": "apr", "last": "oct"}
 
 
 def twenty_beds(side, trees, bed_width):
@@ -25,7 +20,7 @@ def twenty_beds(side, trees, bed_width):
         "site": {"latitude": 4800, "north": 0},
         "width": side,
         "depth": side,
-        "obstacles": [tree(i) for i in range(trees)],
+        "obstacles": [tree(10 * i - 50, -40, 21, 30, IN_LEAF) for i in range(trees)],
         "beds": [beans, *column, bed("Tomatoes", 100, 10, 8)],
     }
 
