@@ -7,6 +7,7 @@ import ./grid { Area, Cell }
 import ./pick { Pick }
 import ./plan { Plan }
 import ./proposal { Proposal }
+import ./search { Answer, Goal }
 import ./sheet
 import ./suggest { Suggestion }
 import ./sun { Ray, Step }
@@ -17,12 +18,7 @@ import ./verdict { is_sunny }
 pub type Lens = season | day | shadows
 
 // What the keys do.
-pub type Mode =
-  | pointing
-  | drawing(tool: Tool, start: Cell)
-  | holding(Pick)
-  | searching
-  | proposing(Proposal)
+pub type Mode = pointing | drawing(tool: Tool, start: Cell) | holding(Pick) | proposing(Proposal)
 
 // Text that's open over the map.
 pub type Page = help | measurements(List<Text>)
@@ -37,8 +33,8 @@ pub data App {
   season_bed: Size = 0,
   // The bed that k or Tab last went to in a proposal. A kept bed can be under another, or cover it.
   top_bed: Size? = none,
-  // The bed whose places are being searched for. Nothing else changes until they're found.
-  suggesting_for: Size? = none,
+  // The search that's running. The plan and the mode stay as they are until it ends.
+  searching_for: Goal? = none,
   // Places for the bed that's held. Any change but taking one of them clears them.
   suggestions: List<Suggestion> = [],
   page: Page? = none,
@@ -64,14 +60,14 @@ pub fn App.lifted(self) -> Pick? {
   match @mode {
     :holding(held) => held
     :proposing(_) => :bed(try @top_bed)
-    :pointing | :drawing(_, _) | :searching => none
+    :pointing | :drawing(_, _) => none
   }
 }
 
 pub fn App.picked(self) -> Pick? {
   if @lifted() is some(top) and top.stands_on(@garden, @cursor) { return top }
   match @mode {
-    :pointing | :searching | :proposing(_) => pick.at(@garden, @cursor)
+    :pointing | :proposing(_) => pick.at(@garden, @cursor)
     :drawing(_, _) => none
     :holding(held) => held
   }
@@ -186,9 +182,13 @@ pub fn App.move(edit self, right: Int, down: Int) {
   if @mode is :holding(held) {
     @suggestions.clear()
     if held.area(@garden).moved(right, down) is some(area) { @slide(held, area) }
-  } else if @cursor.moved(right, down) is some(cell) {
-    @cursor = cell
+  } else {
+    @move_cursor(right, down)
   }
+}
+
+pub fn App.move_cursor(edit self, right: Int, down: Int) {
+  if @cursor.moved(right, down) is some(cell) { @cursor = cell }
 }
 
 fn App.slide(edit self, held: Pick, area: Area) {
@@ -231,63 +231,60 @@ pub fn App.hold_next(edit self, count: Int) {
   @hold(things[next.floor_mod(things.size)])
 }
 
-pub fn App.is_suggesting(self) -> Bool { @suggesting_for is not none }
+pub fn App.is_searching(self) -> Bool { @searching_for is not none }
 
-// background.stet sees which bed it is, and runs the search.
-pub fn App.suggest_places(edit self) {
+pub fn App.is_arranging(self) -> Bool { @searching_for == :layout or @mode is :proposing(_) }
+
+pub fn App.search_for_places(edit self) {
   some(:bed(which)) =
     @picked() else return @notice.add("Pick up a bed first, with Tab, or draw one with b.")
   bed = @garden.beds[which]
   if bed.is_built { return @notice.add("{bed.name} is already built.") }
-  @suggesting_for = which
+  @searching_for = :places(which)
 }
 
-pub fn App.stop_suggesting(edit self) { @suggesting_for = none }
+pub fn App.search_for_layout(edit self) {
+  @let_go()
+  @searching_for = :layout
+}
 
-pub fn App.finish_suggesting(edit self, take places: List<Suggestion>) {
+pub fn App.stop_search(edit self) { @searching_for = none }
+
+// After a panic in the search.
+pub fn App.fail_search(edit self) {
+  @stop_search()
+  @notice = "The search failed, and nothing was changed."
+}
+
+pub fn App.finish_search(edit self, take answer: Answer) {
   claim @garden == old @garden and @past == old @past
 
-  which = @suggesting_for.take() else panic("places are only found while they're wanted")
-  @hold(:bed(which))
+  @stop_search()
+  match take answer {
+    :places(bed, places) => @offer_places(bed, places)
+    :layout(outcome) => @offer_layout(outcome)
+  }
+}
+
+fn App.offer_places(edit self, bed: Size, take places: List<Suggestion>) {
+  @hold(:bed(bed))
   @suggestions = places
   if @suggestions.is_empty() {
     @notice = "No place has room for it and a path, without shading another bed."
   }
 }
 
-pub fn App.take_suggestion(edit self, index: Size) {
-  if @mode is :holding(held) and @suggestions.get(index)?.area is some(area) { @slide(held, area) }
-}
-
-pub fn App.is_arranging(self) -> Bool { @mode is :searching | :proposing(_) }
-
-// background.stet sees the mode, and runs the search.
-pub fn App.start_search(edit self) {
-  @let_go()
-  @mode = :searching
-}
-
-pub fn App.stop_arranging(edit self, why: Str) {
-  @let_go()
-  @notice = why
-}
-
-pub fn App.finish_search(edit self, take outcome: Outcome) {
-  claim @garden == old @garden and @past == old @past
-
+fn App.offer_layout(edit self, take outcome: Outcome) {
   match take outcome {
     :found(offer) => @mode = :proposing(offer)
-    :nothing_better => @stop_arranging("Found nothing better than this layout.")
-    :no_room =>
-      @stop_arranging("Found no room for them all, with paths and without shading a built bed.")
-    :no_unbuilt_bed => @stop_arranging("There's no bed to move. Only unbuilt beds are arranged.")
+    :nothing_better => @notice = "Found nothing better than this layout."
+    :no_room => @notice = "Found no room for them all, with paths and without shading a built bed."
+    :no_unbuilt_bed => @notice = "There's no bed to move. Only unbuilt beds are arranged."
   }
 }
 
-// After a panic in either search.
-pub fn App.abandon_search(edit self) {
-  if @is_suggesting() { @stop_suggesting() } else { @let_go() }
-  @notice = "The search failed, and nothing was changed."
+pub fn App.take_suggestion(edit self, index: Size) {
+  if @mode is :holding(held) and @suggestions.get(index)?.area is some(area) { @slide(held, area) }
 }
 
 // What the screen shows, which is the proposal's layout while there is one.
@@ -393,7 +390,8 @@ pub fn App.take_proposal(edit self) {
   }
 
   @change(offer.after)
-  @stop_arranging("Took the proposal. Press u to put the beds back.")
+  @let_go()
+  @notice = "Took the proposal. Press u to put the beds back."
 }
 
 pub fn App.turn_picked(edit self) {

@@ -2,9 +2,8 @@
 import cores
 import tasks { Notify }
 import ./app { App }
-import ./arrange { Outcome }
 import ./plan { Plan }
-import ./suggest { Suggestion }
+import ./search { Answer, Goal }
 
 // The view has to be drawn again when this is woken.
 pub const answered = Notify.new()
@@ -15,9 +14,9 @@ const asked = Notify.new()
 // them to act on. It leaves time to say that it's searching, or to stop, within a second.
 const patience = 500ms
 
-pub type Question = layout(Plan) | places(Plan, which: Size)
+pub data Question { garden: Plan, goal: Goal }
 
-pub type Progress = running | arranged(Outcome) | suggested(List<Suggestion>) | crashed
+pub type Progress = running | finished(Answer) | crashed
 
 // What the screen is waiting for.
 pub type Request { question: Question? = none, latest: Progress = :running }
@@ -48,46 +47,35 @@ fn Request.answer(edit self, question: Question, progress: Progress) {
   }
 }
 
-fn question_of(state: App) -> Question? {
-  if state.mode is :searching { return :layout(state.garden) }
-  which = try state.suggesting_for
-  :places(state.garden, which)
-}
-
-// Starts or stops a search to match the screen, and hands over its outcome once there is one.
+// Starts or stops a search to match the screen, and hands over its answer once there is one.
 pub fn follow(edit state: App) {
-  if Requests.ask(question_of(state)) and state.is_suggesting() {
+  question = state.searching_for.map(goal => Question { garden: state.garden, goal })
+  if Requests.ask(question) and state.searching_for is some(:places(_)) {
     _ = answered.wait_until(patience, () => Requests.progress() is not :running)
   }
 
   match Requests.progress() {
     :running => {}
-    :arranged(outcome) => state.finish_search(outcome)
-    :suggested(places) => state.finish_suggesting(places)
-    :crashed => state.abandon_search()
-  }
-}
-
-fn work_out(question: Question) -> Progress {
-  match question {
-    :layout(garden) => :arranged(arrange.arrange(garden))
-    :places(garden, which) => :suggested(suggest.suggest(garden, which))
+    :finished(answer) => state.finish_search(answer)
+    :crashed => state.fail_search()
   }
 }
 
 // It's still `running` if it was canceled. A panic ends only the search, as it does only a key.
-fn search(question: Question) -> Progress {
-  ended = tasks.isolated(() => cores.compute(() => work_out(question))) catch _ {
+fn work_out(question: Question) -> Progress {
+  ended = tasks.isolated(
+    () => cores.compute(() => search.run(question.garden, question.goal))
+  ) catch _ {
     return if tasks.is_canceled() { :running } else { :crashed }
   }
 
-  ended else :running
+  if ended is some(answer) { :finished(answer) } else { :running }
 }
 
 // Answers requests until it's canceled.
 pub fn serve() {
   while not tasks.is_canceled() {
     :ok(question) = asked.wait_for_item(() => Requests.unanswered()) else continue
-    Requests.answer(question, tasks.cancel_on_wake(asked, () => search(question)))
+    Requests.answer(question, tasks.cancel_on_wake(asked, () => work_out(question)))
   }
 }

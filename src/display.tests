@@ -12,11 +12,28 @@ pub const right = "\x1b[C"
 pub const left = "\x1b[D"
 pub const far_right = "\x1b[1;2C"
 
-pub type Display { pub state: App, pub readonly frame: Frame, session: ui.Session }
+pub type Display {
+  pub readonly state: App,
+  pub readonly frame: Frame,
+  // Whether a search ends at once. If not, it's left running.
+  pub ends_searches: Bool,
+  session: ui.Session,
+}
 
 // The display after these keys.
-pub fn Display.new(take state: App, typed: Str, size: (Int, Int) = (80, 24)) -> Display {
-  var opened = Display { state, frame: Frame.new(size), session: ui.Session.new(size) }
+pub fn Display.new(
+  take state: App,
+  typed: Str,
+  size: (Int, Int) = (80, 24),
+  ends_searches: Bool = true,
+) -> Display {
+  var opened = Display {
+    state,
+    frame: Frame.new(size),
+    ends_searches,
+    session: ui.Session.new(size),
+  }
+
   opened.press(typed)
   opened
 }
@@ -24,7 +41,7 @@ pub fn Display.new(take state: App, typed: Str, size: (Int, Int) = (80, 24)) -> 
 fn Display.render(edit self) {
   var pictures = view.Pictures {}
   @frame = @session.render((edit provider) => with ui.View = edit provider {
-    searches.find_places(edit @state)
+    if @ends_searches { searches.finish(edit @state) }
     view.show(edit @state, edit pictures, (edit _app) => {})
   })
 }
@@ -41,4 +58,6 @@ pub fn Display.wait(edit self, time: Duration) {
 
 pub fn Display.text(self) -> Text { @frame.text() }
 
-pub fn screen_after(garden: Plan, typed: Str) -> Text { Display(App.new(garden), typed).text() }
+pub fn screen_after(garden: Plan, typed: Str, ends_searches: Bool = true) -> Text {
+  Display(App.new(garden), typed, ends_searches: ends_searches).text()
+}

@@ -21,17 +21,18 @@ table key_for(char: Char) -> (Key, Bool) {
   else   => (:char(char), false)
 }
 
-pub fn type_keys(edit state: App, typed: Str) {
+// With `ends_searches`, a search ends as soon as the key has been pressed.
+pub fn type_keys(edit state: App, typed: Str, ends_searches: Bool = true) {
   for char in typed.chars {
     (key, has_shift) = key_for(char)
     keys.press(edit state, key, has_shift)
-    searches.find_places(edit state)
+    if ends_searches { searches.finish(edit state) }
   }
 }
 
-pub fn after_keys(garden: Plan, typed: Str) -> App {
+pub fn after_keys(garden: Plan, typed: Str, ends_searches: Bool = true) -> App {
   var state = App.new(garden)
-  type_keys(edit state, typed)
+  type_keys(edit state, typed, ends_searches)
   state
 }
 

@@ -1,6 +1,7 @@
 // What each key does.
 import extra/tui { Key }
 import ./app { App }
+import ./search { Goal }
 import ./sun
 
 // How many cells an arrow moves with Shift held.
@@ -15,6 +16,13 @@ table direction(key: Key) -> (Int, Int)? {
 }
 
 pub fn is_arrow(key: Key) -> Bool { direction(key) is not none }
+
+// The cells that an arrow goes right and down.
+fn movement(key: Key, has_shift: Bool) -> (Int, Int)? {
+  (right, down) = try direction(key)
+  cells = if has_shift { stride } else { 1 }
+  (right * cells, down * cells)
+}
 
 const north_step = 5
 const height_step = 50  // half a cell
@@ -32,8 +40,8 @@ pub fn press(edit state: App, key: Key, has_shift: Bool) {
     state.garden == (old state).garden and state.past == (old state).past and state.form is none
   }
 
-  // No key changes the plan, or what's held, while a bed's places are being searched for.
-  claim if (old state).is_suggesting() and (old state).form is none {
+  // No key changes the plan, or what's held, during a search.
+  claim if (old state).is_searching() and (old state).form is none {
     state.garden == (old state).garden
       and state.past == (old state).past
       and state.mode == (old state).mode
@@ -49,8 +57,10 @@ pub fn press(edit state: App, key: Key, has_shift: Bool) {
   state.notice.clear()
   if state.form is not none {
     in_form(edit state, key, has_shift)
-  } else if state.is_suggesting() {
-    if key is :escape { state.stop_suggesting() } else { look(edit state, key) }
+  } else if state.is_searching() {
+    in_search(edit state, key, has_shift)
+  } else if state.mode is :proposing(_) {
+    in_proposal(edit state, key, has_shift)
   } else {
     on_map(edit state, key, has_shift)
   }
@@ -79,10 +89,7 @@ fn in_form(edit state: App, key: Key, has_shift: Bool) {
 }
 
 fn on_map(edit state: App, key: Key, has_shift: Bool) {
-  if direction(key) is some((right, down)) {
-    cells = if has_shift { stride } else { 1 }
-    return state.move(right * cells, down * cells)
-  }
+  if movement(key, has_shift) is some((right, down)) { return state.move(right, down) }
 
   if state.mode is :drawing(_, _) {
     if key is :enter | :char(' ') { state.finish_drawing() }
@@ -90,15 +97,13 @@ fn on_map(edit state: App, key: Key, has_shift: Bool) {
     return
   }
 
-  if state.is_arranging() { return while_arranging(edit state, key, has_shift) }
-
   match key {
     :enter | :char(' ') => state.toggle_hold()
     :escape => state.let_go()
     :tab => state.hold_next(if has_shift { -1 } else { 1 })
-    :char('s') => state.suggest_places()
+    :char('s') => state.search_for_places()
     :char(digit) if digit is '1'..='9' => state.take_suggestion(Int(digit) - Int('1'))
-    :char('a') => state.start_search()
+    :char('a') => state.search_for_layout()
     :char('r') => state.turn_picked()
     :char('h') => state.start_drawing(:house)
     :char('f') => state.start_drawing(:fence)
@@ -117,13 +122,34 @@ fn on_map(edit state: App, key: Key, has_shift: Bool) {
   }
 }
 
-fn while_arranging(edit state: App, key: Key, has_shift: Bool) {
+// A search for places is about the bed at the cursor, so there the cursor stays put.
+fn in_search(edit state: App, key: Key, has_shift: Bool) {
+  if key is :escape {
+    state.stop_search()
+  } else if state.searching_for == :layout {
+    look_around(edit state, key, has_shift)
+  } else {
+    look(edit state, key)
+  }
+}
+
+fn in_proposal(edit state: App, key: Key, has_shift: Bool) {
   match key {
     :enter => state.take_proposal()
     :escape => state.let_go()
-    :tab => state.visit_next_bed(if has_shift { -1 } else { 1 })
     :char('k') => state.keep_picked()
-    else => look(edit state, key)
+    else => look_around(edit state, key, has_shift)
+  }
+}
+
+// Adds the keys that move just the cursor to those of `look`.
+fn look_around(edit state: App, key: Key, has_shift: Bool) {
+  if movement(key, has_shift) is some((right, down)) {
+    state.move_cursor(right, down)
+  } else if key is :tab {
+    state.visit_next_bed(if has_shift { -1 } else { 1 })
+  } else {
+    look(edit state, key)
   }
 }
 
@@ -155,12 +181,7 @@ pub fn hints(state: App) -> [Text; 2] {
     ]
   }
 
-  if state.is_suggesting() {
-    return [
-      "Searching for bright places for this bed. Esc stops.",
-      "v view  z zoom  [ ] day  p play  ? help  q quit",
-    ]
-  }
+  if state.searching_for is some(goal) { return search_hints(goal) }
 
   match state.mode {
     :holding(_) if not state.suggestions.is_empty() => [
@@ -174,10 +195,6 @@ pub fn hints(state: App) -> [Text; 2] {
     :holding(_) => [
       "Arrows slide it  Enter put down  Tab next  s suggest  r turn  + - height",
       "e edit  x remove  a arrange  u undo  v view  m measurements  ? help  q quit",
-    ]
-    :searching => [
-      "Searching for a better layout of the unbuilt beds. Esc stops.",
-      "Tab next bed  v view  z zoom  [ ] day  p play  ? help  q quit",
     ]
     :proposing(offer) if offer.flaw() is some(flaw) => [
       "This can't be taken: {flaw.title()}.",
@@ -194,6 +211,19 @@ pub fn hints(state: App) -> [Text; 2] {
     :drawing(_, _) => [
       "Move to its far corner or end, and press Enter.",
       "Shift+arrows go 5 cells  Esc cancel",
+    ]
+  }
+}
+
+fn search_hints(goal: Goal) -> [Text; 2] {
+  match goal {
+    :layout => [
+      "Searching for a better layout of the unbuilt beds. Esc stops.",
+      "Tab next bed  v view  z zoom  [ ] day  p play  ? help  q quit",
+    ]
+    :places(_) => [
+      "Searching for bright places for this bed. Esc stops.",
+      "v view  z zoom  [ ] day  p play  ? help  q quit",
     ]
   }
 }

@@ -1,4 +1,3 @@
-import ./arrange
 import ./boundary
 import ./calendar { Day, Months }
 import ./grid { Cell }
@@ -7,6 +6,7 @@ import ./light { Daylight }
 import ./plan { Plan }
 import ./proposal
 import ./readings { sheet_of, steps_of }
+import ./searches
 import ./verdict
 import ./samples { area, bed, open_yard, tree }
 
@@ -211,9 +211,8 @@ test "a bed that has no place as it's turned has three after r" {
 }
 
 test "places that are found behind the help wait until it's closed" {
-  var state = after_keys(behind_the_house(), "\t")
-  press(edit state, :char('s'), false)
-  type_keys(edit state, "?")
+  var state = after_keys(behind_the_house(), "\ts?", ends_searches: false)
+  searches.finish(edit state)
   expect state.page == :help and state.suggestions.size == 3
   type_keys(edit state, "1")
   expect state.page is none and state.garden == behind_the_house()
@@ -289,47 +288,42 @@ test "a built bed can be slid, turned and edited, but s only says that it's buil
     == App { ..after_keys(garden, held), notice: "Beans is already built." }
 }
 
-// Presses a, lets the search end, and then types.
-fn after_arranging(garden: Plan, typed: Str) -> App {
-  var state = after_keys(garden, "a")
-  state.finish_search(arrange.arrange(garden))
-  type_keys(edit state, typed)
-  state
-}
-
 test "Enter takes a proposal as one change, and Esc drops it" {
   garden = samples.kale_and_beans()
-  :proposing(offer) = after_arranging(garden, "").mode else panic("nothing was proposed")
-  expect after_arranging(garden, "\r").garden == offer.after
-  expect after_arranging(garden, "\ru").garden == garden
-  expect after_arranging(garden, "\ru").past.is_empty()
-  expect after_arranging(garden, "\x1b") == App.new(garden)
+  :proposing(offer) = after_keys(garden, "a").mode else panic("nothing was proposed")
+  expect after_keys(garden, "a\r").garden == offer.after
+  expect after_keys(garden, "a\ru").garden == garden
+  expect after_keys(garden, "a\ru").past.is_empty()
+  expect after_keys(garden, "a\x1b") == App.new(garden)
 }
 
 test "keys that edit, undo, suggest or measure do nothing during the search or the proposal" {
   // There's a change to undo, and the cursor is on a bed.
-  var state = after_keys(samples.kale_and_beans(), "n\ta")
-  expect state.mode is :searching
+  var state = after_keys(samples.kale_and_beans(), "n\ta", ends_searches: false)
+  expect state.searching_for == :layout
   if each(false, true) {
-    state.finish_search(arrange.arrange(state.garden))
+    searches.finish(edit state)
     expect state.mode is :proposing(_)
   }
 
   before = copy state
-  for key in "hftbexrs123a+=-ynNum ".chars {
-    type_keys(edit state, "{key}")
+  for key in "hftbexrs123a+=-ynNum ⌦".chars {
+    type_keys(edit state, "{key}", ends_searches: false)
     expect state == before
   }
 
-  press(edit state, :delete, false)
-  if state.mode is :searching { press(edit state, :enter, false) }
+  if state.is_searching() { press(edit state, :enter, false) }
   expect state == before
 }
 
 test "the cursor and the view's keys work during the search and the proposal" {
   (garden, typed) = (samples.kale_and_beans(), "→↓v]][.>,<zp?→q")
-  for state in [after_keys(garden, "a" + typed), after_arranging(garden, typed)] {
-    expect state.is_arranging() and App { ..state, mode: :pointing } == after_keys(garden, typed)
+  for state in [
+    after_keys(garden, "a" + typed, ends_searches: false),
+    after_keys(garden, "a" + typed),
+  ] {
+    expect state.is_arranging()
+    expect App { ..state, mode: :pointing, searching_for: none } == after_keys(garden, typed)
   }
 }
 
@@ -341,19 +335,19 @@ test "a search that proposes nothing says why, and changes nothing" {
     (samples.yard_at_42(9, 8, [samples.built(kale)]), "no bed to move"),
   )
 
-  state = after_arranging(garden, "")
+  state = after_keys(garden, "a")
   expect state.notice.contains(why) and App { ..state, notice: "" } == App.new(garden)
 }
 
 test "a search that ends behind the help still says how it ended" {
-  var state = after_keys(open_yard(), "a?")
-  state.finish_search(:no_room)
+  var state = after_keys(open_yard(), "a?", ends_searches: false)
+  state.finish_search(:layout(:no_room))
   type_keys(edit state, "\r")
   expect state.page is none and state.notice.contains("no room")
 }
 
 test "a puts down what's held, even if its search is stopped" {
-  state = after_keys(with_beans(), "\ta\x1b→")
+  state = after_keys(with_beans(), "\ta\x1b→", ends_searches: false)
   expect state.mode is :pointing and state.garden == with_beans()
 }
 
@@ -376,7 +370,7 @@ test "Enter takes the rest of a proposal as one change, with the hours worked ou
   )
 
   garden = samples.herbs_by_the_door()
-  var state = after_arranging(garden, "")
+  var state = after_keys(garden, "a")
   keep(edit state, kept)
   expect state.garden == garden and state.past.is_empty()
   expect state.mode is :proposing(offer)
@@ -395,7 +389,7 @@ test "Enter takes the rest of a proposal as one change, with the hours worked ou
 }
 
 test "a second k brings back the proposal as it was, and the cursor goes with the bed" {
-  var state = after_arranging(samples.herbs_by_the_door(), "")
+  var state = after_keys(samples.herbs_by_the_door(), "a")
   proposed = copy state.mode
   keep(edit state, [1])
   expect state.cursor == Cell { x: 33, y: 11 } and state.mode != proposed
@@ -412,7 +406,7 @@ fn sideways_beans() -> Plan {
 }
 
 test "a kept bed faces as it did, trellis and all" {
-  var state = after_arranging(sideways_beans(), "")
+  var state = after_keys(sideways_beans(), "a")
   expect state.as_shown().garden.beds[1] == samples.may_bed("Beans", 17, 12, 4, :top)
   keep(edit state, [1])
   type_keys(edit state, "\r")
@@ -422,7 +416,7 @@ test "a kept bed faces as it did, trellis and all" {
 }
 
 test "there's nothing to keep on a bed that stays, a built bed, bare ground or a fence" {
-  proposed = after_arranging(sideways_beans(), "")
+  proposed = after_keys(sideways_beans(), "a")
   for (x, y) in [(15, 1), (2, 18), (35, 9), (-1, 5)] {
     before = App { ..proposed, cursor: Cell { x, y } }
     var state = copy before
@@ -433,13 +427,14 @@ test "there's nothing to keep on a bed that stays, a built bed, bare ground or a
 
 test "k does nothing without a proposal: on a bed, with it held, or during the search" {
   typed = each("", "\t", "a")
-  expect after_keys(with_beans(), typed).picked() == :bed(0)
-  expect after_keys(with_beans(), typed + "k") == after_keys(with_beans(), typed)
+  before = after_keys(with_beans(), typed, ends_searches: false)
+  expect before.picked() == :bed(0)
+  expect after_keys(with_beans(), typed + "k", ends_searches: false) == before
 }
 
 test "Enter refuses a layout that keeping has spoiled, until the bed is let go again" {
   garden = samples.kale_and_beans()
-  var state = after_arranging(garden, "")
+  var state = after_keys(garden, "a")
   whole = state.as_shown().garden
   keep(edit state, [1])
   before = copy state
@@ -453,11 +448,11 @@ test "a bed that's kept under another is still the one that k acts on, and Tab r
   // The yard has just two places, and the proposal swaps the beds.
   beds = [samples.may_bed("Kale", 0, 0, 8), samples.may_bed("Beans", 0, 6, 6, :bottom)]
   garden = samples.yard_at_42(8, 10, beds)
-  kept = after_arranging(garden, "\tk")
+  kept = after_keys(garden, "a\tk")
   expect kept.as_shown().garden.beds.all(each => each.area.has(kept.cursor))
-  expect after_arranging(garden, "\tkk") == after_arranging(garden, "\t")
-  expect after_arranging(garden, "\tk→k") == after_arranging(garden, "\t")
-  expect after_arranging(garden, "\tk\tk").as_shown().garden == garden
+  expect after_keys(garden, "a\tkk") == after_keys(garden, "a\t")
+  expect after_keys(garden, "a\tk→k") == after_keys(garden, "a\t")
+  expect after_keys(garden, "a\tk\tk").as_shown().garden == garden
 }
 
 type Presses = List<Bool> where it.size <= 16
@@ -468,7 +463,7 @@ test "whichever beds are kept, they're where she had them and the rest are as pr
 ) {
   set_time_limit(120s)
   garden = samples.crowded_yard(seed)
-  var state = after_arranging(garden, "\t")
+  var state = after_keys(garden, "a\t")
   if state.mode is not :proposing(_) { return }
   found = state.as_shown().garden
   var expected = copy found, which = state.season_bed
@@ -582,11 +577,9 @@ test "only the view's keys work while s is searching, and Esc leaves everything 
   // There's a change to undo, and the bed is under the cursor, held or at a suggested place.
   before = after_keys(with_beans(), each("n", "n\t", "\ts2"))
   var state = copy before, expected = copy before
-  for char in "shftbexrs123ak+=-ynNum v].zp".chars { press(edit state, :char(char), false) }
-  for key in [Key.left, :down, :tab, :enter, :delete] { press(edit state, key, false) }
-
+  type_keys(edit state, "shftbexrs123ak+=-ynNum v].zp←↓\t\r⌦", ends_searches: false)
   type_keys(edit expected, "v].zp")
-  expect state == App { ..expected, suggesting_for: 0 }
-  press(edit state, :escape, false)
+  expect state == App { ..expected, searching_for: :places(0) }
+  type_keys(edit state, "\x1b")
   expect state == expected
 }

@@ -156,8 +156,8 @@ test "a suggestion's number is drawn on the place that its key moves the bed to"
   var state = App { ..lone_bed(60), is_zoomed_out: each(false, true) }
   state.garden.beds[0].area = area(4, 4, 3, 3)
   state.hold_next(1)
-  state.suggest_places()
-  searches.find_places(edit state)
+  state.search_for_places()
+  searches.finish(edit state)
   expect state.suggestions.size == 3
 
   // The map is centered, so the places keep their distances from the first.

@@ -11,14 +11,7 @@ pub fn Picture.new() -> Picture { Picture {} }
 
 // The state without the parts that look the same on the map, beside it and below it.
 fn scene_of(state: App) -> App {
-  App {
-    ..state.as_shown(),
-    past: [],
-    notice: "",
-    suggesting_for: none,
-    has_quit: false,
-    mode: if state.mode is :searching { :pointing } else { state.mode },
-  }
+  App { ..state.as_shown(), past: [], notice: "", searching_for: none, has_quit: false }
 }
 
 // `draw` is given only the scene, so what's kept for the same scene is never out of date.

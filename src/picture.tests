@@ -5,9 +5,9 @@ test "a picture is painted again if the scene or its size changes, but not for a
   var seen = List<Text>()
   for event in ["open", "search", "stop", "suggest", "move", "resize", "turn north"] {
     match event {
-      "search" => state.start_search()
-      "stop" => state.stop_arranging("Stopped.")
-      "suggest" => state.suggesting_for = 0
+      "search" => state.search_for_layout()
+      "stop" => state.fail_search()
+      "suggest" => state.searching_for = :places(0)
       "move" => state.move(1, 0)
       "turn north" => state.turn_north(5)
       else => {}

@@ -1,10 +1,8 @@
 // Stands in for background.stet in the other tests.
 import ./app { App }
-import ./suggest
+import ./search
 
-// Ends the search for a bed's places, if there is one.
-pub fn find_places(edit state: App) {
-  if state.suggesting_for is some(which) {
-    state.finish_suggesting(suggest.suggest(state.garden, which))
-  }
+// Ends the search that's running, if there is one.
+pub fn finish(edit state: App) {
+  if state.searching_for is some(goal) { state.finish_search(search.run(state.garden, goal)) }
 }

@@ -24,8 +24,8 @@ fn strip_of_yard(target: plan.Target) -> App {
 
 test "each suggested place is called what its own verdict says" {
   var state = strip_of_yard(60)
-  state.suggest_places()
-  searches.find_places(edit state)
+  state.search_for_places()
+  searches.finish(edit state)
   expect words_in(:green, state) == ["11.5 h sunny"]
   expect words_in(:red, state) == ["0.4 h too shady", "0.0 h too shady"]
   expect words_in(palette.suggestion.color(), state) == ["1", "2", "3"]
@@ -33,8 +33,8 @@ test "each suggested place is called what its own verdict says" {
 
 test "the brightest place isn't called sunny if it's one step short" {
   var state = strip_of_yard(116)
-  state.suggest_places()
-  searches.find_places(edit state)
+  state.search_for_places()
+  searches.finish(edit state)
   expect words_in(:green, state).is_empty()
   expect words_in(:red, state)[0] == "11.5 h too shady"
 }

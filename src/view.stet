@@ -46,7 +46,7 @@ pub fn show(edit state: App, edit pictures: Pictures, before_slow_key: fn(edit A
   if state.is_playing and ui.every("play", step_time) { state.change_time(1) }
 
   ui.row(height: :fixed(1), () => {
-    if state.is_arranging() or state.is_suggesting() {
+    if state.is_searching() or state.mode is :proposing(_) {
       banner = if state.mode is :proposing(_) { "Proposal:" } else { "Searching…" }
       ui.label("{banner} ", style: Style { color: :yellow, bold: true }, width: :fit)
     }

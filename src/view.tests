@@ -1,7 +1,7 @@
-import ./arrange
 import ./calendar
 import ./display { Display, down, far_right, left, right, screen_after, up }
 import ./grid
+import ./keyboard { after_keys }
 import ./plan { Plan }
 import ./samples { area, bed, fence, house, open_yard, tree }
 
@@ -199,12 +199,9 @@ const any_keys: List<Text> =
 fn after_any_keys(garden: Plan, choices: [u8]) -> App {
   var screen = Display(App.new(garden), "", (40, 16))
   for choice in choices {
-    screen.press(any_keys[choice % any_keys.size])
-
     // A search lasts for a key or two.
-    if screen.state.mode is :searching and choice % 3 != 0 {
-      screen.state.finish_search(arrange.arrange(screen.state.garden))
-    }
+    screen.ends_searches = screen.state.is_searching() and choice % 3 != 0
+    screen.press(any_keys[choice % any_keys.size])
   }
 
   screen.state
@@ -230,7 +227,9 @@ test "a latitude can be pasted from an online map" {
 }
 
 // The smallest screen is the quickest to draw.
-fn state_after(typed: Str) -> App { Display(App.new(full_yard()), typed, (1, 1)).state }
+fn state_after(typed: Str, ends_searches: Bool = true) -> App {
+  Display(App.new(full_yard()), typed, (1, 1), ends_searches).state
+}
 
 // Each key that's typed draws the screen, so long text is only pasted, in the next test.
 type Short = Text where it.size <= 12
@@ -264,16 +263,13 @@ test "the list of beds and the sheet mark a built bed, and no other" {
   expect sheet.count("already built") == 1
 }
 
-fn proposing(garden: Plan) -> App {
-  var state = App.new(garden)
-  state.finish_search(arrange.arrange(garden))
-  state
-}
+fn proposing(garden: Plan) -> App { after_keys(garden, "a") }
 
 test "the screen says when it's searching, and the hints and the help have the key" {
-  expect screen_after(full_yard(), "a").starts_with("Searching… Hours of sun")
-  expect screen_after(full_yard(), "a").contains("Esc stops.")
-  expect screen_after(full_yard(), "a\x1b\x1b") == screen_after(full_yard(), "")
+  searching = screen_after(full_yard(), "a", ends_searches: false)
+  expect searching.starts_with("Searching… Hours of sun") and searching.contains("Esc stops.")
+  expect screen_after(full_yard(), "a\x1b\x1b", ends_searches: false)
+    == screen_after(full_yard(), "")
   expect screen_after(full_yard(), each("", "\t")).contains("a arrange")
   expect screen_after(full_yard(), "?").contains("a         Arrange all the unbuilt beds.")
 }
@@ -346,7 +342,7 @@ test "the hints name k during a proposal, and the help explains it" {
   expect Display(proposing(samples.kale_and_beans()), "")
     .text()
     .contains("k keeps a bed where you have it.")
-  expect not screen_after(full_yard(), each("", "\t", "a")).contains("k keep")
+  expect not screen_after(full_yard(), each("", "\t", "a"), ends_searches: false).contains("k keep")
   expect screen_after(full_yard(), "?")
     .contains("k         In a proposal, keep a bed where you have it, or let it move.")
 }
@@ -414,20 +410,17 @@ test "of two beds in one place, the one that k or Tab went to is drawn and descr
 
 test "whatever was pressed before, Ctrl-H does just what the other Backspace does" (
   choices: Choices,
+  ends_searches: Bool,
 ) {
   set_time_limit(120s)
   start = each("", "e", "\t", "h", "?", "a", "y5", "\tePeas", "\t\te5", "\t\t\t\te5", "b\r5")
   typed = start + choices.first_items(3).map(choice => any_keys[choice % any_keys.size]).join("")
-  expect state_after(typed + "\x08") == state_after(typed + "\x7f")
+  expect state_after(typed + "\x08", ends_searches) == state_after(typed + "\x7f", ends_searches)
 }
 
 test "the screen says that s is searching, for as long as it is" {
-  var state = App.new(full_yard()), session = ui.Session.new((80, 24)), pictures = Pictures {}
-  session.send_keys("\ts")
-  frame = session.render((edit provider) => with ui.View = edit provider {
-    show(edit state, edit pictures, (edit _app) => {})
-  })
-
-  expect frame.text().starts_with("Searching… Hours of sun") and frame.text().contains("Esc stops.")
-  expect not Display(state, "").text().contains("Searching")
+  searching = Display(App.new(full_yard()), "\ts", ends_searches: false)
+  expect searching.text().starts_with("Searching… Hours of sun")
+  expect searching.text().contains("Esc stops.")
+  expect not Display(searching.state, "").text().contains("Searching")
 }
