@@ -1,8 +1,145 @@
-// These tests draw a fence in random pieces, and then type in the yard's form.
+// These tests type sizes and heights in the yard's form. The last three draw the fence at random.
 import random
 import ./fields { Field }
 import ./keyboard { after_keys, shown_value, type_keys }
-import ./samples { area }
+import ./readings { sheet_of }
+import ./samples { area, bed, open_yard }
+import ./verdict
+
+// A fenced yard 40 ft wide, with Tomatoes at (left, top), and Bottom fence shortened with e.
+fn gated_yard(depth: Int, left: Int, top: Int, length: Int) -> Plan {
+  garden = samples.fenced_yard([samples.may_bed("Tomatoes", left, top, 6)], 40, depth)
+  after_keys(garden, "\t\t\t\te↓{length}\r\r\r").garden
+}
+
+fn heights_of(garden: Plan) -> List<Int> { garden.obstacles.map(each => Int(each.height)) }
+
+test "the fence round the yard follows its edges" {
+  var garden = open_yard()
+  Field.yard(:fence).set(edit garden, "6")
+  Field.yard(:width).set(edit garden, "30")
+  expect garden.obstacles.map(fence => fence.area)
+    == [area(-1, -1, 32, 1), area(30, -1, 1, 20), area(-1, 18, 32, 1), area(-1, -1, 1, 20)]
+  expect Field.yard(:fence).value(garden) == "6 ft"
+}
+
+test "a fence that was shortened for a gate moves with its edge, and one u brings it back" {
+  garden = gated_yard(40, 16, 25, length: 38)
+  after = after_keys(garden, "y↑↑30\r\r").garden
+  expect after.obstacles[2].area == area(-1, 30, 38, 1)
+  for text in ["too shady", "gets 0.0 h", "is 1 ft from Bottom fence"] {
+    expect sheet_of(after).contains(text)
+  }
+
+  expect after_keys(garden, "y↑↑30\r\ru").garden == garden
+}
+
+test "an end that a new size brings into a corner follows that corner" {
+  var state = after_keys(samples.fenced_yard([], 40, 30), "\t\t\te↓38\r\r\r" + "y↑↑↑36\r\r\r")
+  expect state.garden.obstacles[2] == samples.fence(area(-1, 30, 38, 1), 6, "Bottom fence")
+  type_keys(edit state, "y↑↑↑40\r\r\r")
+  expect state.garden.obstacles[2].area == area(-1, 30, 42, 1)
+}
+
+test "a fence that a new size brings against the edge is a piece from then on" {
+  var garden = samples.fenced_yard([], 40, 30)
+  garden.obstacles.push(samples.fence(area(0, 33, 20, 1), 6, "Neighbor"))
+  expect after_keys(garden, "y↑↑33\r\ry↑↑30\r\r").garden.obstacles[4].area == area(0, 30, 20, 1)
+}
+
+test "the yard's form takes in the pieces on both sides of a gate, but not a neighbor's fence" {
+  var garden = gated_yard(30, 28, 22, length: 19)
+  for (name, place) in [("Gate side", area(22, 30, 19, 1)), ("Neighbor", area(0, 33, 20, 1))] {
+    garden.obstacles.push(samples.fence(place, 6, name))
+  }
+
+  after = after_keys(garden, "y↑↑↑50\r27\r\r").garden
+  expect [2, 4, 5].map(i => after.obstacles[i].area)
+    == [area(-1, 27, 19, 1), area(22, 27, 29, 1), area(0, 33, 20, 1)]
+  for text in ["gets 0.0 h", "is 14 ft from Right fence", "is 1 ft from Gate side"] {
+    expect sheet_of(after).contains(text)
+  }
+
+  for before in [garden, after] {
+    expect after_keys(before, "y↑↑↑20\r").form is some(form)
+      and form.problem == "That leaves no room for Gate side along the yard."
+      and form.draft == before
+    expect heights_of(after_keys(before, "y↑4\r").garden) == [400, 400, 400, 400, 400, 600]
+  }
+}
+
+test "a new height goes to the whole fence round the yard, and leaves other fences alone" {
+  var garden = Plan { ..open_yard(), obstacles: [samples.fence(area(3, 3, 5, 1), 4)] }
+  Field.yard(:fence).set(edit garden, "6")
+  garden.obstacles[1].height = 800
+  expect Field.yard(:fence).value(garden) == "varies"
+
+  Field.yard(:fence).set(edit garden, "3")
+  expect garden.obstacles.map(fence => fence.height) == [400, 300, 300, 300, 300]
+  Field.yard(:fence).set(edit garden, "0")
+  expect garden.obstacles.size == 1 and Field.yard(:fence).value(garden) == "none"
+}
+
+test "a typed height goes to a fence that was shortened, and leaves its gate open" {
+  garden = gated_yard(30, 16, 22, length: 38)
+  after = after_keys(garden, "y↑3\r").garden
+  expect heights_of(after) == [300, 300, 300, 300]
+  expect after.obstacles[2].area == area(-1, 30, 38, 1)
+  expect sheet_of(after).contains(": sunny") and sheet_of(after).contains("gets 10.1 h")
+  expect after_keys(garden, "y↑0\r").garden.obstacles.is_empty()
+}
+
+test "the yard's form counts the height of a fence that was shortened" {
+  garden = gated_yard(30, 16, 22, length: 38)
+  expect shown_value(after_keys(garden, "y↑")) == "6 ft"
+
+  uneven = after_keys(garden, "\t\t\t\te↑8\r").garden
+  expect shown_value(after_keys(uneven, "y↑")) == "varies"
+  expect after_keys(uneven, "y↑7\r").form is some(form)
+    and form.problem.starts_with("That lowers the 8 ft")
+    and form.draft == uneven
+}
+
+test "a side that was removed makes the height vary, and a height builds it again" {
+  var state = after_keys(samples.kale_in_the_corner(), "⇤⌦")
+  expect state.notice == "Removed Left fence. Press u to bring it back."
+  type_keys(edit state, "y⇤")
+  expect state.form is some(form) and form.fields()[form.row].label() == "Fence height"
+  expect shown_value(state) == "varies"
+  type_keys(edit state, "6\r")
+  expect state.garden.obstacles.size == 4
+  expect state.garden.obstacles[3] == samples.fence(area(-1, -1, 1, 32), 6, "Left fence")
+}
+
+test "a side that's missing is built again, and a height between two sides' is refused" {
+  var garden = open_yard()
+  Field.yard(:fence).set(edit garden, "4")
+  _ = garden.obstacles.remove(0)
+  garden.obstacles[0].height = 800
+  expect Field.yard(:fence).set(edit garden, "6") fails Refusal {
+    message: "That lowers the 8 ft side. Edit each side with e.",
+  }
+
+  Field.yard(:fence).set(edit garden, each("4", "8"))
+  expect garden.obstacles.size == 4 and Field.yard(:fence).value(garden) != "varies"
+}
+
+// The fence is 4 ft tall, but for the wall on its south side.
+fn walled_yard() -> Plan {
+  var garden = Plan { ..open_yard(), beds: [bed("Kale", area(8, 9, 8, 3))] }
+  rebuild(edit garden, 400)
+  (garden.obstacles[2].name, garden.obstacles[2].height) = ("Wall", 800)
+  garden
+}
+
+test "raising the fence round the yard doesn't lower its tallest side" {
+  expect verdict.judge(walled_yard(), 0).status is :too_shady
+  expect verdict.judge(after_keys(walled_yard(), "y↑6\r").garden, 0).status is :too_shady
+}
+
+test "raising the fence round the yard keeps the names of its sides" {
+  expect after_keys(walled_yard(), "y↑9\r").garden.obstacles.any(side => side.name == "Wall")
+}
 
 // It runs along its side from cell `from` to cell `to`.
 data Drawn { side: Side, from: Int, to: Int, thickness: Int = 1, feet: Int }
@@ -21,7 +158,7 @@ fn Drawn.beside(self, garden: Plan, gap: Int = 0) -> Obstacle {
     :right => area(garden.width + gap, @from, @thickness, length)
   }
 
-  Obstacle { ..samples.fence(place, @feet), name: "{@side.name} from {@from}" }
+  samples.fence(place, @feet, "{@side.name} from {@from}")
 }
 
 // It may stop short of a corner, end in it or run past it, and it may be a thick wall or a post.
@@ -127,28 +264,4 @@ test "the form shows a height only if every side has a piece, and all are that t
 
     expect Field.yard(:fence).value(fenced(bare, pieces)) == expected
   }
-}
-
-test "a side that was removed makes the height vary, and a height builds it again" {
-  var state = after_keys(samples.kale_in_the_corner(), "⇤⌦")
-  expect state.notice == "Removed Left fence. Press u to bring it back."
-  type_keys(edit state, "y⇤")
-  expect state.form is some(form) and form.fields()[form.row].label() == "Fence height"
-  expect shown_value(state) == "varies"
-  type_keys(edit state, "6\r")
-  expect state.garden.obstacles.size == 4
-  expect state.garden.obstacles[3] == samples.fence(area(-1, -1, 1, 32), 6, "Left fence")
-}
-
-test "an end that a new size brings into a corner follows that corner" {
-  var state = after_keys(samples.fenced_yard([], 40, 30), "\t\t\te↓38\r\r\r" + "y↑↑↑36\r\r\r")
-  expect state.garden.obstacles[2] == samples.fence(area(-1, 30, 38, 1), 6, "Bottom fence")
-  type_keys(edit state, "y↑↑↑40\r\r\r")
-  expect state.garden.obstacles[2].area == area(-1, 30, 42, 1)
-}
-
-test "a fence that a new size brings against the edge is a piece from then on" {
-  var garden = samples.fenced_yard([], 40, 30)
-  garden.obstacles.push(samples.fence(area(0, 33, 20, 1), 6, "Neighbor"))
-  expect after_keys(garden, "y↑↑33\r\ry↑↑30\r\r").garden.obstacles[4].area == area(0, 30, 20, 1)
 }

@@ -1,25 +1,6 @@
+import ./keyboard { after_keys, shown_value }
+import ./readings { sheet_of }
 import ./samples { area, bed, open_yard, tree }
-
-test "the fence round the yard follows its edges" {
-  var garden = open_yard()
-  YardField.fence.set(edit garden, "6")
-  YardField.width.set(edit garden, "30")
-  expect garden.obstacles.map(fence => fence.area)
-    == [area(-1, -1, 32, 1), area(30, -1, 1, 20), area(-1, 18, 32, 1), area(-1, -1, 1, 20)]
-  expect YardField.fence.value(garden) == "6 ft"
-}
-
-test "a new height goes to the whole fence round the yard, and leaves other fences alone" {
-  var garden = Plan { ..open_yard(), obstacles: [samples.fence(area(3, 3, 5, 1), 4)] }
-  YardField.fence.set(edit garden, "6")
-  garden.obstacles[1].height = 800
-  expect YardField.fence.value(garden) == "varies"
-
-  YardField.fence.set(edit garden, "3")
-  expect garden.obstacles.map(fence => fence.height) == [400, 300, 300, 300, 300]
-  YardField.fence.set(edit garden, "0")
-  expect garden.obstacles.size == 1 and YardField.fence.value(garden) == "none"
-}
 
 fn values(subject: Subject, garden: Plan) -> List<Text> {
   subject.fields(garden).map(field => field.value(garden))
@@ -41,16 +22,6 @@ test "a tree is never lower than its branches" {
   expect values(:thing(:obstacle(0)), garden) == ["Oak", "5 ft", "30 ft", "6 ft", "Apr-Sep"]
   Field.obstacle(0, :height).set(edit garden, "4")
   expect values(:thing(:obstacle(0)), garden) == ["Oak", "5 ft", "4 ft", "0 ft", "Apr-Sep"]
-}
-
-test "a trellis brings two more fields, and keeps them when it changes sides" {
-  var garden = Plan { ..open_yard(), beds: [bed("Beans", area(0, 0, 8, 4))] }
-  expect values(:thing(:bed(0)), garden)
-    == ["Beans", "8 ft", "4 ft", "Apr-Sep", "6.0 h", "none", "no"]
-  Field.bed(0, :trellis).set(edit garden, "top")
-  Field.bed(0, :trellis_height).set(edit garden, "5.5")
-  Field.bed(0, :trellis).set(edit garden, "left")
-  expect values(:thing(:bed(0)), garden)[5..] == ["left", "5.5 ft", "Apr-Sep", "no"]
 }
 
 test "a value can be typed back as it's shown, and text that's refused changes nothing" (
@@ -130,17 +101,14 @@ test "typing in a field changes that value, and no other" {
     .map(((other, value)) => (other, if other == field { Text(text) } else { value }))
 }
 
-test "a side that's missing is built again, and a height between two sides' is refused" {
-  var garden = open_yard()
-  YardField.fence.set(edit garden, "4")
-  _ = garden.obstacles.remove(0)
-  garden.obstacles[0].height = 800
-  expect YardField.fence.set(edit garden, "6") fails Refusal {
-    message: "That lowers the 8 ft side. Edit each side with e.",
-  }
-
-  YardField.fence.set(edit garden, each("4", "8"))
-  expect garden.obstacles.size == 4 and YardField.fence.value(garden) != "varies"
+test "a trellis brings two more fields, and keeps them when it changes sides" {
+  var garden = Plan { ..open_yard(), beds: [bed("Beans", area(0, 0, 8, 4))] }
+  expect values(:thing(:bed(0)), garden)
+    == ["Beans", "8 ft", "4 ft", "Apr-Sep", "6.0 h", "none", "no"]
+  Field.bed(0, :trellis).set(edit garden, "top")
+  Field.bed(0, :trellis_height).set(edit garden, "5.5")
+  Field.bed(0, :trellis).set(edit garden, "left")
+  expect values(:thing(:bed(0)), garden)[5..] == ["left", "5.5 ft", "Apr-Sep", "no"]
 }
 
 test "a trellis that's in leaf all year follows a whole year's season, whenever that starts" {
@@ -150,4 +118,32 @@ test "a trellis that's in leaf all year follows a whole year's season, whenever 
   expect Field.bed(0, :trellis_leaves).value(garden) == "Jan-Dec"
   Field.bed(0, :season).set(edit garden, "May-Sep")
   expect Field.bed(0, :trellis_leaves).value(garden) == "May-Sep"
+}
+
+// Draws Beans at (16, 10) for Apr-Sep, with a trellis on the bottom and these months typed for it.
+fn trellised_beans(months: Str) -> Plan {
+  typed = "←←←↑↑↑↑b\rBeans\r8\r4\r\r\rbottom\r\r{months}\r\r"
+  after_keys(samples.yard_at_42(40, 30, []), typed).garden
+}
+
+const to_winter = "\te↓↓↓Oct-Mar\r\r\r\r"
+const trellis_line = "A trellis 7 ft tall stands along its south side (bottom on the map)"
+
+test "a trellis's months follow its bed's season, and one u brings back both" {
+  garden = trellised_beans("")
+  expect garden.beds[0].area == area(16, 10, 8, 4) and sheet_of(garden).contains("gets 0.2 h")
+  expect shown_value(after_keys(garden, to_winter)) == "Oct-Mar"
+
+  printed = sheet_of(after_keys(garden, to_winter + "\r\r").garden)
+  for text in ["too shady", "gets 0.0 h", "{trellis_line}."] { expect printed.contains(text) }
+  expect after_keys(garden, to_winter + "\r\ru").garden == garden
+}
+
+test "a trellis keeps months of its own, and the sheet gives them" {
+  garden = trellised_beans("Jun-Aug")
+  expect shown_value(after_keys(garden, to_winter)) == "Jun-Aug"
+
+  printed = sheet_of(after_keys(garden, to_winter + "\r\r").garden)
+  expect printed.contains(": sunny") and printed.contains("gets 8.9 h")
+  expect printed.contains("{trellis_line}, in leaf Jun-Aug.")
 }

@@ -49,6 +49,21 @@ pub fn bed(name: Str, place: Area, trellis: Side? = none) -> Bed {
 
 pub fn built(unbuilt: Bed) -> Bed { Bed { ..unbuilt, is_built: true } }
 
+pub fn with_beans() -> Plan {
+  Plan {
+    ..open_yard(),
+    beds: [bed("Beans", area(9, 7, 6, 3), trellis: :top), bed("Kale", area(0, 0, 2, 2))],
+  }
+}
+
+pub fn behind_the_house() -> Plan {
+  Plan {
+    ..open_yard(),
+    obstacles: [house(area(-10, 18, 44, 10), 12)],
+    beds: [bed("Kale", area(8, 13, 6, 4))],
+  }
+}
+
 const may_to_september = Months { first: :may, last: :sep }
 
 // It's 8 ft by 4, and grows from May to September.

@@ -9,8 +9,8 @@ fn fenced_on_two_sides() -> Plan {
   Plan {
     ..open_yard(),
     obstacles: [
-      Obstacle { ..fence(area(24, 0, 1, 18), 4), name: "Side fence" },
-      Obstacle { ..fence(area(0, -1, 24, 1), 4), name: "Back fence" },
+      fence(area(24, 0, 1, 18), 4, "Side fence"),
+      fence(area(0, -1, 24, 1), 4, "Back fence"),
     ],
     beds: [bed("Beans", area(3, 2, 8, 4), trellis: :top)],
   }
@@ -140,7 +140,7 @@ test "following the printed sheet puts each bed where it is on the map" (
 }
 
 test "of two fences that are straight out from a bed, it's measured to the nearer" {
-  near = Obstacle { ..fence(area(13, 5, 1, 1), 4), name: "Post" }
+  near = fence(area(13, 5, 1, 1), 4, "Post")
   garden = fenced_on_two_sides()
   expect lines(Plan { ..garden, obstacles: garden.obstacles + [near] })[4]
     == "  Its 4 ft east side (right on the map) is 2 ft from Post."
