@@ -17,7 +17,12 @@ import ./tool { Tool }
 import ./verdict { is_sunny }
 
 // What the keys do.
-pub type Mode = pointing | drawing(tool: Tool, start: Cell) | holding(Pick) | proposing(Proposal)
+pub type Mode =
+  | pointing
+  | drawing(tool: Tool, start: Cell)
+  | holding(Hold)
+  // A kept bed can overlap another. The one that k or Tab last went to is on top.
+  | proposing(offer: Proposal, top_bed: Size?)
 
 // Text that's open over the map.
 pub type Page = help | measurements(List<Text>)
@@ -26,30 +31,27 @@ pub data App {
   garden: Plan,
   // The plan as it was before each change.
   past: List<Frozen<Plan>> = [],
-  // Whether the last change was a move of what's held, so that the next is undone along with it.
-  is_sliding: Bool = false,
-  // The bed whose season the map shows, which is the last one that was held or edited.
-  season_bed: Size = 0,
-  // The bed that k or Tab last went to in a proposal. A kept bed can be under another, or cover it.
-  top_bed: Size? = none,
-  // The search that's running. The plan and the mode stay as they are until it ends.
-  searching_for: Goal? = none,
-  // Places for the bed that's held. Any change but taking one of them clears them.
-  suggestions: List<Suggestion> = [],
-  page: Page? = none,
-  form: Form? = none,
-  // A message, which stays until the next key.
-  notice: Text = "",
+
   cursor: Cell,
   mode: Mode = :pointing,
-  // Why the plan isn't saved, for as long as it isn't.
-  save_problem: Text = "",
+  // The search that's running. The plan and the mode stay as they are until it ends.
+  searching_for: Goal? = none,
+  has_quit: Bool = false,
+
   lens: Lens = :season,
+  // The bed whose season the map shows, which is the last one that was held or edited.
+  season_bed: Size = 0,
   day: Day = Day { month: :jun, part: :middle },
   step: Step = 9 * sun.steps_per_hour,
   is_playing: Bool = false,
   is_zoomed_out: Bool = false,
-  has_quit: Bool = false,
+
+  page: Page? = none,
+  form: Form? = none,
+  // A message, which stays until the next key.
+  notice: Text = "",
+  // Why the plan isn't saved, for as long as it isn't.
+  save_problem: Text = "",
 }
 
 pub fn App.new(take garden: Plan) -> App { App { cursor: garden.yard().middle(), garden } }

@@ -36,7 +36,7 @@ pub fn press(edit state: App, key: Key, has_shift: Bool) {
   // Nothing but Enter on a proposal changes the plan while the beds are being arranged.
   claim if (old state).is_arranging()
       and (old state).form is none
-      and not (key is :enter and (old state).mode is :proposing(_)) {
+      and not (key is :enter and (old state).is_proposing()) {
     state.garden == (old state).garden and state.past == (old state).past and state.form is none
   }
 
@@ -59,7 +59,7 @@ pub fn press(edit state: App, key: Key, has_shift: Bool) {
     in_form(edit state, key, has_shift)
   } else if state.is_searching() {
     in_search(edit state, key, has_shift)
-  } else if state.mode is :proposing(_) {
+  } else if state.is_proposing() {
     in_proposal(edit state, key, has_shift)
   } else {
     on_map(edit state, key, has_shift)
@@ -137,6 +137,7 @@ fn in_proposal(edit state: App, key: Key, has_shift: Bool) {
   match key {
     :enter => state.take_proposal()
     :escape => state.let_go()
+    :tab => state.visit_next_proposed_bed(if has_shift { -1 } else { 1 })
     :char('k') => state.keep_picked()
     else => look_around(edit state, key, has_shift)
   }
@@ -184,7 +185,7 @@ pub fn hints(state: App) -> [Text; 2] {
   if state.searching_for is some(goal) { return search_hints(goal) }
 
   match state.mode {
-    :holding(_) if not state.suggestions.is_empty() => [
+    :holding(_) if not state.suggestions().is_empty() => [
       "Press a place's number to move the bed there. Enter puts it down.",
       "Arrows slide it  u undo  v view  q quit",
     ]
@@ -196,11 +197,11 @@ pub fn hints(state: App) -> [Text; 2] {
       "Arrows slide it  Enter put down  Tab next  s suggest  r turn  + - height",
       "e edit  x remove  a arrange  u undo  v view  m measurements  ? help  q quit",
     ]
-    :proposing(offer) if offer.flaw() is some(flaw) => [
+    :proposing(offer, _) if offer.flaw() is some(flaw) => [
       "This can't be taken: {flaw.title()}.",
       "k keep  Esc drop  Tab next bed  v view  z zoom  [ ] day  p play  ? help  q quit",
     ]
-    :proposing(_) => [
+    :proposing(_, _) => [
       "Enter takes this proposal, and Esc drops it. k keeps a bed where you have it.",
       "Tab next bed  v view  z zoom  [ ] day  p play  ? help  q quit",
     ]

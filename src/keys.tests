@@ -9,7 +9,7 @@ test "keys that edit, undo, suggest or measure do nothing during the search or t
   expect state.searching_for == :layout
   if each(false, true) {
     searches.finish(edit state)
-    expect state.mode is :proposing(_)
+    expect state.is_proposing()
   }
 
   before = copy state

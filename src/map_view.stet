@@ -94,8 +94,8 @@ fn bed_tile(bed: Bed, cell: Cell, glow: Glow, is_held: Bool) -> Tile {
 
 // A suggested place is drawn as an outline.
 fn suggestion_tile(state: App, cell: Cell) -> Tile? {
-  index = try state.suggestions.find_where(place => place.area.has(cell))
-  area = state.suggestions[index].area
+  index = try state.suggestions().find_where(place => place.area.has(cell))
+  area = state.suggestions()[index].area
   if not Side.all.any(side => side.of(area).has(cell)) { return none }
   Tile.faint("··", palette.suggestion.toward(palette.white, 25 * index))
 }
@@ -111,17 +111,12 @@ fn ground_tile(state: App, cell: Cell, glow: Glow) -> Tile {
 }
 
 fn tile(state: App, cell: Cell, lit: Lighting) -> Tile {
-  held = if state.mode is :holding(thing) { some(thing) } else { none }
+  held = state.held()
   if cell == state.cursor and held is none { return Tile.solid("[]", palette.cursor) }
 
   if state.sketch() is some(area) and area.has(cell) { return Tile.solid("··", palette.sketch) }
 
-  shown = if state.lifted() is some(thing) and thing.stands_on(state.garden, cell) {
-    some(thing)
-  } else {
-    pick.standing_at(state.garden, cell)
-  }
-
+  shown = state.on_top_at(cell)
   match shown {
     some(:bed(i)) => bed_tile(state.garden.beds[i], cell, lit.in_bed(i, cell), shown == held)
     some(:obstacle(i)) => obstacle_tile(state.garden.obstacles[i], shown == held)
@@ -208,7 +203,7 @@ fn draw_close(edit frame: Frame, state: App) {
   }
 
   label_beds(edit frame, state, visible)
-  for index, place in state.suggestions {
+  for index, place in state.suggestions() {
     middle = place.area.middle()
     frame.put(
       2 * (middle.x - visible.left),
@@ -230,7 +225,7 @@ fn draw_far(edit frame: Frame, state: App) {
     }
   }
 
-  for index, place in state.suggestions {
+  for index, place in state.suggestions() {
     middle = place.area.middle()
     row = (middle.y - visible.top).floor_div(2)
     frame.put(middle.x - visible.left, row, "{index + 1}", palette.suggestion.solid())

@@ -1,6 +1,8 @@
 // These tests read the map as the gardener does, from the marks and colors on the screen.
+import ./app { Hold }
 import ./calendar { Day }
 import ./light { Daylight }
+import ./pick
 import ./plan { Plan }
 import ./samples { area, bed, open_yard }
 import ./searches
@@ -47,7 +49,7 @@ test "a bed's cell is green if it meets the target exactly, and red if it's one 
 
 test "the same goes for a bed that's held, and for the zoomed out map" {
   (is_zoomed_out, target): (Bool, plan.Target) = (each(false, true), each(117, 118))
-  state = App { ..lone_bed(target), mode: :holding(:bed(0)), is_zoomed_out }
+  state = App { ..lone_bed(target), mode: :holding(Hold { thing: :bed(0) }), is_zoomed_out }
 
   // Zoomed out, every other row of cells is drawn in the background color.
   colors = glyphs(state).flatten().flat_map(glyph => [glyph.style.color, glyph.style.background])
@@ -68,7 +70,7 @@ test "zoomed out, each cell is a dot in the color of its own hours" (seed: u64, 
   for y in 0..garden.depth {
     for x in 0..garden.width {
       cell = Cell { x, y }
-      if pick.at(garden, cell) is none {
+      if pick.standing_at(garden, cell) is none and pick.tree_over(garden, cell) is none {
         expect dots[top + 1 + y][left + 1 + x] == palette.heat(daylight.total(cell)).color()
       }
     }
@@ -158,7 +160,7 @@ test "a suggestion's number is drawn on the place that its key moves the bed to"
   state.hold_next(1)
   state.search_for_places()
   searches.finish(edit state)
-  expect state.suggestions.size == 3
+  expect state.suggestions().size == 3
 
   // The map is centered, so the places keep their distances from the first.
   spots = List.filled_by(3, index => {
@@ -172,7 +174,7 @@ test "a suggestion's number is drawn on the place that its key moves the bed to"
     (rows[row] else panic("it was just found"), row)
   })
 
-  first = state.suggestions[0].area
+  first = state.suggestions()[0].area
   for index, (column, row) in spots {
     state.take_suggestion(index)
     taken = state.garden.beds[0].area

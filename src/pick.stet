@@ -11,9 +11,8 @@ pub fn standing_at(garden: Plan, cell: Cell) -> Pick? {
   :obstacle(try garden.obstacles.find_last_where(obstacle => obstacle.ground().has(cell)))
 }
 
-// The same, or else the tree whose crown is overhead.
-pub fn at(garden: Plan, cell: Cell) -> Pick? {
-  if standing_at(garden, cell) is some(found) { return found }
+// The tree whose crown is over this cell.
+pub fn tree_over(garden: Plan, cell: Cell) -> Pick? {
   :obstacle(try garden.obstacles.find_last_where(obstacle => obstacle.spreads_over(cell)))
 }
 

@@ -33,7 +33,7 @@ fn position(state: App) -> Text {
 
 fn suggestion_runs(state: App) -> List<Run> {
   var runs = List<Run>()
-  for index, suggestion in state.suggestions {
+  for index, suggestion in state.suggestions() {
     judged = suggestion.verdict
     runs.push(Run { text: " {index + 1} ", style: palette.suggestion.solid() })
     runs.push(Run {
@@ -50,7 +50,7 @@ fn description(state: App) -> List<Run> {
     return [Run { text: state.notice, style: Style { color: :yellow, bold: true } }]
   }
 
-  if not state.suggestions.is_empty() { return suggestion_runs(state) }
+  if not state.suggestions().is_empty() { return suggestion_runs(state) }
   if state.mode is :drawing(chosen, _) and state.sketch() is some(area) {
     return [Run { text: "New {chosen.name}, {state.garden.size_title(area)}" }]
   }

@@ -46,8 +46,8 @@ pub fn show(edit state: App, edit pictures: Pictures, before_slow_key: fn(edit A
   if state.is_playing and ui.every("play", step_time) { state.change_time(1) }
 
   ui.row(height: :fixed(1), () => {
-    if state.is_searching() or state.mode is :proposing(_) {
-      banner = if state.mode is :proposing(_) { "Proposal:" } else { "Searching…" }
+    if state.is_searching() or state.is_proposing() {
+      banner = if state.is_proposing() { "Proposal:" } else { "Searching…" }
       ui.label("{banner} ", style: Style { color: :yellow, bold: true }, width: :fit)
     }
 
@@ -57,7 +57,7 @@ pub fn show(edit state: App, edit pictures: Pictures, before_slow_key: fn(edit A
 
   ui.row(gap: 1, () => {
     ui.canvas((edit frame) => pictures.map.paint(edit frame, state, map_view.draw))
-    if state.mode is :proposing(offer) {
+    if state.mode is :proposing(offer, _) {
       ui.canvas(
         width: :fixed(comparison.width(offer)),
         (edit frame) => comparison.draw(edit frame, state.as_shown(), offer),

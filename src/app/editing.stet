@@ -2,8 +2,8 @@
 part of app
 
 fn App.change(edit self, take after: Plan) {
-  @is_sliding = false
-  @suggestions.clear()
+  // It ends a slide, and the suggestions were for the plan as it was.
+  if @held() is some(thing) { @mode = :holding(Hold { thing }) }
   @follow_season_bed(after)
   if after != @garden { @past.push(Frozen.of(replace(edit @garden, after))) }
 }
@@ -25,7 +25,7 @@ pub fn App.finish_form(edit self) {
   done = @form.take() else return
   @change(done.draft)
   if done.subject is :thing(:bed(which)) { @season_bed = which }
-  if @mode is :holding(held) { @hold(held) }
+  if @held() is some(held) { @hold(held) }
 }
 
 pub fn App.edit_picked(edit self) {

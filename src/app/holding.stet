@@ -1,21 +1,35 @@
 // Pointing at a thing, picking it up and sliding it.
 part of app
 
-// The thing that's over any others in its place.
-pub fn App.lifted(self) -> Pick? {
-  match @mode {
-    :holding(held) => held
-    :proposing(_) => :bed(try @top_bed)
-    :pointing | :drawing(_, _) => none
-  }
+pub data Hold {
+  thing: Pick,
+  // Whether the last change was a move of it, so that the next is undone along with that.
+  is_sliding: Bool = false,
+  // Places for it, if it's a bed. Any change but taking one of them clears them.
+  suggestions: List<Suggestion> = [],
 }
 
+pub fn App.held(self) -> Pick? {
+  if @mode is :holding(hold) { hold.thing } else { none }
+}
+
+pub fn App.suggestions(self) -> [Suggestion] {
+  if @mode is :holding(hold) { hold.suggestions } else { [] }
+}
+
+// Of the things that stand on this cell, the one that's drawn and that a key acts on.
+pub fn App.on_top_at(self, cell: Cell) -> Pick? {
+  foremost = if @mode is :proposing(_, some(which)) { some(Pick.bed(which)) } else { @held() }
+  if foremost is some(thing) and thing.stands_on(@garden, cell) { return thing }
+  pick.standing_at(@garden, cell)
+}
+
+// What's held, or else what's at the cursor.
 pub fn App.picked(self) -> Pick? {
-  if @lifted() is some(top) and top.stands_on(@garden, @cursor) { return top }
   match @mode {
-    :pointing | :proposing(_) => pick.at(@garden, @cursor)
+    :pointing | :proposing(_, _) => @on_top_at(@cursor) else pick.tree_over(@garden, @cursor)
     :drawing(_, _) => none
-    :holding(held) => held
+    :holding(hold) => hold.thing
   }
 }
 
@@ -26,19 +40,14 @@ fn App.chosen(edit self) -> Pick? {
   picked
 }
 
-fn App.hold(edit self, held: Pick) {
-  @let_go()
-  @mode = :holding(held)
-  @cursor = held.area(@garden).middle()
-  if held is :bed(which) { @season_bed = which }
+fn App.hold(edit self, thing: Pick, take suggestions: List<Suggestion> = []) {
+  @mode = :holding(Hold { thing, suggestions })
+  @cursor = thing.area(@garden).middle()
+  if thing is :bed(which) { @season_bed = which }
 }
 
-pub fn App.let_go(edit self) {
-  @mode = :pointing
-  @top_bed = none
-  @is_sliding = false
-  @suggestions.clear()
-}
+// Puts down what's held, or drops a sketch or a proposal.
+pub fn App.let_go(edit self) { @mode = :pointing }
 
 pub fn App.toggle_hold(edit self) {
   if @mode is :holding(_) { return @let_go() }
@@ -49,7 +58,7 @@ pub fn App.toggle_hold(edit self) {
 pub fn App.hold_next(edit self, count: Int) {
   things = pick.all(@garden)
   if things.is_empty() { return @notice.add("Nothing is drawn yet.") }
-  next = if @mode is :holding(held) and things.find(held) is some(now) {
+  next = if @held() is some(held) and things.find(held) is some(now) {
     now + count
   } else {
     min(count, 0)
@@ -58,10 +67,11 @@ pub fn App.hold_next(edit self, count: Int) {
   @hold(things[next.floor_mod(things.size)])
 }
 
+// Moves what's held, or else the cursor.
 pub fn App.move(edit self, right: Int, down: Int) {
-  if @mode is :holding(held) {
-    @suggestions.clear()
-    if held.area(@garden).moved(right, down) is some(area) { @slide(held, area) }
+  if edit @mode is :holding(hold) {
+    hold.suggestions.clear()
+    if hold.thing.area(@garden).moved(right, down) is some(area) { @slide_to(area) }
   } else {
     @move_cursor(right, down)
   }
@@ -71,14 +81,15 @@ pub fn App.move_cursor(edit self, right: Int, down: Int) {
   if @cursor.moved(right, down) is some(cell) { @cursor = cell }
 }
 
-fn App.slide(edit self, held: Pick, area: Area) {
-  if area == held.area(@garden) { return }
-  if not @is_sliding { @past.push(Frozen.of(@garden)) }
-  @is_sliding = true
-  held.place(edit @garden, area)
+fn App.slide_to(edit self, area: Area) {
+  :holding(hold) = edit @mode else panic("only what's held slides")
+  if area == hold.thing.area(@garden) { return }
+  if not hold.is_sliding { @past.push(Frozen.of(@garden)) }
+  hold.is_sliding = true
+  hold.thing.place(edit @garden, area)
   @cursor = area.middle()
 }
 
 pub fn App.take_suggestion(edit self, index: Size) {
-  if @mode is :holding(held) and @suggestions.get(index)?.area is some(area) { @slide(held, area) }
+  if @suggestions().get(index)?.area is some(area) { @slide_to(area) }
 }

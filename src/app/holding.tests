@@ -4,7 +4,7 @@ import ../samples { area, bed, open_yard, tree, with_beans }
 
 test "Tab picks up each thing in turn" {
   expect after_keys(with_beans(), "\t\t↓").garden.beds[1].area == area(0, 1, 2, 2)
-  expect after_keys(with_beans(), "\t\t\t").mode == :holding(:bed(0))
+  expect after_keys(with_beans(), "\t\t\t").held() == :bed(0)
   expect after_keys(open_yard(), "\t").notice == "Nothing is drawn yet."
 }
 

@@ -1,31 +1,30 @@
 // Looking over a proposal, keeping beds out of it and taking it.
 part of app
 
+pub fn App.is_proposing(self) -> Bool { @mode is :proposing(_, _) }
+
 // What the screen shows, which is the proposal's layout while there is one.
 pub fn App.as_shown(self) -> App {
   claim result
-    == App { ..self, garden: if @mode is :proposing(offer) { offer.after } else { @garden } }
+    == App { ..self, garden: if @mode is :proposing(offer, _) { offer.after } else { @garden } }
 
-  if @mode is :proposing(offer) { App { ..self, garden: offer.after } } else { self }
+  if @mode is :proposing(offer, _) { App { ..self, garden: offer.after } } else { self }
 }
 
-// Moves the cursor to the next bed, or the one before for a `count` of -1, and shows its season.
-pub fn App.visit_next_bed(edit self, count: Int) {
-  beds = @as_shown().garden.beds
-  last = beds.get(@season_bed) else return
-  if last.area.has(@cursor) { @season_bed = (@season_bed + count).floor_mod(beds.size) }
-  @cursor = beds[@season_bed].area.middle()
-  if @mode is :proposing(_) { @top_bed = @season_bed }
+// The bed that's visited comes to the top, so that k acts on it even if it was under another.
+pub fn App.visit_next_proposed_bed(edit self, count: Int) {
+  @visit_next_bed(count)
+  if edit @mode is :proposing(_, top_bed) { top_bed = @season_bed }
 }
 
 // Puts the proposal's bed at the cursor back as she has it, or a kept one back as it was proposed.
 pub fn App.keep_picked(edit self) {
   claim @garden == old @garden and @past == old @past
-  claim if (old self).mode is not :proposing(_) { self == old self }
+  claim if not (old self).is_proposing() { self == old self }
 
   // The picked bed goes to the other of its two places, and every other bed stays as it's shown.
-  claim if (old self).mode is :proposing(was) {
-    @mode is :proposing(shown)
+  claim if (old self).mode is :proposing(was, _) {
+    @mode is :proposing(shown, _)
       and shown.before == was.before
       and shown.found == was.found
       and every i, bed in shown.after.beds {
@@ -40,7 +39,7 @@ pub fn App.keep_picked(edit self) {
   }
 
   // No bed moves unless the cursor was on it, and the cursor goes along.
-  claim if (old self).mode is :proposing(was) and @mode is :proposing(shown) {
+  claim if (old self).mode is :proposing(was, _) and @mode is :proposing(shown, _) {
     every i, bed in was.after.beds {
       shown.after.beds[i] == bed
         or (bed.area.has(old @cursor) and @cursor == shown.after.beds[i].area.middle())
@@ -48,11 +47,11 @@ pub fn App.keep_picked(edit self) {
   }
 
   picked = @as_shown().picked()
-  if edit @mode is :proposing(offer) {
+  if edit @mode is :proposing(offer, top_bed) {
     if picked is some(:bed(which)) and offer.can_keep(which) {
       offer.toggle_kept(which)
       @cursor = offer.after.beds[which].area.middle()
-      @top_bed = which
+      top_bed = which
     } else {
       @notice = "There's nothing to keep. k keeps a bed that the proposal moves or turns."
     }
@@ -63,7 +62,7 @@ pub fn App.take_proposal(edit self) {
   // It's one change, from the plan that the proposal was judged against to the one that it showed.
   // It's refused just if that layout isn't allowed or isn't better, and then the proposal stays
   // open.
-  claim if (old self).mode is :proposing(shown) {
+  claim if (old self).mode is :proposing(shown, _) {
     if proposal.is_allowed(shown.before, shown.after)
         and proposal.is_better(shown.proposed, shown.now) {
       old @garden == shown.before
@@ -85,19 +84,19 @@ pub fn App.take_proposal(edit self) {
   }
 
   // A proposal with no bed kept is always taken.
-  claim if (old self).mode is :proposing(shown) and shown.after == shown.found {
+  claim if (old self).mode is :proposing(shown, _) and shown.after == shown.found {
     @mode is :pointing
   }
 
   // What's taken is allowed and better, and the beds get the hours and verdicts that were shown.
-  claim if (old self).mode is :proposing(shown) and @mode is :pointing {
+  claim if (old self).mode is :proposing(shown, _) and @mode is :pointing {
     proposal.is_allowed(old @garden, @garden)
       and proposal.are_verdicts_of(shown.now, old @garden)
       and proposal.are_verdicts_of(shown.proposed, @garden)
       and proposal.is_better(shown.proposed, shown.now)
   }
 
-  :proposing(offer) = @mode else return
+  :proposing(offer, _) = @mode else return
   if offer.before != @garden { panic("the plan can't change under a proposal") }
   if offer.flaw() is not none {
     return @notice.add("Not taken. Change which beds are kept with k, or drop it with Esc.")

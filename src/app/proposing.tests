@@ -2,9 +2,14 @@ import ../keyboard { after_keys, type_keys }
 import ../readings { steps_of }
 import ../samples { area }
 
+fn offer_in(state: App) -> Proposal {
+  :proposing(offer, _) = state.mode else panic("nothing was proposed")
+  offer
+}
+
 test "Enter takes a proposal as one change, and Esc drops it" {
   garden = samples.kale_and_beans()
-  :proposing(offer) = after_keys(garden, "a").mode else panic("nothing was proposed")
+  offer = offer_in(after_keys(garden, "a"))
   expect after_keys(garden, "a\r").garden == offer.after
   expect after_keys(garden, "a\ru").garden == garden
   expect after_keys(garden, "a\ru").past.is_empty()
@@ -33,7 +38,7 @@ test "Enter takes the rest of a proposal as one change, with the hours worked ou
   var state = after_keys(garden, "a")
   keep(edit state, kept)
   expect state.garden == garden and state.past.is_empty()
-  expect state.mode is :proposing(offer)
+  expect state.mode is :proposing(offer, _)
     and offer.now.map(judged => judged.verdict.dimmest.steps) == [54, 59, 0, 62]
     and offer.proposed.map(judged => judged.verdict.dimmest.steps) == steps
 
@@ -50,11 +55,11 @@ test "Enter takes the rest of a proposal as one change, with the hours worked ou
 
 test "a second k brings back the proposal as it was, and the cursor goes with the bed" {
   var state = after_keys(samples.herbs_by_the_door(), "a")
-  proposed = copy state.mode
+  proposed = offer_in(state)
   keep(edit state, [1])
-  expect state.cursor == Cell { x: 33, y: 11 } and state.mode != proposed
+  expect state.cursor == Cell { x: 33, y: 11 } and offer_in(state) != proposed
   type_keys(edit state, "k")
-  expect state.cursor == Cell { x: 20, y: 13 } and state.mode == proposed
+  expect state.cursor == Cell { x: 20, y: 13 } and offer_in(state) == proposed
 }
 
 // The proposal leaves Herbs alone, and both moves and turns Beans.
@@ -117,7 +122,7 @@ test "whichever beds are kept, they're where she had them and the rest are as pr
   set_time_limit(120s)
   garden = samples.crowded_yard(seed)
   var state = after_keys(garden, "a\t")
-  if state.mode is not :proposing(_) { return }
+  if not state.is_proposing() { return }
   found = state.as_shown().garden
   var expected = copy found, which = state.season_bed
   for is_k in presses {

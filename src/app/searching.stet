@@ -3,7 +3,7 @@ part of app
 
 pub fn App.is_searching(self) -> Bool { @searching_for is not none }
 
-pub fn App.is_arranging(self) -> Bool { @searching_for == :layout or @mode is :proposing(_) }
+pub fn App.is_arranging(self) -> Bool { @searching_for == :layout or @is_proposing() }
 
 pub fn App.search_for_places(edit self) {
   some(:bed(which)) =
@@ -37,16 +37,16 @@ pub fn App.finish_search(edit self, take answer: Answer) {
 }
 
 fn App.offer_places(edit self, bed: Size, take places: List<Suggestion>) {
-  @hold(:bed(bed))
-  @suggestions = places
-  if @suggestions.is_empty() {
+  if places.is_empty() {
     @notice = "No place has room for it and a path, without shading another bed."
   }
+
+  @hold(:bed(bed), places)
 }
 
 fn App.offer_layout(edit self, take outcome: Outcome) {
   match take outcome {
-    :found(offer) => @mode = :proposing(offer)
+    :found(offer) => @mode = :proposing(offer, top_bed: none)
     :nothing_better => @notice = "Found nothing better than this layout."
     :no_room => @notice = "Found no room for them all, with paths and without shading a built bed."
     :no_unbuilt_bed => @notice = "There's no bed to move. Only unbuilt beds are arranged."

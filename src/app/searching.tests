@@ -27,16 +27,15 @@ test "a bed that has no place as it's turned has three after r" {
   expect after_keys(garden, "\ts").notice
     == "No place has room for it and a path, without shading another bed."
 
-  offered = after_keys(garden, "\tsrs").suggestions
+  offered = after_keys(garden, "\tsrs").suggestions()
   expect offered.map(place => (place.area.left, place.area.top)) == [(2, 8), (2, 0), (2, 16)]
   expect offered.all(place => place.verdict.status is :sunny and place.verdict.dimmest.steps == 117)
 }
 
 test "suggestions don't outlast the plan that they were made for" {
-  expect after_keys(
-    behind_the_house(),
-    "\ts" + each("n", "r", "→", "x", "\t", "e\r9\r\r\r\r\r\r"),
-  ).suggestions.is_empty()
+  expect after_keys(behind_the_house(), "\ts" + each("n", "r", "→", "x", "\t", "e\r9\r\r\r\r\r\r"))
+    .suggestions()
+    .is_empty()
 }
 
 // Each is a whole action, so that a few of them get through forms and drawings.
@@ -59,8 +58,8 @@ test "whatever is pressed, the suggestions on show are true of the plan as it is
   first = each(0..actions.size)
   for second in actions {
     state = after_keys(garden, "\tn+s" + actions[first] + second)
-    for suggestion in state.suggestions {
-      :holding(:bed(which)) = state.mode else panic("no bed is held")
+    for suggestion in state.suggestions() {
+      some(:bed(which)) = state.held() else panic("no bed is held")
       var taken = copy state.garden
       taken.beds[which].area = suggestion.area
       expect suggestion.verdict == verdict.judge(taken, which)
@@ -72,7 +71,7 @@ test "whatever is pressed, the suggestions on show are true of the plan as it is
 test "places that are found behind the help wait until it's closed" {
   var state = after_keys(behind_the_house(), "\ts?", ends_searches: false)
   searches.finish(edit state)
-  expect state.page == :help and state.suggestions.size == 3
+  expect state.page == :help and state.suggestions().size == 3
   type_keys(edit state, "1")
   expect state.page is none and state.garden == behind_the_house()
   type_keys(edit state, "1")

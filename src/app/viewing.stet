@@ -16,6 +16,14 @@ fn App.follow_season_bed(edit self, after: Plan) {
   }
 }
 
+// Moves the cursor to the next bed, or the one before for a `count` of -1, and shows its season.
+pub fn App.visit_next_bed(edit self, count: Int) {
+  beds = @as_shown().garden.beds
+  last = beds.get(@season_bed) else return
+  if last.area.has(@cursor) { @season_bed = (@season_bed + count).floor_mod(beds.size) }
+  @cursor = beds[@season_bed].area.middle()
+}
+
 // The days that the map shows the worst of.
 pub fn App.days(self) -> List<Day> {
   if @lens is :season { @season().days() } else { [@day] }
