@@ -11,7 +11,9 @@ pub type Outcome = found(Proposal) | nothing_better | no_room | no_unbuilt_bed
 
 pub fn arrange(garden: Plan) -> Outcome {
   claim (result is :no_unbuilt_bed) == garden.beds.all(bed => bed.is_built)
-  claim if result is :found(offer) { offer.before == garden and offer.after == offer.found }
+  claim if result is :found(offer) {
+    offer.own.plan == garden and offer.shown.plan == offer.found.plan
+  }
 
   if garden.beds.all(bed => bed.is_built) { return :no_unbuilt_bed }
   var (search, bare) = Search.start(garden)
@@ -20,8 +22,8 @@ pub fn arrange(garden: Plan) -> Outcome {
   shuffle.explore(edit search, edit best)
   if not search.cost(best).is_allowed() { return :no_room }
 
-  :found(Proposal.of(garden, search.plan_of(best)) catch rejection {
-    if rejection is :not_allowed { panic("the search keeps to the rules") }
+  :found(Proposal.of(garden, search.plan_of(best)) catch flaw {
+    if flaw is not :no_better { panic("the search keeps to the rules") }
     return :nothing_better
   })
 }

@@ -6,7 +6,7 @@ import ./samples { area, built, may_bed, yard_at_42 }
 
 fn proposed(garden: Plan) -> Plan {
   :found(offer) = arrange(garden) else panic("nothing was proposed")
-  offer.after
+  offer.shown.plan
 }
 
 test "a bed in the shade of its own trellis is turned round, and then nothing is better" {
@@ -142,7 +142,7 @@ test "a proposal is allowed and better, and no one move improves on the outcome"
   set_time_limit(120s)
   garden = samples.crowded_yard(seed)
   outcome = arrange(garden)
-  after = if outcome is :found(offer) { offer.after } else { garden }
+  after = if outcome is :found(offer) { offer.shown.plan } else { garden }
   reached = standing(after)
   if outcome is :found(_) {
     expect allows(garden, after) and reached < standing(garden)

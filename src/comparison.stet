@@ -11,7 +11,7 @@ const column_width = 12
 
 // A bed takes two rows if they all fit on a terminal of 24. With more beds, each takes one longer
 // row, and the map gives up the room.
-fn is_wide(offer: Proposal) -> Bool { offer.now.size > 8 }
+fn is_wide(offer: Proposal) -> Bool { offer.own.beds.size > 8 }
 
 pub fn width(offer: Proposal) -> Size {
   if is_wide(offer) { 4 * column_width + 3 } else { panel.width }
@@ -45,7 +45,7 @@ fn put_verdict(edit frame: Frame, left: Int, row: Int, judged: Verdict) {
 
 // `state` is as it's shown. If the beds don't all fit, the list scrolls to the one at the cursor.
 pub fn draw(edit frame: Frame, state: App, offer: Proposal) {
-  count = offer.now.size
+  count = offer.own.beds.size
   (height, left) = if is_wide(offer) { (1, column_width + 1) } else { (2, 0) }
   heading = if 8 + height * count <= frame.rows { 7 } else { 1 }
   if heading > 1 { panel.compass(edit frame, state) }
@@ -58,7 +58,7 @@ pub fn draw(edit frame: Frame, state: App, offer: Proposal) {
   picked = if state.picked() is some(:bed(which)) { which } else { -1 }
   first = max(picked + 1 - room, 0)
   for which in first..min(count, first + room) {
-    (now, proposed) = (offer.now[which], offer.proposed[which])
+    (now, proposed) = (offer.own.beds[which], offer.shown.beds[which])
     row = heading + 1 + height * (which - first)
     frame.put(0, row, panel.listed_name(now.bed), Style { reverse: which == picked })
     fate: Text = if offer.is_kept(which) { "kept" } else { change(now.bed, proposed.bed) }

@@ -56,9 +56,9 @@ pub spec fn is_allowed(before: Plan, after: Plan) -> Bool {
 }
 
 // A bed and its verdict.
-pub data Judged { bed: Bed, verdict: Verdict }
+pub data JudgedBed { bed: Bed, verdict: Verdict }
 
-pub spec fn are_verdicts_of(beds: [Judged], garden: Plan) -> Bool {
+pub spec fn are_verdicts_of(beds: [JudgedBed], garden: Plan) -> Bool {
   beds.size == garden.beds.size and every i, each in beds {
     each.bed == garden.beds[i]
       and each.verdict.dimmest.is_dimmest_of(garden, each.bed)
@@ -67,38 +67,47 @@ pub spec fn are_verdicts_of(beds: [Judged], garden: Plan) -> Bool {
   }
 }
 
-fn judge_all(garden: Plan) -> List<Judged> {
-  claim are_verdicts_of(result, garden)
+// A plan and the verdict of each of its beds.
+pub type JudgedPlan { pub readonly plan: Plan, pub readonly beds: List<JudgedBed> }
+  claim are_verdicts_of(@beds, @plan)
 
-  List.filled_by(garden.beds.size, i => Judged { bed: garden.beds[i], verdict: judge(garden, i) })
+fn JudgedPlan.of(take garden: Plan) -> JudgedPlan {
+  claim result.plan == garden
+
+  beds = List.filled_by(garden.beds.size, i => JudgedBed {
+    bed: garden.beds[i],
+    verdict: judge(garden, i),
+  })
+
+  JudgedPlan { plan: garden, beds }
 }
 
-fn Judged.is_misplaced(self) -> Bool { @verdict.status is :misplaced(_) }
+fn JudgedBed.is_misplaced(self) -> Bool { @verdict.status is :misplaced(_) }
 
-fn Judged.is_sunny(self) -> Bool { @verdict.status is :sunny }
+fn JudgedBed.is_sunny(self) -> Bool { @verdict.status is :sunny }
 
-fn Judged.steps(self) -> Int {
+fn JudgedBed.steps(self) -> Int {
   if @is_misplaced() { 0 } else { @verdict.dimmest.steps }
 }
 
-spec fn misplaced(beds: [Judged]) -> Int {
+spec fn misplaced(beds: [JudgedBed]) -> Int {
   beds.count(each => each.verdict.status is :misplaced(_))
 }
 
-spec fn sunny(beds: [Judged]) -> Int { beds.count(each => each.verdict.status is :sunny) }
+spec fn sunny(beds: [JudgedBed]) -> Int { beds.count(each => each.verdict.status is :sunny) }
 
-spec fn Judged.counted_steps(self) -> Int {
+spec fn JudgedBed.counted_steps(self) -> Int {
   if @verdict.status is :misplaced(_) { 0 } else { @verdict.dimmest.steps }
 }
 
-spec fn steps_short(beds: [Judged]) -> Int {
+spec fn steps_short(beds: [JudgedBed]) -> Int {
   beds.sum(each => max(each.bed.target - each.counted_steps(), 0))
 }
 
-spec fn total_steps(beds: [Judged]) -> Int { beds.sum(each => each.counted_steps()) }
+spec fn total_steps(beds: [JudgedBed]) -> Int { beds.sum(each => each.counted_steps()) }
 
 // The first of the four that differs decides.
-pub spec fn is_better(after: [Judged], before: [Judged]) -> Bool {
+pub spec fn is_better(after: [JudgedBed], before: [JudgedBed]) -> Bool {
   if misplaced(after) != misplaced(before) { return misplaced(after) < misplaced(before) }
   if sunny(after) != sunny(before) { return sunny(after) > sunny(before) }
   if steps_short(after) != steps_short(before) { return steps_short(after) < steps_short(before) }
@@ -106,7 +115,7 @@ pub spec fn is_better(after: [Judged], before: [Judged]) -> Bool {
 }
 
 // A better layout has a lower rank.
-fn rank(beds: [Judged]) -> (Int, Int, Int, Int) {
+fn rank(beds: [JudgedBed]) -> (Int, Int, Int, Int) {
   claim result.0 == misplaced(beds) and result.1 == -sunny(beds)
   claim result.2 == steps_short(beds) and result.3 == -total_steps(beds)
 
@@ -119,97 +128,102 @@ fn rank(beds: [Judged]) -> (Int, Int, Int, Int) {
   (beds.count(each => each.is_misplaced()), -beds.count(each => each.is_sunny()), short, -total)
 }
 
-// Why a layout can't be taken. Each Text is a bed's name.
-pub type Flaw = wont_fit(Text, Clash) | has_no_path(Text) | spoils_built_bed(Text) | no_gain
+// Why a layout can't be proposed or taken. Each Text is a bed's name.
+pub type Flaw =
+  | changes_too_much
+  | wont_fit(Text, Clash)
+  | has_no_path(Text)
+  | spoils_built_bed(Text)
+  | no_better
 
 pub fn Flaw.title(self) -> Text {
   match self {
+    :changes_too_much => "it does more than move and turn the unbuilt beds"
     :wont_fit(name, :outside_the_yard) => "{name} is outside the yard"
     :wont_fit(name, :overlaps(other)) => "{name} overlaps {other}"
     :has_no_path(name) => "{name} is too near another bed for a path"
     :spoils_built_bed(name) => "{name} is built, and would be too shady"
-    :no_gain => "it's no better than your own layout"
+    :no_better => "it's no better than your own layout"
   }
 }
 
-fn broken_rule(before: Plan, after: Plan, now: [Judged], proposed: [Judged]) -> Flaw? {
-  proved require is_rearranged(before, after)
-  proved require are_verdicts_of(now, before) and are_verdicts_of(proposed, after)
-  claim (result is none) == is_allowed(before, after)
+fn find_flaw(before: JudgedPlan, after: JudgedPlan) -> Flaw? {
+  proved require is_rearranged(before.plan, after.plan)
+  claim (result is none or result == :no_better) == is_allowed(before.plan, after.plan)
+  claim (result is none)
+    == (is_allowed(before.plan, after.plan) and is_better(after.beds, before.beds))
 
-  for i, bed in after.beds {
+  for i, bed in after.plan.beds {
     if bed.is_built {
-      if now[i].is_sunny() and not proposed[i].is_sunny() { return :spoils_built_bed(bed.name) }
-    } else if proposed[i].verdict.status is :misplaced(clash) {
+      if before.beds[i].is_sunny() and not after.beds[i].is_sunny() {
+        return :spoils_built_bed(bed.name)
+      }
+    } else if after.beds[i].verdict.status is :misplaced(clash) {
       return :wont_fit(bed.name, clash)
-    } else if after.is_near_another_bed(i, bed.area) {
+    } else if after.plan.is_near_another_bed(i, bed.area) {
       return :has_no_path(bed.name)
     }
   }
 
-  none
+  if rank(after.beds) < rank(before.beds) { none } else { :no_better }
 }
 
 pub type Proposal {
-  pub readonly before: Plan,
+  // The gardener's own layout.
+  pub readonly own: JudgedPlan,
   // The search's layout.
-  pub readonly found: Plan,
-  // The layout that's shown, which has each kept bed back as it was before.
-  pub readonly after: Plan,
-  // The beds in each of those plans.
-  pub readonly now: List<Judged>,
-  as_found: List<Judged>,
-  pub readonly proposed: List<Judged>,
+  pub readonly found: JudgedPlan,
+  // The search's layout, with each kept bed back as it is in her own.
+  pub readonly shown: JudgedPlan,
 }
-  claim are_verdicts_of(@now, @before) and are_verdicts_of(@proposed, @after)
-  claim are_verdicts_of(@as_found, @found)
-  claim is_allowed(@before, @found) and is_better(@as_found, @now)
-  claim is_rearranged(@before, @after)
-  claim if @after == @found { @proposed == @as_found }
-  claim every i, bed in @after.beds { bed == @found.beds[i] or bed == @before.beds[i] }
-
-pub type Rejection = not_allowed | no_better
+  claim is_allowed(@own.plan, @found.plan) and is_better(@found.beds, @own.beds)
+  claim is_rearranged(@own.plan, @shown.plan)
+  claim if @shown.plan == @found.plan { @shown.beds == @found.beds }
+  claim every i, bed in @shown.plan.beds { bed == @found.plan.beds[i] or bed == @own.plan.beds[i] }
 
 pub fn Proposal.of(before: Plan, after: Plan) -> Proposal {
   claim if succeeds {
-    result.before == before and result.found == after and result.after == after
+    result.own.plan == before and result.found.plan == after and result.shown.plan == after
   }
 
-  claim if is_allowed(before, after) { never fails Rejection.not_allowed }
+  claim if is_allowed(before, after) { succeeds or fails Flaw.no_better }
 
-  if not only_moves_unbuilt_beds(before, after) { fail Rejection.not_allowed }
+  if not only_moves_unbuilt_beds(before, after) { fail Flaw.changes_too_much }
 
-  (now, proposed) = (judge_all(before), judge_all(after))
-  if broken_rule(before, after, now, proposed) is not none { fail Rejection.not_allowed }
-  if rank(proposed) >= rank(now) { fail Rejection.no_better }
-  Proposal { before, found: after, after, now, as_found: proposed, proposed }
+  (own, found) = (JudgedPlan.of(before), JudgedPlan.of(after))
+  if find_flaw(own, found) is some(flaw) { fail flaw }
+  Proposal { own, found, shown: found }
 }
 
 // Whether the search moved or turned this bed.
-pub fn Proposal.can_keep(self, which: Size) -> Bool { @found.beds[which] != @before.beds[which] }
+pub fn Proposal.can_keep(self, which: Size) -> Bool {
+  @found.plan.beds[which] != @own.plan.beds[which]
+}
 
 pub fn Proposal.is_kept(self, which: Size) -> Bool {
-  require which < @after.beds.size
+  require which < @shown.plan.beds.size
 
   // A bed that's called kept is exactly as she had it, and any other is as the search proposed.
-  claim @after.beds[which] == if result { @before.beds[which] } else { @found.beds[which] }
+  claim @shown.plan.beds[which]
+    == if result { @own.plan.beds[which] } else { @found.plan.beds[which] }
 
-  @after.beds[which] != @found.beds[which]
+  @shown.plan.beds[which] != @found.plan.beds[which]
 }
 
 pub fn Proposal.toggle_kept(edit self, which: Size) {
-  require which < @after.beds.size
-  claim @before == old @before and @found == old @found
+  require which < @shown.plan.beds.size
+  claim @own.plan == old @own.plan and @found.plan == old @found.plan
   claim if @can_keep(which) { @is_kept(which) != (old self).is_kept(which) }
-  claim every i, bed in @after.beds { i == which or bed == (old @after).beds[i] }
+  claim every i, bed in @shown.plan.beds { i == which or bed == (old @shown.plan).beds[i] }
 
-  @after.beds[which] = if @is_kept(which) { @found.beds[which] } else { @before.beds[which] }
-  @proposed = if @after == @found { @as_found } else { judge_all(@after) }
+  var after = copy @shown.plan
+  after.beds[which] = if @is_kept(which) { @found.plan.beds[which] } else { @own.plan.beds[which] }
+  @shown = if after == @found.plan { @found } else { JudgedPlan.of(after) }
 }
 
 pub fn Proposal.flaw(self) -> Flaw? {
-  claim (result is none) == (is_allowed(@before, @after) and is_better(@proposed, @now))
+  claim (result is none)
+    == (is_allowed(@own.plan, @shown.plan) and is_better(@shown.beds, @own.beds))
 
-  if broken_rule(@before, @after, @now, @proposed) is some(flaw) { return flaw }
-  if rank(@proposed) < rank(@now) { none } else { :no_gain }
+  find_flaw(@own, @shown)
 }

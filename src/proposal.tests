@@ -3,9 +3,10 @@ import ./samples { area, bed, built, house, open_yard }
 
 fn with_beds(beds: List<Bed>) -> Plan { Plan { ..open_yard(), beds } }
 
-fn outcome(before: Plan, beds: List<Bed>) -> Text {
-  _ = Proposal.of(before, Plan { ..before, beds }) catch rejection { return rejection.name }
-  "better"
+// Returns none if these beds can be proposed.
+fn flaw_of(before: Plan, beds: List<Bed>) -> Flaw? {
+  _ = Proposal.of(before, Plan { ..before, beds }) catch flaw { return flaw }
+  none
 }
 
 // Beans is outside the yard, so any layout that's allowed is better.
@@ -17,15 +18,15 @@ fn stray_beans() -> Plan {
 }
 
 test "an unbuilt bed has to be in the yard, on top of nothing and two cells from the others" {
-  (place, expected): (grid.Area, Str) = each(
-    (area(8, 2, 8, 2), "better"),
-    (area(8, 3, 8, 2), "not_allowed"),
-    (area(12, 0, 8, 2), "better"),
-    (area(13, 0, 8, 2), "not_allowed"),
-    (area(8, -1, 8, 2), "not_allowed"),
+  (place, expected): (grid.Area, Flaw?) = each(
+    (area(8, 2, 8, 2), none),
+    (area(8, 3, 8, 2), :has_no_path("Beans")),
+    (area(12, 0, 8, 2), none),
+    (area(13, 0, 8, 2), :wont_fit("Beans", :overlaps("House"))),
+    (area(8, -1, 8, 2), :wont_fit("Beans", :outside_the_yard)),
   )
 
-  expect outcome(stray_beans(), [stray_beans().beds[0], bed("Beans", place, :top)]) == expected
+  expect flaw_of(stray_beans(), [stray_beans().beds[0], bed("Beans", place, :top)]) == expected
 }
 
 test "a built bed stays where it is, and stays sunny if it's sunny now" {
@@ -35,31 +36,33 @@ test "a built bed stays where it is, and stays sunny if it's sunny now" {
     bed("Beans", area(6, 10, 8, 2), :top),
   )
 
-  expect outcome(stray_beans(), [Bed { ..kale, area: area(9, 6, 4, 2) }, north]) == "not_allowed"
-  expect outcome(stray_beans(), [kale, north]) == "better"
+  expect flaw_of(stray_beans(), [Bed { ..kale, area: area(9, 6, 4, 2) }, north])
+    == :changes_too_much
+  expect flaw_of(stray_beans(), [kale, north]) is none
 
   fussy = Bed { ..kale, target: 100 }
-  expect outcome(with_beds([fussy, stray_beans().beds[1]]), [fussy, south]) == "not_allowed"
+  expect flaw_of(with_beds([fussy, stray_beans().beds[1]]), [fussy, south])
+    == :spoils_built_bed("Kale")
   hopeless = Bed { ..kale, target: 200 }
-  expect outcome(with_beds([hopeless, stray_beans().beds[1]]), [hopeless, south]) == "better"
+  expect flaw_of(with_beds([hopeless, stray_beans().beds[1]]), [hopeless, south]) is none
 }
 
 test "a bed turns with its trellis, and changes in no other way" {
-  (beans, expected): (Bed, Str) = each(
-    (bed("Beans", area(0, 8, 2, 8), :left), "better"),
-    (bed("Beans", area(0, 0, 8, 2), :bottom), "better"),
-    (bed("Beans", area(0, 8, 2, 8), :top), "not_allowed"),
-    (bed("Beans", area(0, 0, 7, 2), :top), "not_allowed"),
-    (bed("Beans", area(0, 0, 8, 2)), "not_allowed"),
-    (bed("Peas", area(0, 0, 8, 2), :top), "not_allowed"),
+  (beans, expected): (Bed, Flaw?) = each(
+    (bed("Beans", area(0, 8, 2, 8), :left), none),
+    (bed("Beans", area(0, 0, 8, 2), :bottom), none),
+    (bed("Beans", area(0, 8, 2, 8), :top), :changes_too_much),
+    (bed("Beans", area(0, 0, 7, 2), :top), :changes_too_much),
+    (bed("Beans", area(0, 0, 8, 2)), :changes_too_much),
+    (bed("Peas", area(0, 0, 8, 2), :top), :changes_too_much),
   )
 
-  expect outcome(stray_beans(), [stray_beans().beds[0], beans]) == expected
+  expect flaw_of(stray_beans(), [stray_beans().beds[0], beans]) == expected
 }
 
 // Beds that need 6 h, and get these steps. A negative number is for one that's outside the yard.
-fn getting(steps: [Int]) -> List<Judged> {
-  steps.map(each => Judged {
+fn getting(steps: [Int]) -> List<JudgedBed> {
+  steps.map(each => JudgedBed {
     bed: bed("Kale", area(0, 0, 1, 1)),
     verdict: Verdict {
       status: if each < 0 {
@@ -88,7 +91,7 @@ test "each of the four ways to be better outweighs those after it" {
 
 test "a layout that only adds paths is no better" {
   touching = with_beds([bed("Kale", area(0, 0, 8, 4)), bed("Peas", area(0, 4, 8, 4))])
-  expect outcome(touching, [touching.beds[0], bed("Peas", area(0, 6, 8, 4))]) == "no_better"
+  expect flaw_of(touching, [touching.beds[0], bed("Peas", area(0, 6, 8, 4))]) == :no_better
 }
 
 fn keeping(before: Plan, beds: List<Bed>, kept: [Size]) -> Proposal {
@@ -134,6 +137,6 @@ test "a layout is no better if the bed that had something to gain is kept" {
   beds: List<Bed> = [bed("Beans", area(0, 0, 8, 2), :top), bed("Kale", area(0, 16, 4, 2))]
   expect why_not(keeping(before, beds, [1])) == ""
   expect why_not(keeping(before, beds, [0])) == "it's no better than your own layout"
-  expect keeping(before, beds, [1, 0]).after == before
-  expect keeping(before, beds, [1, 0]).flaw() == :no_gain
+  expect keeping(before, beds, [1, 0]).shown.plan == before
+  expect keeping(before, beds, [1, 0]).flaw() == :no_better
 }

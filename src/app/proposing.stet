@@ -5,10 +5,12 @@ pub fn App.is_proposing(self) -> Bool { @mode is :proposing(_, _) }
 
 // What the screen shows, which is the proposal's layout while there is one.
 pub fn App.as_shown(self) -> App {
-  claim result
-    == App { ..self, garden: if @mode is :proposing(offer, _) { offer.after } else { @garden } }
+  claim result == App {
+    ..self,
+    garden: if @mode is :proposing(offer, _) { offer.shown.plan } else { @garden },
+  }
 
-  if @mode is :proposing(offer, _) { App { ..self, garden: offer.after } } else { self }
+  if @mode is :proposing(offer, _) { App { ..self, garden: offer.shown.plan } } else { self }
 }
 
 // The bed that's visited comes to the top, so that k acts on it even if it was under another.
@@ -24,25 +26,25 @@ pub fn App.keep_picked(edit self) {
 
   // The picked bed goes to the other of its two places, and every other bed stays as it's shown.
   claim if (old self).mode is :proposing(was, _) {
-    @mode is :proposing(shown, _)
-      and shown.before == was.before
-      and shown.found == was.found
-      and every i, bed in shown.after.beds {
+    @mode is :proposing(offer, _)
+      and offer.own.plan == was.own.plan
+      and offer.found.plan == was.found.plan
+      and every i, bed in offer.shown.plan.beds {
         if (old self).as_shown().picked() != :bed(i) {
-          bed == was.after.beds[i]
-        } else if was.after.beds[i] == was.before.beds[i] {
-          bed == was.found.beds[i]
+          bed == was.shown.plan.beds[i]
+        } else if was.shown.plan.beds[i] == was.own.plan.beds[i] {
+          bed == was.found.plan.beds[i]
         } else {
-          bed == was.before.beds[i]
+          bed == was.own.plan.beds[i]
         }
       }
   }
 
   // No bed moves unless the cursor was on it, and the cursor goes along.
-  claim if (old self).mode is :proposing(was, _) and @mode is :proposing(shown, _) {
-    every i, bed in was.after.beds {
-      shown.after.beds[i] == bed
-        or (bed.area.has(old @cursor) and @cursor == shown.after.beds[i].area.middle())
+  claim if (old self).mode is :proposing(was, _) and @mode is :proposing(offer, _) {
+    every i, bed in was.shown.plan.beds {
+      offer.shown.plan.beds[i] == bed
+        or (bed.area.has(old @cursor) and @cursor == offer.shown.plan.beds[i].area.middle())
     }
   }
 
@@ -50,7 +52,7 @@ pub fn App.keep_picked(edit self) {
   if edit @mode is :proposing(offer, top_bed) {
     if picked is some(:bed(which)) and offer.can_keep(which) {
       offer.toggle_kept(which)
-      @cursor = offer.after.beds[which].area.middle()
+      @cursor = offer.shown.plan.beds[which].area.middle()
       top_bed = which
     } else {
       @notice = "There's nothing to keep. k keeps a bed that the proposal moves or turns."
@@ -62,11 +64,11 @@ pub fn App.take_proposal(edit self) {
   // It's one change, from the plan that the proposal was judged against to the one that it showed.
   // It's refused just if that layout isn't allowed or isn't better, and then the proposal stays
   // open.
-  claim if (old self).mode is :proposing(shown, _) {
-    if proposal.is_allowed(shown.before, shown.after)
-        and proposal.is_better(shown.proposed, shown.now) {
-      old @garden == shown.before
-        and @garden == shown.after
+  claim if (old self).mode is :proposing(offer, _) {
+    if proposal.is_allowed(offer.own.plan, offer.shown.plan)
+        and proposal.is_better(offer.shown.beds, offer.own.beds) {
+      old @garden == offer.own.plan
+        and @garden == offer.shown.plan
         and @mode is :pointing
         and (@garden == old @garden or @past.last() is some(last) and last.value == old @garden)
     } else {
@@ -84,25 +86,25 @@ pub fn App.take_proposal(edit self) {
   }
 
   // A proposal with no bed kept is always taken.
-  claim if (old self).mode is :proposing(shown, _) and shown.after == shown.found {
+  claim if (old self).mode is :proposing(offer, _) and offer.shown.plan == offer.found.plan {
     @mode is :pointing
   }
 
   // What's taken is allowed and better, and the beds get the hours and verdicts that were shown.
-  claim if (old self).mode is :proposing(shown, _) and @mode is :pointing {
+  claim if (old self).mode is :proposing(offer, _) and @mode is :pointing {
     proposal.is_allowed(old @garden, @garden)
-      and proposal.are_verdicts_of(shown.now, old @garden)
-      and proposal.are_verdicts_of(shown.proposed, @garden)
-      and proposal.is_better(shown.proposed, shown.now)
+      and proposal.are_verdicts_of(offer.own.beds, old @garden)
+      and proposal.are_verdicts_of(offer.shown.beds, @garden)
+      and proposal.is_better(offer.shown.beds, offer.own.beds)
   }
 
   :proposing(offer, _) = @mode else return
-  if offer.before != @garden { panic("the plan can't change under a proposal") }
+  if offer.own.plan != @garden { panic("the plan can't change under a proposal") }
   if offer.flaw() is not none {
     return @notice.add("Not taken. Change which beds are kept with k, or drop it with Esc.")
   }
 
-  @change(offer.after)
+  @change(offer.shown.plan)
   @let_go()
   @notice = "Took the proposal. Press u to put the beds back."
 }

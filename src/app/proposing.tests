@@ -10,7 +10,7 @@ fn offer_in(state: App) -> Proposal {
 test "Enter takes a proposal as one change, and Esc drops it" {
   garden = samples.kale_and_beans()
   offer = offer_in(after_keys(garden, "a"))
-  expect after_keys(garden, "a\r").garden == offer.after
+  expect after_keys(garden, "a\r").garden == offer.shown.plan
   expect after_keys(garden, "a\ru").garden == garden
   expect after_keys(garden, "a\ru").past.is_empty()
   expect after_keys(garden, "a\x1b") == App.new(garden)
@@ -39,8 +39,8 @@ test "Enter takes the rest of a proposal as one change, with the hours worked ou
   keep(edit state, kept)
   expect state.garden == garden and state.past.is_empty()
   expect state.mode is :proposing(offer, _)
-    and offer.now.map(judged => judged.verdict.dimmest.steps) == [54, 59, 0, 62]
-    and offer.proposed.map(judged => judged.verdict.dimmest.steps) == steps
+    and offer.own.beds.map(judged => judged.verdict.dimmest.steps) == [54, 59, 0, 62]
+    and offer.shown.beds.map(judged => judged.verdict.dimmest.steps) == steps
 
   type_keys(edit state, "\r")
   expect steps_of(state.garden) == steps
@@ -138,7 +138,7 @@ test "whichever beds are kept, they're where she had them and the rest are as pr
     expect state.cursor == expected.beds[which].area.middle()
   }
 
-  can_be_taken = (proposal.Proposal.of(garden, expected).after == expected) catch _ { false }
+  can_be_taken = (Proposal.of(garden, expected).shown.plan == expected) catch _ { false }
   type_keys(edit state, "\r")
   expect state.garden == if can_be_taken { expected } else { garden }
 }
