@@ -1,5 +1,7 @@
 // Finds the brightest places for a bed. A search ranks every place in the yard, and then
 // verdict.stet judges the best of them, so what a suggestion promises doesn't rest on the search.
+part proofs/suggest
+
 import ./calendar { Day }
 import ./grid { Area, Cell }
 import ./light { Daylight, LitSteps, sun_steps }
@@ -26,7 +28,8 @@ fn dimmest_at(yard: [List<LitSteps>], bed: [List<LitSteps>], left: Int, top: Int
   lowest
 }
 
-data Place { area: Area, steps: Int }
+// A free place, and the sun that the bed's dimmest cell would get there on its worst day.
+data Candidate { area: Area, steps: Int }
 
 // Whether the bed, turned as it is, would fit here: in the yard, clear of obstacles, and with two
 // cells to walk on between it and each other bed.
@@ -68,12 +71,12 @@ fn free_areas(garden: Plan, which: Size) -> List<Area> {
 //
 // The bed's own trellis moves with it, so it shades the same cells of the bed wherever that goes.
 // Its shade is worked out once, and laid over the shade of everything else at each place.
-fn ranked_places(garden: Plan, which: Size) -> List<Place> {
+fn ranked_candidates(garden: Plan, which: Size) -> List<Candidate> {
   require which < garden.beds.size
-  claim every place in result { is_free(garden, which, place.area) }
+  claim every each in result { is_free(garden, which, each.area) }
   claim every area: Area {
     if is_free(garden, which, area) {
-      any place in result { place.area == area }
+      any each in result { each.area == area }
     }
   }
 
@@ -83,17 +86,17 @@ fn ranked_places(garden: Plan, which: Size) -> List<Place> {
   _ = others.beds.remove(which)
 
   areas = free_areas(garden, which)
-  var places = areas.map(area => Place { area, steps: sun.steps_per_day })
+  var candidates = areas.map(area => Candidate { area, steps: sun.steps_per_day })
   for day in bed.season.days() {
     yard = Daylight.of(others, day).lit_steps(garden.yard())
     own = Daylight.of(alone, day).lit_steps(bed.area)
-    for edit place in places {
-      place.steps = min(place.steps, dimmest_at(yard, own, place.area.left, place.area.top))
+    for edit each in candidates {
+      each.steps = min(each.steps, dimmest_at(yard, own, each.area.left, each.area.top))
     }
   }
 
-  places.sorted_by(place => {
-    (-place.steps, (place.area.left - bed.area.left).abs() + (place.area.top - bed.area.top).abs())
+  candidates.sorted_by(each => {
+    (-each.steps, (each.area.left - bed.area.left).abs() + (each.area.top - bed.area.top).abs())
   })
 }
 
@@ -130,6 +133,17 @@ spec fn spoils_no_bed(garden: Plan, which: Size) -> Bool {
   }
 }
 
+// Whether the other beds that are sunny with this one at `from` are still sunny with it at `to`.
+spec fn keeps_sunny(garden: Plan, which: Size, from: Area, to: Area) -> Bool {
+  require which < garden.beds.size
+
+  every other in 0..garden.beds.size {
+    if other != which and is_sunny(moved(garden, which, from), other) {
+      is_sunny(moved(garden, which, to), other)
+    }
+  }
+}
+
 // A cell of another bed, and a day on which the trellis left it short of that bed's target.
 data WeakCell { bed: Size, cell: Cell, day: Day }
 
@@ -142,6 +156,15 @@ spec fn WeakCell.matters_in(self, garden: Plan, which: Size) -> Bool {
     and garden.beds[@bed].area.has(@cell)
     and garden.beds[@bed].season.has(@day.month)
     and is_sunny(without_trellis(garden, which), @bed)
+}
+
+// The same, at whichever free place this bed is.
+spec fn WeakCell.always_matters_in(self, garden: Plan, which: Size) -> Bool {
+  require which < garden.beds.size
+
+  every area: Area {
+    if is_free(garden, which, area) { @matters_in(moved(garden, which, area), which) }
+  }
 }
 
 // It looks at one cell on one day, so it's much quicker than judging the beds.
@@ -168,15 +191,29 @@ fn spoiled_cell(garden: Plan, which: Size) -> WeakCell? {
   none
 }
 
-// Whether the other beds that are sunny with this one at `from` are still sunny with it at `to`.
-spec fn keeps_sunny(garden: Plan, which: Size, from: Area, to: Area) -> Bool {
-  require which < garden.beds.size
-
-  every other in 0..garden.beds.size {
-    if other != which and is_sunny(moved(garden, which, from), other) {
-      is_sunny(moved(garden, which, to), other)
-    }
+// Whether the bed's trellis would spoil no other bed from this area. A cell that's spoiled from one
+// place is usually spoiled from many, so those are kept in `weak_cells` and tried first.
+fn is_harmless(garden: Plan, which: Size, area: Area, edit weak_cells: List<WeakCell>) -> Bool {
+  proved require which < garden.beds.size, is_free(garden, which, area)
+  proved require every weak in weak_cells { weak.always_matters_in(garden, which) }
+  claim every weak in weak_cells { weak.always_matters_in(garden, which) }
+  claim result == spoils_no_bed(moved(garden, which, area), which)
+  claim if result {
+    every elsewhere: Area { keeps_sunny(garden, which, elsewhere, area) }
+  } by {
+    no_place_is_kinder(garden, which, area)
   }
+
+  trial = moved(garden, which, area)
+  if weak_cells.first_where(each => each.is_short_in(trial)) is some(short) {
+    proof short_cell_spoils(trial, which, short)
+    return false
+  }
+
+  spoiled = spoiled_cell(trial, which) else return true
+  proof matters_from_anywhere(garden, which, spoiled, area)
+  weak_cells.push(spoiled)
+  false
 }
 
 // The best places for a bed that don't overlap each other, brightest first.
@@ -211,103 +248,18 @@ pub fn suggest(garden: Plan, which: Size) -> List<Suggestion> {
     }
   }
 
-  places = ranked_places(garden, which)
+  candidates = ranked_candidates(garden, which)
   var chosen = List<Suggestion>(), weak_cells = List<WeakCell>()
-  for at, place in places {
-    invariant every each in chosen {
-      every elsewhere: Area { keeps_sunny(garden, which, elsewhere, each.area) }
-    }
+  for at, candidate in candidates {
+    invariant passes_over_none(garden, which, candidates[..at], chosen)
 
-    invariant every passed in places[..at] {
-      if spoils_no_bed(moved(garden, which, passed.area), which) {
-        any each in chosen { each.area.meets(passed.area) }
-      }
-    }
-
-    invariant every weak in weak_cells {
-      every area: Area {
-        if is_free(garden, which, area) { weak.matters_in(moved(garden, which, area), which) }
-      }
-    }
-
+    area = candidate.area
     if chosen.size == max_suggestions { break }
-    if chosen.any(better => better.area.meets(place.area)) { continue }
-
-    // A cell that's spoiled from one place is usually spoiled from many.
-    trial = moved(garden, which, place.area)
-    if weak_cells.first_where(each => each.is_short_in(trial)) is some(short) {
-      proof short_cell_spoils(trial, which, short)
-      continue
+    if chosen.any(better => better.area.meets(area)) { continue }
+    if is_harmless(garden, which, area, edit weak_cells) {
+      chosen.push(Suggestion { area, verdict: judge(moved(garden, which, area), which) })
     }
-
-    if spoiled_cell(trial, which) is some(weak) {
-      prove every area: Area {
-        if is_free(garden, which, area) { weak.matters_in(moved(garden, which, area), which) }
-      } by {
-        matters_from_anywhere(garden, which, weak, place.area, area)
-      }
-
-      weak_cells.push(weak)
-      continue
-    }
-
-    prove every elsewhere: Area { keeps_sunny(garden, which, elsewhere, place.area) } by {
-      no_place_is_kinder(garden, which, elsewhere, place.area)
-    }
-
-    chosen.push(Suggestion { area: place.area, verdict: judge(trial, which) })
   }
 
   chosen
-}
-
-proof fn short_cell_spoils(garden: Plan, which: Size, weak: WeakCell) {
-  require which < garden.beds.size, weak.matters_in(garden, which)
-  require sun_steps(garden, weak.day, weak.cell) < garden.beds[weak.bed].target
-  claim not spoils_no_bed(garden, which)
-}
-
-proof fn matters_from_anywhere(garden: Plan, which: Size, weak: WeakCell, from: Area, to: Area) {
-  require which < garden.beds.size, is_free(garden, which, to)
-  require weak.matters_in(moved(garden, which, from), which)
-  claim weak.matters_in(moved(garden, which, to), which)
-
-  before = without_trellis(moved(garden, which, from), which)
-  bare_bed_spoils_nothing(before, without_trellis(moved(garden, which, to), which), which, to)
-}
-
-proof fn no_place_is_kinder(garden: Plan, which: Size, elsewhere: Area, area: Area) {
-  require which < garden.beds.size, is_free(garden, which, area)
-  require spoils_no_bed(moved(garden, which, area), which)
-  claim keeps_sunny(garden, which, elsewhere, area)
-
-  bare = without_trellis(moved(garden, which, area), which)
-  bare_bed_spoils_nothing(moved(garden, which, elsewhere), bare, which, area)
-}
-
-// A bed with no trellis casts no shade, so it spoils no other bed if it's clear of them.
-proof fn bare_bed_spoils_nothing(before: Plan, after: Plan, which: Size, area: Area) {
-  require which < before.beds.size
-  require every index, other in before.beds { index == which or not other.area.meets(area) }
-  require after == Plan {
-    ..before,
-    beds: before.beds.with_item_at(which, Bed { ..before.beds[which], area, trellis: none }),
-  }
-
-  claim every other in 0..before.beds.size {
-    if other != which and is_sunny(before, other) { is_sunny(after, other) }
-  }
-
-  prove every day: Day {
-    every cell: Cell { sun_steps(before, day, cell) <= sun_steps(after, day, cell) }
-  } by {
-    no_cell_gains(after, before, day)
-  }
-}
-
-proof fn no_cell_gains(before: Plan, after: Plan, day: Day) {
-  require after.is_raised_from(before)
-  claim every cell: Cell { sun_steps(after, day, cell) <= sun_steps(before, day, cell) } by {
-    light.taller_never_adds_sun(before, after, day, cell)
-  }
 }

@@ -33,14 +33,14 @@ test "a place is passed over if the trellis would spoil a sunny bed from there" 
   kale = bed("Kale", area(4, 6, 4, 2))
   beans = bed("Beans", area(0, 0, 12, 2), trellis: :top)
   garden = Plan { ..open_yard(), width: 12, depth: 12, beds: [beans, kale] }
-  expect ranked_places(garden, 0).map(place => place.area.top) == [0, 1, 2, 10]
+  expect ranked_candidates(garden, 0).map(place => place.area.top) == [0, 1, 2, 10]
   expect judge(moved(garden, 0, area(0, 10, 12, 2)), 1).status is :too_shady
   expect suggest(garden, 0).map(each => each.area.top) == [0, 2]
 }
 
 test "the search gives each place the sun that a verdict does" (seed: u64) {
   garden = samples.random_yard(seed)
-  places = ranked_places(garden, 0)
+  places = ranked_candidates(garden, 0)
   expect places.is_sorted_by(place => -place.steps)
   for i in 0..places.size by 11 {
     expect places[i].steps == judge(moved(garden, 0, places[i].area), 0).dimmest.steps
@@ -63,7 +63,7 @@ fn plain_suggestions(garden: Plan) -> List<Area> {
   now = garden.beds[0].area
   others = Plan { ..garden, beds: garden.beds[1..] }
   sunny = List.filled_by(others.beds.size, i => judge(others, i).status is :sunny)
-  var allowed = List<Place>()
+  var allowed = List<Candidate>()
   for top in 0..garden.depth {
     for left in 0..garden.width {
       var trial = copy garden
@@ -78,7 +78,7 @@ fn plain_suggestions(garden: Plan) -> List<Area> {
       }
 
       if is_allowed {
-        allowed.push(Place { area: trial.beds[0].area, steps: judged.dimmest.steps })
+        allowed.push(Candidate { area: trial.beds[0].area, steps: judged.dimmest.steps })
       }
     }
   }
