@@ -1,6 +1,7 @@
 // Adds up the sun that each cell gets.
 import ./calendar { Day }
 import ./grid { Area, Cell, Coordinate }
+import ./lit_steps { LitSteps }
 import ./plan { Plan }
 import ./shadow { Shadow, Solid }
 import ./sun { Ray }
@@ -94,17 +95,15 @@ pub fn Daylight.within(self, area: Area) -> Daylight {
   Daylight { steps: @steps.map(shade => shade.within(area)) }
 }
 
-// A bit for each step of a day's daylight, which is set if a cell is lit then.
-pub type LitSteps = [u64; 4]
-
+// The area's rows, with the steps at which each cell is lit.
 pub fn Daylight.lit_steps(self, area: Area) -> List<List<LitSteps>> {
   nearby = @within(area)
   var lit = List.filled(area.width(), u8(0))
   List.filled_by(area.depth(), row => {
-    var cells: List<LitSteps> = List.filled(area.width(), [0; 4])
+    var cells = List.filled(area.width(), LitSteps.dark())
     for step, shade in nearby.steps {
       shade.light_row(area.left, area.top + row, edit lit)
-      for x, flag in lit { cells[x][step / 64] |= u64(flag) << (step % 64) }
+      for x, flag in lit { cells[x].add_if(step, flag) }
     }
 
     cells

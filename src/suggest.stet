@@ -4,7 +4,8 @@ part proofs/suggest
 
 import ./calendar { Day }
 import ./grid { Area, Cell }
-import ./light { Daylight, LitSteps, sun_steps }
+import ./light { Daylight, sun_steps }
+import ./lit_steps { LitSteps }
 import ./plan { Bed, Plan }
 import ./sun
 import ./verdict { Verdict, is_sunny, judge }
@@ -18,11 +19,7 @@ fn dimmest_at(yard: [List<LitSteps>], bed: [List<LitSteps>], left: Int, top: Int
   var lowest = sun.steps_per_day
   for y, row in bed {
     ground = yard[top + y][left..]
-    for x, own in row {
-      var steps = 0
-      for word in 0..4 { steps += (ground[x][word] & own[word]).count_ones() }
-      lowest = min(lowest, steps)
-    }
+    for x, own in row { lowest = min(lowest, ground[x].shared_with(own).count()) }
   }
 
   lowest

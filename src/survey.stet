@@ -5,7 +5,8 @@
 // needed.
 import ./calendar { Day, sampled_days }
 import ./grid { Area }
-import ./light { Daylight, LitSteps }
+import ./light { Daylight }
+import ./lit_steps { LitSteps }
 import ./plan { Bed, Plan }
 import ./sun
 
@@ -101,12 +102,8 @@ fn Survey.of(garden: Plan, day: Day) -> Survey {
   }
 }
 
-fn count_steps(lit: LitSteps) -> Int {
-  lit[0].count_ones() + lit[1].count_ones() + lit[2].count_ones() + lit[3].count_ones()
-}
-
 // The steps that a cell of the yard gets, unless an unbuilt bed's trellis shades it.
-pub fn Survey.on_ground(self, x: Size, y: Size) -> Int { count_steps(@ground[y][x]) }
+pub fn Survey.on_ground(self, x: Size, y: Size) -> Int { @ground[y][x].count() }
 
 // The steps that the area's dimmest cell gets, with the beds at these spots. It's all in the yard.
 // `work` goes up by about the number of cells and strips that were looked at.
@@ -122,7 +119,7 @@ pub fn Survey.dimmest(self, area: Area, spots: Spots, edit work: Int) -> Int {
       work += darken(edit row, strips, spot.area.left - area.left)
     }
 
-    for lit in row { lowest = min(lowest, count_steps(lit)) }
+    for lit in row { lowest = min(lowest, lit.count()) }
   }
 
   lowest
@@ -133,7 +130,7 @@ fn darken(edit row: [LitSteps], strips: [Strip], offset: Int) -> Int {
   var work = strips.size
   for strip in strips {
     (from, to) = (max(offset + strip.low, 0), min(offset + strip.high + 1, row.size))
-    for x in from..to { row[x][strip.step / 64] &= ~(u64(1) << (strip.step % 64)) }
+    for x in from..to { row[x].remove(strip.step) }
     work += max(to - from, 0)
   }
 
