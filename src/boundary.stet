@@ -34,46 +34,32 @@ fn has_piece(garden: Plan, side: Side) -> Bool {
   garden.obstacles.any(each => side_of(garden, each) == side)
 }
 
-pub fn has_every_side(garden: Plan) -> Bool { Side.all.all(side => has_piece(garden, side)) }
-
 pub fn heights(garden: Plan) -> List<Height> {
   garden.obstacles.filter_map(each => side_of(garden, each).map(_ => each.height))
 }
 
-// Gives every piece this height, and builds any side that has none. A height of 0 removes them all.
-pub fn rebuild(edit garden: Plan, height: Height) {
-  claim if height > 0 and (every lower in heights(old garden) { lower <= height }) {
-    garden.is_raised_from(old garden)
-  }
+// The fence is even if every side has a piece, and they're all equally tall.
+pub type OverallHeight = absent | even(Height) | uneven
 
-  // Everything keeps its name and its place.
-  claim if height > 0 {
-    every before in (old garden).obstacles {
-      any after in garden.obstacles { after.name == before.name and after.area == before.area }
-    }
-  }
+pub fn overall_height(garden: Plan) -> OverallHeight {
+  pieces = heights(garden)
+  first = pieces.first() else return :absent
+  is_all_round = Side.all.all(side => has_piece(garden, side))
+  if is_all_round and pieces.all(piece => piece == first) { :even(first) } else { :uneven }
+}
 
-  // No piece is passed over, and nothing is built along a side that had one.
-  claim every each in garden.obstacles {
-    if side_of(garden, each) is not none { height > 0 and each.height == height }
-  }
+fn remove_pieces(edit garden: Plan) {
+  garden.obstacles = garden.obstacles.filter(each => side_of(garden, each) is none)
+}
 
-  claim every i, each in garden.obstacles {
-    if i >= (old garden).obstacles.size {
-      side_of(garden, each) is some(side) and not has_piece(old garden, side)
-    }
-  }
-
-  if height == 0 {
-    garden.obstacles = garden.obstacles.filter(each => side_of(garden, each) is none)
-    return
-  }
-
-  built = garden.obstacles.filter_map(each => side_of(garden, each))
+fn level_pieces(edit garden: Plan, height: Height) {
   garden.obstacles = garden.obstacles.map(each => {
     if side_of(garden, each) is none { each } else { Obstacle { ..each, height } }
   })
+}
 
+fn build_bare_sides(edit garden: Plan, height: Height) {
+  built = garden.obstacles.filter_map(each => side_of(garden, each))
   for side in Side.all {
     if built.has(side) { continue }
 
@@ -85,6 +71,55 @@ pub fn rebuild(edit garden: Plan, height: Height) {
       height,
     })
   }
+}
+
+// Leaves the yard with an even fence of this height.
+pub fn enclose(edit garden: Plan, height: Height) {
+  level_pieces(edit garden, height)
+  build_bare_sides(edit garden, height)
+}
+
+// What a height in the yard's form does. A height of 0 removes the fence.
+//
+// One that would raise one piece and lower another is refused. She'd expect more shade from it, and
+// could get less.
+pub fn enclose_or_remove(edit garden: Plan, height: Height) {
+  spec raises = any piece in heights(old garden) { piece < height }
+  spec lowers = any piece in heights(old garden) { piece > height }
+
+  claim fails == (raises and lowers)
+  claim if fails { garden == old garden }
+  claim if height > 0 and not lowers { garden.is_raised_from(old garden) }
+
+  // Everything keeps its name and its place.
+  claim if height > 0 {
+    every before in (old garden).obstacles {
+      any after in garden.obstacles { after.name == before.name and after.area == before.area }
+    }
+  }
+
+  // No piece is passed over, and nothing is built along a side that had one.
+  claim if succeeds {
+    every each in garden.obstacles {
+      if side_of(garden, each) is not none { height > 0 and each.height == height }
+    }
+  }
+
+  claim every i, each in garden.obstacles {
+    if i >= (old garden).obstacles.size {
+      side_of(garden, each) is some(side) and not has_piece(old garden, side)
+    }
+  }
+
+  pieces = heights(garden)
+  if pieces.any(piece => piece < height)
+      and pieces.first_where(piece => piece > height) is some(taller) {
+    fail Refusal {
+      message: "That lowers the {garden.units.height(taller)} side. Edit each side with e.",
+    }
+  }
+
+  if height == 0 { remove_pieces(edit garden) } else { enclose(edit garden, height) }
 }
 
 // Where a piece goes when the yard gets this size. It moves with its edge, and an end that's in a

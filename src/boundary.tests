@@ -127,7 +127,7 @@ test "a side that's missing is built again, and a height between two sides' is r
 // The fence is 4 ft tall, but for the wall on its south side.
 fn walled_yard() -> Plan {
   var garden = Plan { ..open_yard(), beds: [bed("Kale", area(8, 9, 8, 3))] }
-  rebuild(edit garden, 400)
+  enclose(edit garden, 400)
   (garden.obstacles[2].name, garden.obstacles[2].height) = ("Wall", 800)
   garden
 }

@@ -25,30 +25,12 @@ fn YardField.value(self, garden: Plan) -> Text {
     :units => garden.units.name
     :width => garden.units.length(garden.width)
     :depth => garden.units.length(garden.depth)
-    :fence => fence_value(garden)
-  }
-}
-
-fn fence_value(garden: Plan) -> Text {
-  pieces = boundary.heights(garden)
-  first = pieces.first() else return "none"
-  is_even = boundary.has_every_side(garden) and pieces.all(piece => piece == first)
-  if is_even { garden.units.height(first) } else { "varies" }
-}
-
-// A height that would raise one piece and lower another is refused. She'd expect more shade from
-// it, and could get less.
-fn set_fence(edit garden: Plan, text: Str) {
-  height = if typed.means_none(text) { 0 } else { typed.height(text, garden.units) }
-  pieces = boundary.heights(garden)
-  if pieces.any(piece => piece < height)
-      and pieces.first_where(piece => piece > height) is some(taller) {
-    fail Refusal {
-      message: "That lowers the {garden.units.height(taller)} side. Edit each side with e.",
+    :fence => match boundary.overall_height(garden) {
+      :absent => "none"
+      :even(height) => garden.units.height(height)
+      :uneven => "varies"
     }
   }
-
-  boundary.rebuild(edit garden, height)
 }
 
 fn YardField.set(self, edit garden: Plan, text: Str) {
@@ -58,7 +40,10 @@ fn YardField.set(self, edit garden: Plan, text: Str) {
     :units => garden.units = typed.unit_system(text)
     :width => boundary.resize(edit garden, typed.length(text, garden.units), garden.depth)
     :depth => boundary.resize(edit garden, garden.width, typed.length(text, garden.units))
-    :fence => set_fence(edit garden, text)
+    :fence => {
+      height = if typed.means_none(text) { 0 } else { typed.height(text, garden.units) }
+      boundary.enclose_or_remove(edit garden, height)
+    }
   }
 }
 

@@ -53,7 +53,7 @@ fn furnished_yard() -> Plan {
 
   // With months of its own, the trellis doesn't follow the season.
   Field.bed(1, :trellis_leaves).set(edit garden, "Jun-Aug")
-  boundary.rebuild(edit garden, 400)
+  boundary.enclose(edit garden, 400)
   garden
 }
 

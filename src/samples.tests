@@ -84,7 +84,7 @@ pub fn yard_at_42(width: Int, depth: Int, beds: List<Bed>) -> Plan {
 // It has a 6 ft fence all round.
 pub fn fenced_yard(beds: List<Bed>, width: Int = 26, depth: Int = 24) -> Plan {
   var garden = yard_at_42(width, depth, beds)
-  boundary.rebuild(edit garden, 600)
+  boundary.enclose(edit garden, 600)
   garden
 }
 

@@ -125,7 +125,7 @@ test "following the printed sheet puts each bed where it is on the map" (
   is_fenced: Bool,
 ) {
   var garden = Plan { ..samples.random_yard(seed), units: system }
-  if is_fenced { boundary.rebuild(edit garden, 400) }
+  if is_fenced { boundary.enclose(edit garden, 400) }
   for i, edit obstacle in garden.obstacles { obstacle.name = "Thing {i}" }
   for i, edit each in garden.beds { each.name = "Bed {i}" }
 
@@ -172,7 +172,7 @@ test "a bed isn't measured through the house" {
     beds: [bed("Kale", area(24, 4, 8, 4))],
   }
 
-  boundary.rebuild(edit garden, 400)
+  boundary.enclose(edit garden, 400)
   expect lines(garden)[4] == "  Its 4 ft east side (right on the map) is 28 ft from Right fence."
 }
 
@@ -199,7 +199,7 @@ test "a fence that's as near as a house's wall isn't behind it, even if it was d
   (top, tape): (Int, Str) = each((-20, "3 ft from Top fence."), (-19, "53 ft from Bottom fence."))
   var garden = samples.yard_at_42(40, 60, [samples.may_bed("Kale", 4, 3, 6)])
   garden.obstacles.push(house(area(10, top, 20, 20), 20))
-  boundary.rebuild(edit garden, 600)
+  boundary.enclose(edit garden, 600)
   expect lines(garden)[4].ends_with(" is 4 ft from Left fence.")
   expect lines(garden)[5].ends_with(" is {tape}")
 }

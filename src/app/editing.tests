@@ -75,7 +75,7 @@ test "a greater height that's typed into a form is kept, and adds no sun anywher
 ) {
   var before = samples.random_yard(seed)
   before.beds = [bed("Beans", before.beds[0].area, trellis: plan.Side.all[Int(seed % 4)])]
-  boundary.rebuild(edit before, 300)
+  boundary.enclose(edit before, 300)
   before.obstacles.reverse()
 
   // Nothing in a random yard is as tall as 16 ft.
