@@ -2,6 +2,7 @@
 import extra/term_ui as ui
 import extra/tui { Frame }
 import ./app { App }
+import ./input
 import ./plan { Plan }
 import ./searches
 import ./view
@@ -42,7 +43,8 @@ fn Display.render(edit self) {
   var pictures = view.Pictures {}
   @frame = @session.render((edit provider) => with ui.View = edit provider {
     if @ends_searches { searches.finish(edit @state) }
-    view.show(edit @state, edit pictures, (edit _app) => {})
+    input.handle(edit @state, (edit _app) => {})
+    view.show(@state, edit pictures)
   })
 }
 

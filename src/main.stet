@@ -10,6 +10,7 @@ import terminal
 import extra/term_ui as ui
 import ./app { App }
 import ./background { Requests }
+import ./input
 import ./plan { Plan }
 import ./plan_file { PlanFile }
 import ./sheet
@@ -49,11 +50,11 @@ fn run_view(path: Path, edit state: State) -> ui.Ending {
     background.follow(edit draft.app)
 
     // A slow key keeps the timer waiting, so earlier changes are saved first.
-    view.show(
+    input.handle(
       edit draft.app,
-      edit draft.pictures,
       before_slow_key: (edit app) => autosave(path, edit draft.file, edit app),
     )
+    view.show(draft.app, edit draft.pictures)
     if draft.file.saved != draft.app.garden and ui.every("save", save_interval) {
       autosave(path, edit draft.file, edit draft.app)
     }

@@ -49,6 +49,18 @@ pub fn bed(name: Str, place: Area, trellis: Side? = none) -> Bed {
 
 pub fn built(unbuilt: Bed) -> Bed { Bed { ..unbuilt, is_built: true } }
 
+pub fn full_yard() -> Plan {
+  Plan {
+    ..open_yard(),
+    obstacles: [
+      house(area(0, 13, 8, 5), 14),
+      fence(area(24, 0, 1, 18), 6),
+      tree(area(16, 0, 7, 7), 18),
+    ],
+    beds: [bed("Beans", area(2, 2, 6, 3), trellis: :top)],
+  }
+}
+
 pub fn with_beans() -> Plan {
   Plan {
     ..open_yard(),

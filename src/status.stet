@@ -46,10 +46,6 @@ fn suggestion_runs(state: App) -> List<Run> {
 }
 
 fn description(state: App) -> List<Run> {
-  if not state.notice.is_empty() {
-    return [Run { text: state.notice, style: Style { color: :yellow, bold: true } }]
-  }
-
   if not state.suggestions().is_empty() { return suggestion_runs(state) }
   if state.mode is :drawing(chosen, _) and state.sketch() is some(area) {
     return [Run { text: "New {chosen.name}, {state.garden.size_title(area)}" }]

@@ -1,6 +1,6 @@
 // Lays out the screen.
 import extra/term_ui as ui
-import extra/tui { Event, Run, Style }
+import extra/tui { Run, Style }
 import ./app { App }
 import ./comparison
 import ./dialogs
@@ -12,8 +12,7 @@ import ./picture { Picture }
 import ./status
 import ./sun
 
-// How long each time step is shown while the shadows move.
-const step_time = 80ms
+const highlight = Style { color: :yellow, bold: true }
 
 pub data Pictures {
   map: Picture = Picture.new(),
@@ -21,63 +20,20 @@ pub data Pictures {
   status: Picture = Picture.new(),
 }
 
-// Some terminals send Ctrl-H for Backspace.
-fn with_one_backspace(event: Event) -> Event {
-  if event is :key(:char('h'), :ctrl) { :key(:backspace, :plain) } else { event }
-}
-
 // This runs several times for each key, so the sun is only worked out inside a canvas, which is
-// painted once. Any key but an arrow counts as slow, since it may take seconds in a large yard.
-pub fn show(edit state: App, edit pictures: Pictures, before_slow_key: fn(edit App)) {
-  ui.intercept_keys(event => {
-    if event is :paste(text) {
-      keys.paste(edit state, text)
-      return true
-    }
-
-    :key(key, mods) = with_one_backspace(event) else return false
-    if mods.has_ctrl or keys.is_for_page(state, key) { return false }
-    if not keys.is_arrow(key) { before_slow_key(edit state) }
-    keys.press(edit state, key, mods.has_shift)
-    if state.has_quit { ui.quit() }
-    true
-  })
-
-  if state.is_playing and ui.every("play", step_time) { state.change_time(1) }
-
-  ui.row(height: :fixed(1), () => {
-    if state.is_searching() or state.is_proposing() {
-      banner = if state.is_proposing() { "Proposal:" } else { "Searching…" }
-      ui.label("{banner} ", style: Style { color: :yellow, bold: true }, width: :fit)
-    }
-
-    ui.label(title(state), style: Style { bold: true }, width: :fill)
-    if state.lens is not :shadows { ui.styled_text(legend(), wraps: false, width: :fit) }
-  })
-
+// painted once.
+pub fn show(state: App, edit pictures: Pictures) {
+  title_row(state)
   ui.row(gap: 1, () => {
     ui.canvas((edit frame) => pictures.map.paint(edit frame, state, map_view.draw))
-    if state.mode is :proposing(offer, _) {
-      ui.canvas(
-        width: :fixed(comparison.width(offer)),
-        (edit frame) => comparison.draw(edit frame, state.as_shown(), offer),
-      )
-    } else {
-      ui.canvas(
-        width: :fixed(panel.width),
-        (edit frame) => pictures.panel.paint(edit frame, state, panel.draw),
-      )
-    }
+    side_column(state, edit pictures.panel)
   })
 
-  ui.canvas(height: :fixed(1), (edit frame) => {
-    // A notice isn't part of a picture's scene.
-    if state.notice.is_empty() {
-      pictures.status.paint(edit frame, state, status.draw)
-    } else {
-      status.draw(edit frame, state)
-    }
-  })
+  if state.notice.is_empty() {
+    status_row(state, edit pictures.status)
+  } else {
+    notice_row(state.notice)
+  }
 
   if not state.save_problem.is_empty() {
     ui.label("Not saved: {state.save_problem}", style: Style { color: :red, bold: true })
@@ -86,6 +42,15 @@ pub fn show(edit state: App, edit pictures: Pictures, before_slow_key: fn(edit A
   for line in keys.hints(state) { ui.label(line, style: Style { dim: true }) }
   if state.form is some(open) { dialogs.form(open) }
   if state.page is some(open) { dialogs.page(open) }
+}
+
+fn title_row(state: App) {
+  ui.row(height: :fixed(1), () => {
+    if state.is_searching() { ui.label("Searching… ", style: highlight, width: :fit) }
+    if state.is_proposing() { ui.label("Proposal: ", style: highlight, width: :fit) }
+    ui.label(title(state), style: Style { bold: true }, width: :fill)
+    if state.lens is not :shadows { ui.styled_text(legend(), wraps: false, width: :fit) }
+  })
 }
 
 fn title(state: App) -> Text {
@@ -104,4 +69,23 @@ fn legend() -> List<Run> {
     steps = hours * sun.steps_per_hour
     Run { text: " {map_view.hours_mark(steps)}", style: palette.heat(steps).lettering(80) }
   })
+}
+
+fn side_column(state: App, edit kept: Picture) {
+  if state.mode is :proposing(offer, _) {
+    ui.canvas(
+      width: :fixed(comparison.width(offer)),
+      (edit frame) => comparison.draw(edit frame, state.as_shown(), offer),
+    )
+  } else {
+    ui.canvas(width: :fixed(panel.width), (edit frame) => kept.paint(edit frame, state, panel.draw))
+  }
+}
+
+fn status_row(state: App, edit kept: Picture) {
+  ui.canvas(height: :fixed(1), (edit frame) => kept.paint(edit frame, state, status.draw))
+}
+
+fn notice_row(notice: Str) {
+  ui.canvas(height: :fixed(1), (edit frame) => frame.put(0, 0, notice, highlight))
 }
