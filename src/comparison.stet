@@ -1,20 +1,25 @@
 // Takes the panel's place during a proposal, and lists each bed as it is now and as proposed.
 import extra/tui { Frame, Style }
 import ./app { App }
+import ./bed_list { column_spacing, column_width }
 import ./panel
 import ./plan { Bed }
 import ./proposal { Proposal }
-import ./verdict { Verdict }
 
-// A name, a verdict and a change are each at most this wide.
-const column_width = 12
+const heading_rows = 1
 
-// A bed takes two rows if they all fit on a terminal of 24. With more beds, each takes one longer
-// row, and the map gives up the room.
-fn is_wide(offer: Proposal) -> Bool { offer.own.beds.size > 8 }
+// This many beds fit on a terminal of 24 rows, if each has its verdicts on a second row.
+const max_two_row_beds = 8
+
+// With more, each takes one row of four columns, and the map gives up the room.
+fn is_wide(offer: Proposal) -> Bool { offer.own.beds.size > max_two_row_beds }
+
+fn rows_per_bed(offer: Proposal) -> Int {
+  if is_wide(offer) { 1 } else { 2 }
+}
 
 pub fn width(offer: Proposal) -> Size {
-  if is_wide(offer) { 4 * column_width + 3 } else { panel.width }
+  if is_wide(offer) { 3 * column_spacing + column_width } else { panel.width }
 }
 
 // A bed turns about its middle.
@@ -34,39 +39,37 @@ fn change(before: Bed, after: Bed) -> Text {
   }
 }
 
-fn put_verdict(edit frame: Frame, left: Int, row: Int, judged: Verdict) {
-  frame.put(
-    left,
-    row,
-    panel.summary(judged).pad_start(column_width),
-    panel.status_style(judged.status),
-  )
+// `state` is as it's shown. The compass is left out if the list needs its room.
+pub fn draw(edit frame: Frame, state: App, offer: Proposal) {
+  list_rows = heading_rows + rows_per_bed(offer) * offer.own.beds.size
+  has_compass = panel.compass_rows + panel.spot_rows + list_rows <= frame.rows
+  if has_compass { panel.compass(edit frame, state) }
+
+  top = if has_compass { panel.compass_rows } else { 0 }
+  panel.spot(edit frame, top, state)
+  beds(edit frame, top + panel.spot_rows, state, offer)
 }
 
-// `state` is as it's shown. If the beds don't all fit, the list scrolls to the one at the cursor.
-pub fn draw(edit frame: Frame, state: App, offer: Proposal) {
-  count = offer.own.beds.size
-  (height, left) = if is_wide(offer) { (1, column_width + 1) } else { (2, 0) }
-  heading = if 8 + height * count <= frame.rows { 7 } else { 1 }
-  if heading > 1 { panel.compass(edit frame, state) }
-  panel.spot(edit frame, heading - 1, state)
+fn beds(edit frame: Frame, heading: Int, state: App, offer: Proposal) {
+  (count, top, height) = (offer.own.beds.size, heading + heading_rows, rows_per_bed(offer))
+  room = (frame.rows - top) / height
+  left = if is_wide(offer) { column_spacing } else { 0 }
+  arrow = left + column_width
 
-  room = (frame.rows - heading - 1) / height
   title: Text = if count > room { "{count} beds" } else { "Beds" }
-  frame.put(0, heading, title.pad_end(left + 9) + "now→proposed", Style { bold: true })
+  frame.put(0, heading, title.pad_end(arrow - "now".size) + "now→proposed", Style { bold: true })
 
-  picked = if state.picked() is some(:bed(which)) { which } else { -1 }
-  first = max(picked + 1 - room, 0)
-  for which in first..min(count, first + room) {
-    (now, proposed) = (offer.own.beds[which], offer.shown.beds[which])
-    row = heading + 1 + height * (which - first)
-    frame.put(0, row, panel.listed_name(now.bed), Style { reverse: which == picked })
-    fate: Text = if offer.is_kept(which) { "kept" } else { change(now.bed, proposed.bed) }
+  picked = state.picked()
+  for position, which in bed_list.in_sight(state, room) {
+    (own, shown) = (offer.own.beds[which], offer.shown.beds[which])
+    row = top + height * position
+    bed_list.put_name(edit frame, row, own.bed, picked == :bed(which))
+    fate: Text = if offer.is_kept(which) { "kept" } else { change(own.bed, shown.bed) }
     frame.put(width(offer) - column_width, row, fate, Style {})
 
     last_row = row + height - 1
-    put_verdict(edit frame, left, last_row, now.verdict)
-    frame.put(left + column_width, last_row, "→", Style {})
-    put_verdict(edit frame, left + column_width + 1, last_row, proposed.verdict)
+    bed_list.put_verdict(edit frame, left, last_row, own.verdict)
+    frame.put(arrow, last_row, "→", Style {})
+    bed_list.put_verdict(edit frame, arrow + 1, last_row, shown.verdict)
   }
 }

@@ -1,14 +1,20 @@
 // The column beside the map: a compass, the spot under the cursor, and the beds' verdicts.
 import extra/tui { Frame, Style, truncate }
 import ./app { App }
+import ./bed_list { built_mark, column_spacing, column_width }
 import ./calendar { Day, Month }
 import ./light { Daylight }
 import ./palette
-import ./plan { Bed, Plan }
 import ./sun
-import ./verdict { Status, Verdict, judge }
+import ./verdict { judge }
 
-pub const width = 25
+// A bed's name and its verdict.
+pub const width = column_spacing + column_width
+
+// The rows that each part takes. The compass and the chart have a blank one below them.
+pub const compass_rows = 6
+pub const spot_rows = 1
+const chart_rows = 4
 
 const plain = Style {}
 const faint = Style { dim: true }
@@ -16,15 +22,27 @@ const strong = Style { bold: true }
 
 pub fn draw(edit frame: Frame, state: App) {
   compass(edit frame, state)
-  spot(edit frame, 6, state)
-  year_chart(edit frame, 7, state)
-  beds(edit frame, 12, state)
+  spot(edit frame, compass_rows, state)
+  year_chart(edit frame, compass_rows + spot_rows, state)
+  beds(edit frame, compass_rows + spot_rows + chart_rows, state)
+}
+
+// The compass's radius. It looks round, since a row is about as tall as two columns are wide.
+const radius_rows = 2
+const radius_columns = 2 * radius_rows
+
+// Where the text beside the compass starts.
+const caption_left = 11
+
+// `offset` is from -1 at one end to 1 at the other.
+fn along_diameter(radius: u8, offset: F64) -> Int {
+  (F64(radius) + F64(radius) * offset).round().to_int_clamped(0, 2 * radius)
 }
 
 // Puts a mark on the compass's rim, at an angle in degrees from the top of the map.
 fn put_on_rim(edit frame: Frame, degrees: F64, mark: Str, style: Style) {
-  column = (4.0 + 4.0 * degrees.to_radians().sin()).round().to_int_clamped(0, 8)
-  row = (2.0 - 2.0 * degrees.to_radians().cos()).round().to_int_clamped(0, 4)
+  column = along_diameter(radius_columns, degrees.to_radians().sin())
+  row = along_diameter(radius_rows, -degrees.to_radians().cos())
   frame.put(column, row, mark, style)
 }
 
@@ -35,16 +53,16 @@ pub fn compass(edit frame: Frame, state: App) {
     put_on_rim(edit frame, F64(garden.site.north + 90 * quarter), letter, style)
   }
 
-  frame.put(4, 2, "+", faint)
+  frame.put(radius_columns, radius_rows, "+", faint)
   if state.lens is :shadows and state.ray() is some(ray) {
     toward_sun = F64(ray.right).atan2(F64(-ray.down)).to_degrees()
     put_on_rim(edit frame, toward_sun, "☼", Style { color: :yellow, bold: true })
   }
 
-  frame.put(11, 1, garden.site.latitude_title(), plain)
-  frame.put(11, 2, "North at {garden.site.north}°", plain)
+  frame.put(caption_left, 1, garden.site.latitude_title(), plain)
+  frame.put(caption_left, 2, "North at {garden.site.north}°", plain)
   frame.put(
-    11,
+    caption_left,
     3,
     "{garden.units.length(garden.width)} × {garden.units.length(garden.depth)}",
     plain,
@@ -73,44 +91,20 @@ pub fn spot(edit frame: Frame, top: Int, state: App) {
   frame.put(0, top, "Here: {sun.hours(steps)} on {day.title()}", strong)
 }
 
-pub fn status_style(status: Status) -> Style {
-  Style { color: if status is :sunny { :green } else { :red } }
-}
-
-const built_mark = "■"
-
-pub fn listed_name(bed: Bed) -> Text {
-  truncate(if bed.is_built { "{built_mark} {bed.name}" } else { bed.name }, width - 13)
-}
-
-pub fn summary(judged: Verdict) -> Text {
-  match judged.status {
-    :sunny => "{sun.hours(judged.dimmest.steps)} sunny"
-    :too_shady => "{sun.hours(judged.dimmest.steps)} shady"
-    :misplaced(_) => "won't fit"
-  }
-}
-
-fn bed_row(edit frame: Frame, row: Int, garden: Plan, which: Size, is_picked: Bool) {
-  judged = judge(garden, which)
-  text = summary(judged)
-  frame.put(0, row, listed_name(garden.beds[which]), Style { reverse: is_picked })
-  frame.put(width - text.size, row, text, status_style(judged.status))
-}
-
-// If they don't all fit, the list scrolls to the one that's picked.
-fn beds(edit frame: Frame, top: Int, state: App) {
-  count = state.garden.beds.size
+fn beds(edit frame: Frame, heading: Int, state: App) {
+  garden = state.garden
+  (count, top) = (garden.beds.size, heading + 1)
   room = frame.rows - top
-  picked = if state.picked() is some(:bed(which)) { which } else { -1 }
-  first = max(picked + 1 - room, 0)
-  frame.put(0, top - 1, if count > room { "Beds ({count} in all)" } else { "Beds" }, strong)
-  if state.garden.beds.any(bed => bed.is_built) {
-    frame.put(width - 7, top - 1, "{built_mark} built", faint)
+  frame.put(0, heading, if count > room { "Beds ({count} in all)" } else { "Beds" }, strong)
+  if garden.beds.any(bed => bed.is_built) {
+    legend = "{built_mark} built"
+    frame.put(width - tui.display_width(legend), heading, legend, faint)
   }
 
   if count == 0 { frame.put(0, top, "None yet", faint) }
-  for which in first..min(count, first + room) {
-    bed_row(edit frame, top + which - first, state.garden, which, which == picked)
+  picked = state.picked()
+  for row, which in bed_list.in_sight(state, room) {
+    bed_list.put_name(edit frame, top + row, garden.beds[which], picked == :bed(which))
+    bed_list.put_verdict(edit frame, column_spacing, top + row, judge(garden, which))
   }
 }

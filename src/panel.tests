@@ -1,5 +1,6 @@
 import ./calendar { Months }
 import ./samples { area, bed, open_yard }
+import ./plan { Plan }
 
 // Some of the panel's rows, without the space at their ends.
 fn rows(state: App, from: Size, to: Size, columns: Size = width) -> List<Text> {

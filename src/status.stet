@@ -1,8 +1,8 @@
 // The row under the map, which describes what is under the cursor.
 import extra/tui { Frame, Run, Style }
 import ./app { App }
+import ./bed_list { status_style }
 import ./palette
-import ./panel
 import ./plan { Obstacle, Plan }
 import ./sun
 import ./verdict { judge }
@@ -19,7 +19,7 @@ fn bed_runs(garden: Plan, which: Size) -> List<Run> {
   worst = "{sun.hours(judged.dimmest.steps)} on {judged.dimmest.day.title()}"
   [
     Run { text: "{bed.name}: " },
-    Run { text: judged.status.title(), style: panel.status_style(judged.status) },
+    Run { text: judged.status.title(), style: status_style(judged.status) },
     Run { text: ". Dimmest cell {worst}, needs {sun.hours(bed.target)} {bed.season.title()}." },
   ]
 }
@@ -38,7 +38,7 @@ fn suggestion_runs(state: App) -> List<Run> {
     runs.push(Run { text: " {index + 1} ", style: palette.suggestion.solid() })
     runs.push(Run {
       text: " {sun.hours(judged.dimmest.steps)} {judged.status.title()}   ",
-      style: panel.status_style(judged.status),
+      style: status_style(judged.status),
     })
   }
 
