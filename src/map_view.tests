@@ -1,10 +1,11 @@
 // These tests read the map as the gardener does, from the marks and colors on the screen.
 import ./app { Hold }
 import ./calendar { Day }
+import ./display { Display, screen_after }
 import ./light { Daylight }
 import ./pick
 import ./plan { Plan }
-import ./samples { area, bed, open_yard }
+import ./samples { area, bed, full_yard, house, open_yard }
 import ./searches
 
 // One column of the screen.
@@ -56,6 +57,13 @@ test "the same goes for a bed that's held, and for the zoomed out map" {
   expect colors.count(is_green) == if target == 118 { 0 } else if is_zoomed_out { 3 } else { 6 }
 }
 
+test "a bed's cells aren't green beyond the yard" {
+  var state = lone_bed(60)
+  state.garden.beds[0].area = area(22, 4, 3, 1)
+  screen = Screen.of(state)
+  expect is_green(screen.hours(23, 4).style.color) and not is_green(screen.hours(24, 4).style.color)
+}
+
 test "zoomed out, each cell is a dot in the color of its own hours" (seed: u64, day: Day) {
   garden = Plan { ..samples.random_yard(seed), beds: [] }
   cursor = Cell { x: -1, y: -1 }
@@ -75,6 +83,19 @@ test "zoomed out, each cell is a dot in the color of its own hours" (seed: u64, 
       }
     }
   }
+}
+
+test "houses, fences, trees and trellises are drawn" {
+  screen = screen_after(full_yard(), "")
+  for mark in ["░░".repeat(8), "││", "()", "♣", "#"] { expect screen.contains(mark) }
+}
+
+test "a bed shows its name until it's picked, and a tree is bare out of season" {
+  expect screen_after(Plan { ..open_yard(), beds: [bed("Kale", area(0, 0, 4, 2))] }, "")
+    .contains(" +Kale +")
+  expect not screen_after(Plan { ..open_yard(), beds: [bed("Kale", area(0, 0, 4, 2))] }, "\t")
+    .contains("+Kale")
+  expect not screen_after(full_yard(), "v" + "]".repeat(18)).contains("♣")
 }
 
 test "a trellis is drawn along its own side" {
@@ -134,6 +155,27 @@ test "each cell shows its own hours, and a bed's color says if they're enough" (
   }
 }
 
+test "the map shows the hours of the season's worst day, and then of each day" {
+  arctic = Plan { ..open_yard(), site: sun.Site { latitude: 6000, north: 0 } }
+  expect screen_after(arctic, "").contains("worst day, Apr-Sep")
+  expect screen_after(arctic, "").contains(" +".repeat(24))
+
+  december = screen_after(arctic, "v" + "]".repeat(18))
+  expect december.contains("Hours of sun on Dec 21") and december.contains(" 5".repeat(24))
+}
+
+test "a bed's cells show its own season, and the ground shows that of the last bed held" {
+  winter = plan.Bed {
+    ..bed("Leeks", area(0, 0, 3, 1)),
+    season: calendar.Months { first: :nov, last: :feb },
+  }
+
+  garden = Plan { ..open_yard(), beds: [bed("Kale", area(0, 5, 3, 1)), winter] }
+  expect screen_after(garden, "").contains(" 9 9 9 + +")
+  expect screen_after(garden, "\t\t\r").contains("worst day, Nov-Feb")
+  expect screen_after(garden, "\t\t\r").contains(" + + + 9 9")
+}
+
 test "the shadows are those of the day and the time that are shown" (
   seed: u64,
   day: Day,
@@ -187,9 +229,20 @@ test "a suggestion's number is drawn on the place that its key moves the bed to"
   }
 }
 
-test "a bed's cells aren't green beyond the yard" {
-  var state = lone_bed(60)
-  state.garden.beds[0].area = area(22, 4, 3, 1)
-  screen = Screen.of(state)
-  expect is_green(screen.hours(23, 4).style.color) and not is_green(screen.hours(24, 4).style.color)
+// The colors of the top halves of the screen's cells.
+fn upper_colors(typed: Str) -> Set<Text> {
+  garden = Plan { ..open_yard(), width: 50, depth: 38, obstacles: [house(area(46, 0, 4, 4), 9)] }
+  runs = Display(App.new(garden), typed).frame.runs().flatten()
+  Set.of(runs.filter(run => run.text.contains("▀")).map(run => "{run.style.color}"))
+}
+
+test "zooming out shows the far corner of a larger yard" {
+  expect upper_colors("").is_empty()
+  expect upper_colors("z").has("{palette.house.color()}")
+}
+
+test "the map scrolls to keep the cursor in sight, to the end of the world" {
+  expect screen_after(Plan { ..open_yard(), width: 200 }, display.right.repeat(60)).contains("[]")
+  expect screen_after(open_yard(), display.far_right.repeat(210) + display.right.repeat(9))
+    .contains("[]")
 }

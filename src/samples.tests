@@ -61,6 +61,18 @@ pub fn full_yard() -> Plan {
   }
 }
 
+// Kale meets its target exactly, Peas is one step short, and Mint is in full sun but over the edge.
+pub fn three_verdicts() -> Plan {
+  Plan {
+    ..open_yard(),
+    beds: [
+      Bed { ..bed("Kale", area(0, 0, 4, 1)), target: 117 },
+      Bed { ..bed("Peas", area(8, 12, 8, 1)), target: 118 },
+      bed("Mint", area(23, 0, 2, 1)),
+    ],
+  }
+}
+
 pub fn with_beans() -> Plan {
   Plan {
     ..open_yard(),

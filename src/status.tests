@@ -1,4 +1,5 @@
-import ./samples { area, bed, house, open_yard }
+import ./display { left, right, screen_after, up }
+import ./samples { area, bed, full_yard, house, open_yard }
 import ./searches
 
 // The words of the row that are in this color.
@@ -48,4 +49,12 @@ test "a bed is described by its own verdict" {
   var state = strip_of_yard(115)
   state.move(1, 0)
   expect words_in(:red, state) == ["outside the yard"]
+}
+
+test "what's under the cursor is described" {
+  expect screen_after(full_yard(), "").contains("11 ft from the left edge, 8 ft from the top")
+  expect screen_after(full_yard(), up.repeat(5) + right.repeat(6))
+    .contains("Oak, 7 ft by 7 ft, 18 ft tall, in leaf Apr-Sep")
+  expect screen_after(full_yard(), up.repeat(5) + left.repeat(6))
+    .contains("Beans: sunny. Dimmest cell")
 }

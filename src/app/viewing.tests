@@ -1,3 +1,4 @@
+import ../display { screen_after }
 import ../keyboard { after_keys }
 import ../samples { area, bed, open_yard }
 
@@ -26,3 +27,12 @@ test "once that bed is gone, the map has the first bed's season" {
 }
 
 test "a new bed gives the map its season" { expect season_after("b\r\r\r\rJun\r\r\r\r") == "Jun" }
+
+test "time skips the night, unless the night is all there is" {
+  expect screen_after(open_yard(), "<<<<,,,,").contains("at 4:36")
+  expect screen_after(open_yard(), "<<<<,,,,,").contains("at 19:24")
+
+  antarctic = Plan { ..open_yard(), site: sun.Site { latitude: -8000, north: 0 } }
+  screen = screen_after(antarctic, "..")
+  expect screen.contains("The sun is down.") and screen.contains(" :".repeat(24))
+}
