@@ -55,6 +55,30 @@ test "a new plan begins with the yard's form, and quitting saves it and prints i
   })
 }
 
+test "README.md's first plan runs as it's shown" {
+  set_time_limit(120s)
+  scenarios.run(main, autostart: false, () => {
+    program = open()
+    program.type_text("42\r\r\r40\r30\r6\r" + "\x1b[B".repeat(15))
+    press(program, "b\rTomatoes\r8\r4\rMay-Sep\r8\r\r\r", "Tomatoes: too shady.")
+    press(program, "s", "1  8.7 h sunny    2  8.7 h sunny    3  8.7 h sunny")
+    press(
+      program,
+      "1q",
+      """
+        A yard of 40 ft by 30 ft at 42° N. The top of the map faces north.
+        Measure to the near face of a fence.
+
+        Tomatoes, 8 ft by 4 ft: sunny
+          Its 4 ft west side (left on the map) is 15 ft from Left fence.
+          Its 8 ft south side (bottom on the map) is 7 ft from Bottom fence.
+          It needs 8.0 h a day, May-Sep. Its dimmest cell gets 8.7 h on Sep 30.
+        """,
+    )
+    expect program.wait_for_exit(1s) == 0
+  })
+}
+
 test "someone who leaves to look up her latitude is asked for it again" {
   scenarios.run(main, autostart: false, () => {
     program = open()
